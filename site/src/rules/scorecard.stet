@@ -1,0 +1,136 @@
+// One event's card: who's entered, whose turn it is, and what they've done.
+import ./events { Event, Mark }
+import ./ranking
+import ./warm_up { Effort, Timing }
+
+// An athlete's position in the meet's list of them.
+pub type AthleteId = Int
+
+// The mark is none for a foul. It doesn't count until it's official, which is once it's measured.
+pub data Attempt { mark: Mark?, timing: Timing, is_official: Bool = false }
+
+// An entry has an effort for each attempt that it's allotted, of which one is its best.
+pub data Entry {
+  athlete: AthleteId,
+  personal_best: Mark,
+  efforts: List<Effort>,
+  best_round: Int,
+  attempts: List<Attempt> = [],
+  has_withdrawn: Bool = false,
+}
+
+pub type Scorecard {
+  pub readonly event: Event,
+  pub readonly allotted: Int,
+  pub readonly entries: List<Entry>,
+}
+  // Nobody gets more attempts than are allotted.
+  claim every entry in @entries { entry.attempts.size <= @allotted }
+
+  // Nobody gets a whole round ahead of someone who's still in.
+  claim every entry in @entries {
+    every rival in @entries {
+      rival.has_withdrawn or entry.attempts.size <= rival.attempts.size + 1
+    }
+  }
+
+pub fn Scorecard.new(event: Event, allotted: Size, entries: [Entry]) -> Scorecard {
+  Scorecard { event, allotted, entries: entries.map(entry => Entry { ..entry, attempts: [] }) }
+}
+
+// The line of the card that an athlete is on, if they're entered.
+pub fn Scorecard.line_of(self, athlete: AthleteId) -> Int? {
+  @entries.find_where(entry => entry.athlete == athlete)
+}
+
+// Whether the athlete on this line still has an attempt to come.
+pub fn Scorecard.is_owed(self, line: Int) -> Bool {
+  not @entries[line].has_withdrawn and @entries[line].attempts.size < @allotted
+}
+
+// Whether the athlete on this line has an attempt to come in the round that's under way.
+pub fn Scorecard.is_due(self, line: Int) -> Bool {
+  taken = @entries[line].attempts.size
+  @is_owed(line) and @entries.all(rival => rival.has_withdrawn or rival.attempts.size >= taken)
+}
+
+pub fn Scorecard.due_lines(self) -> List<Int> {
+  var lines = List<Int>()
+  for line in 0..@entries.size {
+    if @is_due(line) { lines.push(line) }
+  }
+
+  lines
+}
+
+// The round that's under way, counted from 1. It's the last one once everybody has been.
+pub fn Scorecard.round(self) -> Int {
+  still_in = @entries.filter(entry => not entry.has_withdrawn)
+  fewest = still_in.map(entry => entry.attempts.size).min() else @allotted
+  min(fewest + 1, @allotted)
+}
+
+// Writes down an attempt. Returns false, and changes nothing, if it isn't that athlete's turn.
+pub fn Scorecard.record(edit self, line: Int, attempt: Attempt) -> Bool {
+  require 0 <= line < @entries.size
+  claim result == (old self).is_due(line)
+  claim if not result { identical(self, old self) }
+  claim if result {
+    @entries[line].attempts == (old @entries)[line].attempts + [attempt]
+  }
+
+  claim @allotted == old @allotted and @entries.size == old @entries.size
+  claim every other, entry in old @entries { other == line or @entries[other] == entry }
+
+  if not @is_due(line) { return false }
+  @entries[line].attempts.push(attempt)
+  true
+}
+
+// Makes the latest attempt on this line count.
+pub fn Scorecard.make_official(edit self, line: Int) {
+  if edit @entries[line].attempts.last() is some(attempt) { attempt.is_official = true }
+}
+
+// The athlete gives up the attempts that they're owed. The marks that they've made still stand.
+pub fn Scorecard.withdraw(edit self, line: Int) {
+  if @is_owed(line) { @entries[line].has_withdrawn = true }
+}
+
+pub fn Scorecard.is_complete(self) -> Bool {
+  // An event is over just when everyone who stayed in has had exactly their attempts.
+  claim result == every entry in @entries {
+    (entry.has_withdrawn or entry.attempts.size == @allotted)
+      and every attempt in entry.attempts { attempt.is_official }
+  }
+
+  @entries.all(entry => {
+    is_through = entry.has_withdrawn or entry.attempts.size >= @allotted
+    is_through and entry.attempts.all(attempt => attempt.is_official)
+  })
+}
+
+// The mark, if it counts.
+pub fn Attempt.valid_mark(self) -> Mark? {
+  if @is_official { @mark } else { none }
+}
+
+pub fn Scorecard.best_mark(self, line: Int) -> Mark? {
+  marks = @entries[line].attempts.filter_map(attempt => attempt.valid_mark())
+  if @event is :race(_) { marks.min() } else { marks.max() }
+}
+
+// The place of each line.
+pub fn Scorecard.places(self) -> List<Int?> {
+  places_by(@event, @entries.map(entry => entry.attempts.map(attempt => attempt.valid_mark())))
+}
+
+// The place that each line would have if every allotted attempt had been taken at a peak.
+pub fn Scorecard.ideal_places(self) -> List<Int?> {
+  places_by(@event, @entries.map(entry => entry.efforts.map(effort => effort.potential)))
+}
+
+fn places_by(event: Event, field: [List<Mark?>]) -> List<Int?> {
+  merits = field.map(series => series.map(mark => mark.map(it => event.merit(it))))
+  ranking.places(merits.map(series => ranking.best_first(series)))
+}
