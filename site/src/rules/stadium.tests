@@ -1,0 +1,51 @@
+import ./events { Race }
+
+fn areas_at(place: Point) -> List<Field> {
+  Field.all.filter(field => is_in_danger_area(field, place))
+}
+
+test "the events that share ground are those whose areas overlap" {
+  var overlaps = Set<(Field, Field)>()
+  for x in 0..1000 by 5 {
+    for y in 0..580 by 5 {
+      here = areas_at(point(F64(x), F64(y)))
+      for field in here {
+        for other in here { overlaps.add((field, other)) }
+      }
+    }
+  }
+
+  for field in Field.all {
+    for other in Field.all {
+      expect share_ground(field, other) == overlaps.has((field, other))
+    }
+  }
+}
+
+test "every lane crosses the javelin's run-up and then the high jump's" {
+  lane = each(0..lane_count)
+  var crossed = List<Field>()
+  for step in 0..1000 {
+    for field in areas_at(track_point(lane, F64(step) / 1000.0)) {
+      if not crossed.has(field) { crossed.push(field) }
+    }
+  }
+
+  expect crossed == [:javelin, :high_jump]
+}
+
+test "a lap goes anticlockwise from the end of the home straight" {
+  expect (track_point(0, 0.0) - point(700.0, 476.5)).length() < 0.01
+  expect track_point(0, 0.1).x > 800.0
+  expect (track_point(1, 0.5) - point(300.0, 90.5)).length() < 0.01
+  expect (track_point(0, 1.9999) - point(700.0, 476.5)).length() < 1.0
+}
+
+test "every seat and every post is safe" {
+  events = Field.all.map(field => Event.field(field)) + Race.all.map(race => Event.race(race))
+  for event in events {
+    for line in 0..seats_on_a_bench { expect areas_at(seat(event, line)) == [] }
+  }
+
+  for field in Field.all { expect areas_at(post(field)) == [] }
+}
