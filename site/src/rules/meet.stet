@@ -1,0 +1,118 @@
+// A meet in progress. The marshal gives orders, and the clock does the rest.
+import ./athlete { Athlete }
+import ./draw
+import ./events { Event, Field }
+import ./ground { Closure, Ground, Hold, Person }
+import ./moves { Trial }
+import ./programme { Programme, fields }
+import ./route { Route }
+import ./scorecard { AthleteId, Attempt, Scorecard }
+import ./stadium
+import ./warm_up { Tick, Timing }
+
+part meet/field_events
+
+pub type Order = wave_in(Field) | measure(Field)
+
+pub type Happening = attempt(event: Event, line: Int, round: Int) | finish(Event)
+pub data News { time: Tick, what: Happening }
+
+pub type Meet {
+  pub readonly programme: Programme,
+  pub readonly athletes: List<Athlete>,
+  pub readonly cards: Map<Event, Scorecard>,
+  pub readonly ground: Ground,
+  pub readonly pitches: Map<Field, Pitch>,
+  pub readonly news: List<News> = [],
+}
+
+pub fn Meet.new(programme: Programme, seed: Int) -> Meet {
+  lineup = draw.lineup(programme, seed)
+  var routes = Map<Person, Route>()
+  for card in lineup.cards {
+    for line, entry in card.entries {
+      if lineup.athletes[entry.athlete].venue != card.event { continue }
+      routes[:athlete(entry.athlete)] = Route(stadium.seat(card.event, line), 0)
+    }
+  }
+
+  for field in fields(programme) { routes[:official(field)] = Route(stadium.post(field), 0) }
+  Meet {
+    programme,
+    athletes: lineup.athletes,
+    cards: Map.of(lineup.cards, card => (card.event, card)),
+    ground: Ground(routes),
+    pitches: Map.of(fields(programme), field => (field, Pitch.open)),
+  }
+}
+
+pub fn Meet.now(self) -> Tick { @ground.now }
+
+pub fn Meet.id_on(self, event: Event, line: Int) -> AthleteId {
+  @cards[event].entries[line].athlete
+}
+
+pub fn Meet.athlete_on(self, event: Event, line: Int) -> read Athlete {
+  @athletes[@id_on(event, line)]
+}
+
+pub fn Meet.timing_of(self, id: AthleteId) -> Timing { @athletes[id].warm_up.timing(@now()) }
+
+// Whether the athlete on this line is waiting at the event's bench.
+pub fn Meet.is_present(self, event: Event, line: Int) -> Bool {
+  @athlete_on(event, line).venue == event and @ground.is_at_rest(:athlete(@id_on(event, line)))
+}
+
+pub fn Meet.is_over(self) -> Bool {
+  // No meet ends while anybody who's still in is short of an attempt.
+  claim if result {
+    every _, card in @cards {
+      every entry in card.entries { entry.has_withdrawn or entry.attempts.size == card.allotted }
+    }
+  }
+
+  @cards.all((_, card) => card.is_complete())
+}
+
+// Carries out an order. Returns false, and changes nothing, if that can't be done now.
+pub fn Meet.give(edit self, order: Order) -> Bool {
+  match order {
+    :wave_in(field) => @wave_in(field)
+    :measure(field) => @send_measurer(field)
+  }
+}
+
+// The clock stops when the meet is over.
+pub fn Meet.tick(edit self) {
+  if @is_over() { return }
+  @ground.tick()
+  for field in fields(@programme) { @tend_pitch(field) }
+}
+
+// What the athlete on this line would do with their next attempt, if they began it at `time`.
+fn Meet.next_attempt(self, event: Event, line: Int, time: Tick) -> Attempt {
+  entry = @cards[event].entries[line]
+  warm_up = @athletes[entry.athlete].warm_up
+  mark = entry.efforts[entry.attempts.size].mark(event, warm_up.warmth(time))
+  Attempt { mark, timing: warm_up.timing(time) }
+}
+
+// An attempt takes it out of an athlete, who starts to warm up for the next.
+fn Meet.begin_recovery(edit self, id: AthleteId, from: Tick) {
+  edit athlete = @athletes[id]
+  athlete.peak_again(from + athlete.recovery)
+}
+
+fn Meet.announce(edit self, what: Happening) { @news.push(News { time: @now(), what }) }
+
+fn Meet.announce_if_finished(edit self, event: Event) {
+  if @cards[event].is_complete() { @announce(:finish(event)) }
+}
+
+// Sends someone off as soon as it's safe, and returns when that is. Every closure ends, so it's
+// soon.
+fn Meet.send_when_safe(edit self, person: Person, route_from: fn(Tick) -> Route) -> Tick {
+  var sets_off = @now()
+  while not @ground.send(person, route_from(sets_off)) { sets_off += 1 }
+  sets_off
+}

@@ -1,0 +1,64 @@
+// The routes that people take. Speeds are in the drawing's units for each tick.
+import ./events { Field, Mark }
+import ./geometry { Point, point }
+import ./route { Route }
+import ./stadium
+import ./warm_up { Tick }
+
+const jog = 13.0
+const sprint = 17.0
+const measuring_time = 7
+
+// An attempt from start to finish. The athlete sets off down the run-up at `starts`, and lets go or
+// takes off at `release`. The area is closed until `ends`, and the route goes on back to the bench.
+pub data Trial {
+  route: Route,
+  starts: Tick,
+  release: Tick,
+  lands: Tick,
+  ends: Tick,
+  landing: Point,
+}
+
+// `drift` is from -1 to 1, and says where in the sector a throw comes down.
+pub fn trial(field: Field, seat: Point, now: Tick, mark: Mark?, drift: F64) -> Trial {
+  layout = stadium.layout(field)
+  var route = Route(seat, now)
+  if way_in(field) is some(corner) { route.go(corner, sprint) }
+  route.go(layout.start, sprint)
+  starts = route.end_tick() + 1
+  route.wait_until(starts)
+
+  // A hammer thrower turns across the circle, where the others run.
+  route.go(layout.beyond(-6.0), if field == :hammer { 1.3 } else { sprint })
+  release = route.end_tick()
+
+  // A throw that's a foul is a poor one too.
+  metres = F64(mark else field.typical * 3 / 4) / 100.0
+  landing = layout.beyond(metres * layout.scale, drift * layout.spread * 0.6)
+  lands = release + if field is :hammer | :javelin { 14 } else { 6 }
+  if field is :high_jump | :long_jump { route.reach(landing, F64(lands)) }
+
+  ends = lands + 2
+  route.wait_until(ends)
+  route.go(seat, jog)
+  Trial { route, starts, release, lands, ends, landing }
+}
+
+// Where a run-up begins outside the track, the athlete goes out along it, so as to cross the lanes
+// on ground that's closed.
+table way_in(field: Field) -> Point? {
+  :javelin   => point(850.0, 290.0)
+  :high_jump => point(176.0, 342.0)
+  else       => none
+}
+
+// A measurer's trip out to a landing and back, and the tick at which they have the mark.
+pub fn measuring(field: Field, from: Point, landing: Point, sets_off: Tick) -> (Route, Tick) {
+  var route = Route(from, sets_off)
+  route.go(landing + point(9.0, 0.0), jog)
+  measured = route.end_tick() + measuring_time
+  route.wait_until(measured)
+  route.go(stadium.post(field), jog)
+  (route, measured)
+}
