@@ -1,20 +1,20 @@
 // A meet in progress. The marshal gives orders, and the clock does the rest.
 import ./athlete { Athlete }
 import ./draw
-import ./events { Event, Field }
+import ./events { Event, Field, Race }
 import ./ground { Closure, Ground, Hold, Person }
 import ./moves { Trial }
-import ./programme { Programme, fields }
+import ./programme { Programme, Start, fields, starts }
 import ./route { Route }
 import ./scorecard { AthleteId, Attempt, Scorecard }
 import ./stadium
-import ./warm_up { Tick, Timing }
+import ./warm_up { Tick, Timing, second }
 
-part meet/field_events
+part meet/field_events, meet/races
 
-pub type Order = wave_in(Field) | measure(Field)
+pub type Order = wave_in(Field) | measure(Field) | hold_race | release_race
 
-pub type Happening = attempt(event: Event, line: Int, round: Int) | finish(Event)
+pub type Happening = attempt(event: Event, line: Int, round: Int) | gun(Race) | finish(Event)
 pub data News { time: Tick, what: Happening }
 
 pub type Meet {
@@ -23,6 +23,7 @@ pub type Meet {
   pub readonly cards: Map<Event, Scorecard>,
   pub readonly ground: Ground,
   pub readonly pitches: Map<Field, Pitch>,
+  pub readonly track: Track = :waiting,
   pub readonly news: List<News> = [],
 }
 
@@ -79,6 +80,8 @@ pub fn Meet.give(edit self, order: Order) -> Bool {
   match order {
     :wave_in(field) => @wave_in(field)
     :measure(field) => @send_measurer(field)
+    :hold_race => @hold_race()
+    :release_race => @release_race()
   }
 }
 
@@ -87,6 +90,7 @@ pub fn Meet.tick(edit self) {
   if @is_over() { return }
   @ground.tick()
   for field in fields(@programme) { @tend_pitch(field) }
+  @tend_track()
 }
 
 // What the athlete on this line would do with their next attempt, if they began it at `time`.

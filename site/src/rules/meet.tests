@@ -1,5 +1,3 @@
-import ./warm_up { second }
-
 const hammer = Event.field(:hammer)
 
 // In this draw, nobody's first attempt is bound to be a foul.
@@ -72,4 +70,57 @@ test "a high jump needs no measurer" {
 test "an event that isn't on the programme takes no orders" {
   var meet = Meet(:club_night, 1)
   expect not meet.give(:wave_in(:long_jump)) and not meet.give(:measure(:long_jump))
+}
+
+const half_mile = Event.race(:two_laps)
+
+test "a race goes off on time by itself, and its times count once everyone is home" {
+  var meet = county_meet()
+  meet.wait(30 * second - 1)
+  expect meet.track == :on_marks(30 * second)
+  meet.wait(20 * second)
+  expect meet.track is :running(300, _)
+    and meet.cards[half_mile].places() == [none, none, none, none]
+  meet.wait(8 * second)
+  expect meet.cards[half_mile].is_complete() and meet.current_start()?.race == :one_lap
+}
+
+test "the runners cross the line in the order of their times" {
+  var meet = county_meet(), home = List<Int>()
+  meet.wait(50 * second)
+  card = copy meet.cards[half_mile]
+  for moment in 5000..6000 {
+    for line, entry in card.entries {
+      place = meet.ground.routes[:athlete(entry.athlete)].place_at(F64(moment) / 10.0)
+      if place.x > 700.0 and not home.has(line) { home.push(line) }
+    }
+  }
+
+  expect home.size == 4 and home.is_sorted_by(line => card.entries[line].attempts[0].mark else 0)
+}
+
+test "the javelin is held for runners who are still on their marks" {
+  var meet = county_meet()
+  meet.wait(29 * second)
+  expect meet.hold_for(:javelin, 0) is some(:due_through(:athlete(_)))
+}
+
+test "holding a race calls its runners back and frees the run-up, and releasing it starts it" {
+  var meet = county_meet()
+  meet.wait(29 * second)
+  expect meet.give(:hold_race) and not meet.give(:hold_race)
+  expect meet.hold_for(:javelin, 0) is none
+  meet.wait(5 * second)
+  expect meet.track == :held and meet.missing_runners(:two_laps) == []
+  expect meet.give(:release_race) and not meet.give(:release_race)
+  meet.wait(countdown + 1)
+  expect meet.track is :running(371, _) and not meet.give(:hold_race)
+}
+
+test "a race waits for a runner who's at another event" {
+  var meet = county_meet()
+  meet.wait(60 * second)
+  expect meet.missing_runners(:one_lap) == [3]
+  meet.wait(37 * second)
+  expect meet.track == :waiting
 }

@@ -1,13 +1,18 @@
 // The routes that people take. Speeds are in the drawing's units for each tick.
-import ./events { Field, Mark }
+import ./events { Field, Mark, Race }
 import ./geometry { Point, point }
 import ./route { Route }
 import ./stadium
 import ./warm_up { Tick }
 
+const stroll = 9.5
 const jog = 13.0
 const sprint = 17.0
 const measuring_time = 7
+const typical_lap = 120.0
+
+// A lap is run as this many straight pieces.
+const strides_in_a_lap = 96
 
 // An attempt from start to finish. The athlete sets off down the run-up at `starts`, and lets go or
 // takes off at `release`. The area is closed until `ends`, and the route goes on back to the bench.
@@ -61,4 +66,33 @@ pub fn measuring(field: Field, from: Point, landing: Point, sets_off: Tick) -> (
   route.wait_until(measured)
   route.go(stadium.post(field), jog)
   (route, measured)
+}
+
+pub fn walk(from: Point, to: Point, sets_off: Tick) -> Route {
+  var route = Route(from, sets_off)
+  route.go(to, stroll)
+  route
+}
+
+// How many ticks it takes to show a run that has this time.
+pub fn running_time(race: Race, time: Mark) -> F64 {
+  typical_lap * F64(race.laps) * F64(time) / F64(race.typical)
+}
+
+// A runner goes from the bench to the line, round the track from the gun, and back to the bench.
+pub fn run(race: Race, lane: Int, now: Tick, gun: Tick, time: Mark) -> Route {
+  seat = stadium.seat(:race(race), lane)
+  var route = Route(seat, now)
+  route.reach(stadium.track_point(lane, 0.0), F64(now + gun) / 2.0)
+  route.wait_until(gun)
+
+  strides = race.laps * strides_in_a_lap
+  for stride in 1..=strides {
+    place = stadium.track_point(lane, F64(stride) / F64(strides_in_a_lap))
+    route.reach(place, F64(gun) + running_time(race, time) * F64(stride) / F64(strides))
+  }
+
+  route.go(stadium.track_point(lane, 0.025), stroll)
+  route.go(seat, stroll)
+  route
 }

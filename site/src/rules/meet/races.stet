@@ -1,0 +1,102 @@
+// Races. The starter sends each one off on time, unless the marshal holds it or a runner is
+// missing.
+part of meet
+
+// The time from "on your marks" to the gun.
+pub const countdown = 3 * second
+
+pub type Track = waiting | held | on_marks(gun: Tick) | running(gun: Tick, ends: Tick)
+
+// The race that's being run, or else the next one.
+pub fn Meet.current_start(self) -> Start? {
+  starts(@programme).first_where(start => not @cards[:race(start.race)].is_complete())
+}
+
+// The lines of the runners that a race is still waiting for.
+pub fn Meet.missing_runners(self, race: Race) -> List<Int> {
+  @cards[:race(race)].due_lines().filter(line => not @is_present(:race(race), line))
+}
+
+fn Meet.hold_race(edit self) -> Bool {
+  start = @current_start() else return false
+  match @track {
+    :waiting => {}
+    :on_marks(_) => @stand_runners_down(start.race)
+    :held | :running(_, _) => return false
+  }
+
+  @track = :held
+  true
+}
+
+fn Meet.release_race(edit self) -> Bool {
+  if @track != :held { return false }
+  @track = :waiting
+  true
+}
+
+fn Meet.stand_runners_down(edit self, race: Race) {
+  event = Event.race(race)
+  for line in @cards[event].due_lines() {
+    runner = Person.athlete(@id_on(event, line))
+    from = @ground.place_of(runner)
+    _ = @send_when_safe(runner, tick => moves.walk(from, stadium.seat(event, line), tick))
+  }
+}
+
+fn Meet.tend_track(edit self) {
+  start = @current_start() else {
+    @track = :waiting
+    return
+  }
+
+  match @track {
+    :waiting if @now() >= start.time - countdown => @call_to_marks(start.race)
+    :on_marks(gun) if @now() >= gun => @fire_gun(start.race)
+    :running(_, ends) if @now() >= ends => @settle_race(start.race)
+    else => {}
+  }
+}
+
+// From here on the runners have their routes, so they're due to run through the run-ups.
+fn Meet.call_to_marks(edit self, race: Race) {
+  if not @missing_runners(race).is_empty() { return }
+  gun = @now() + countdown
+  runs = @cards[:race(race)].due_lines().map(line => (line, @plan_run(race, line, gun)))
+  if runs.any(((_, route)) => @ground.crossed_by(route) is not none) { return }
+
+  for (line, route) in runs {
+    runner = Person.athlete(@id_on(:race(race), line))
+    if not @ground.send(runner, route) { panic("every run was found to be safe") }
+  }
+
+  @track = :on_marks(gun)
+}
+
+fn Meet.plan_run(self, race: Race, line: Int, gun: Tick) -> Route {
+  time = @next_attempt(:race(race), line, gun).mark else panic("nobody fouls in a race")
+  moves.run(race, line, @now(), gun, time)
+}
+
+fn Meet.fire_gun(edit self, race: Race) {
+  event = Event.race(race)
+  var ends = @now()
+  for line in @cards[event].due_lines() {
+    attempt = @next_attempt(event, line, @now())
+    time = attempt.mark else panic("nobody fouls in a race")
+    finish = @now() + moves.running_time(race, time).ceil().to_int_clamped()
+    if not @cards[event].record(line, attempt) { panic("these are the runners who are due") }
+    @begin_recovery(@id_on(event, line), finish)
+    ends = max(ends, finish)
+  }
+
+  @track = :running(@now(), ends)
+  @announce(:gun(race))
+}
+
+fn Meet.settle_race(edit self, race: Race) {
+  event = Event.race(race)
+  for line in 0..@cards[event].entries.size { @cards[event].make_official(line) }
+  @track = :waiting
+  @announce_if_finished(event)
+}
