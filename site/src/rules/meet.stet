@@ -1,5 +1,5 @@
 // A meet in progress. The marshal gives orders, and the clock does the rest.
-import ./athlete { Athlete }
+import ./athlete { Athlete, rewarming_time }
 import ./draw
 import ./events { Event, Field, Race }
 import ./ground { Closure, Ground, Hold, Person }
@@ -10,11 +10,23 @@ import ./scorecard { AthleteId, Attempt, Scorecard }
 import ./stadium
 import ./warm_up { Tick, Timing, second }
 
-part meet/field_events, meet/races
+part meet/athletes, meet/field_events, meet/races
 
-pub type Order = wave_in(Field) | measure(Field) | hold_race | release_race
+// An athlete is named by an event and their line on its card.
+pub type Order =
+  | wave_in(Field)
+  | measure(Field)
+  | hold_race
+  | release_race
+  | fetch(Event, line: Int)
+  | rewarm(Event, line: Int)
 
-pub type Happening = attempt(event: Event, line: Int, round: Int) | gun(Race) | finish(Event)
+pub type Happening =
+  | attempt(Event, line: Int, round: Int)
+  | withdrawal(Event, line: Int)
+  | gun(Race)
+  | finish(Event)
+
 pub data News { time: Tick, what: Happening }
 
 pub type Meet {
@@ -82,6 +94,8 @@ pub fn Meet.give(edit self, order: Order) -> Bool {
     :measure(field) => @send_measurer(field)
     :hold_race => @hold_race()
     :release_race => @release_race()
+    :fetch(event, line) => @fetch(event, line)
+    :rewarm(event, line) => @rewarm(event, line)
   }
 }
 
@@ -91,6 +105,7 @@ pub fn Meet.tick(edit self) {
   @ground.tick()
   for field in fields(@programme) { @tend_pitch(field) }
   @tend_track()
+  for id in 0..@athletes.size { @tend_athlete(id) }
 }
 
 // What the athlete on this line would do with their next attempt, if they began it at `time`.

@@ -124,3 +124,59 @@ test "a race waits for a runner who's at another event" {
   meet.wait(37 * second)
   expect meet.track == :waiting
 }
+
+const javelin = Event.field(:javelin)
+const high_jump = Event.field(:high_jump)
+
+test "an athlete with two events is fetched across the infield, which holds the hammer" {
+  var meet = county_meet()
+  expect meet.id_on(javelin, 0) == meet.id_on(high_jump, 2)
+  expect not meet.give(:fetch(javelin, 0))
+  expect meet.give(:fetch(high_jump, 2))
+  expect not meet.give(:fetch(high_jump, 2)) and not meet.give(:fetch(javelin, 0))
+  expect meet.hold_for(:hammer, 0) == :due_through(:athlete(meet.id_on(javelin, 0)))
+  expect meet.next_up(:javelin) == 1 and not meet.is_present(high_jump, 2)
+  meet.wait(6 * second)
+  expect meet.is_present(high_jump, 2) and not meet.is_present(javelin, 0)
+}
+
+test "nobody is fetched in the middle of an attempt, or for a race that's far off" {
+  var meet = county_meet()
+  expect meet.give(:wave_in(:javelin)) and not meet.give(:fetch(high_jump, 2))
+  meet.wait(70 * second - 1)
+  expect not meet.can_fetch(:race(:one_lap), 3)
+  meet.tick()
+  expect meet.can_fetch(:race(:one_lap), 3)
+}
+
+test "an athlete whose peak has passed can warm up to another" {
+  var meet = county_meet()
+  expect not meet.give(:rewarm(hammer, 0))
+  meet.wait(20 * second)
+  expect meet.give(:rewarm(hammer, 0)) and not meet.give(:rewarm(hammer, 0))
+  meet.wait(6 * second - 1)
+  expect meet.timing_of(meet.id_on(hammer, 0)) == :early
+  meet.tick()
+  expect meet.timing_of(meet.id_on(hammer, 0)) == :peak
+}
+
+test "an athlete withdraws after fifteen seconds of being stone cold on their turn" {
+  var meet = county_meet()
+  meet.wait(meet.athlete_on(hammer, 0).warm_up.peak_until + 40 * second - 2)
+  expect not meet.cards[hammer].entries[0].has_withdrawn
+  meet.tick()
+  expect meet.cards[hammer].entries[0].has_withdrawn
+}
+
+test "a hold ends with its race, if every runner withdraws" {
+  var meet = county_meet()
+  expect meet.give(:hold_race)
+  meet.wait(90 * second)
+  expect meet.cards[half_mile].entries.all(entry => entry.has_withdrawn) and meet.track == :waiting
+}
+
+test "a meet that's left alone still ends, and its clock stops" {
+  var meet = county_meet()
+  meet.wait(200 * second)
+  expect meet.is_over() and meet.now() < 200 * second
+}

@@ -45,11 +45,7 @@ fn Meet.stand_runners_down(edit self, race: Race) {
 }
 
 fn Meet.tend_track(edit self) {
-  start = @current_start() else {
-    @track = :waiting
-    return
-  }
-
+  start = @current_start() else return
   match @track {
     :waiting if @now() >= start.time - countdown => @call_to_marks(start.race)
     :on_marks(gun) if @now() >= gun => @fire_gun(start.race)

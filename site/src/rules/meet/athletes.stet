@@ -1,0 +1,77 @@
+// Looking after the athletes: fetching them, warming them up again, and losing them to the cold.
+part of meet
+
+// How long an athlete stays stone cold, when it's their turn, before they withdraw.
+pub const patience = 15 * second
+
+// How long before its gun a race can send for its runners.
+const first_call = 25 * second
+
+pub fn Meet.can_fetch(self, event: Event, line: Int) -> Bool {
+  if event is :race(race) and not @is_upon_us(race, within: first_call) { return false }
+  @cards[event].is_owed(line)
+    and @athlete_on(event, line).venue != event
+    and @ground.is_at_rest(:athlete(@id_on(event, line)))
+}
+
+fn Meet.is_upon_us(self, race: Race, within: Tick) -> Bool {
+  @current_start() is some(start) and start.race == race and @now() >= start.time - within
+}
+
+fn Meet.fetch(edit self, event: Event, line: Int) -> Bool {
+  if not @has_line(event, line) or not @can_fetch(event, line) { return false }
+  id = @id_on(event, line)
+  from = @ground.place_of(:athlete(id))
+  _ = @send_when_safe(:athlete(id), tick => moves.walk(from, stadium.seat(event, line), tick))
+  @athletes[id].venue = event
+  true
+}
+
+// An athlete can warm up again once their peak has passed, unless they're on their marks.
+pub fn Meet.can_rewarm(self, event: Event, line: Int) -> Bool {
+  id = @id_on(event, line)
+  is_on_marks =
+    @track is :on_marks(_) and @athletes[id].venue is :race(race) and @current_start()?.race == race
+  @cards[event].is_owed(line) and @timing_of(id) is :cooling | :cold and not is_on_marks
+}
+
+fn Meet.rewarm(edit self, event: Event, line: Int) -> Bool {
+  if not @has_line(event, line) or not @can_rewarm(event, line) { return false }
+  id = @id_on(event, line)
+  @athletes[id].peak_again(@ground.now + rewarming_time)
+  true
+}
+
+fn Meet.has_line(self, event: Event, line: Int) -> Bool {
+  @cards.get(event) is some(card) and 0 <= line < card.entries.size
+}
+
+fn Meet.tend_athlete(edit self, id: AthleteId) {
+  if @timing_of(id) != :cold or not @ground.is_at_rest(:athlete(id)) { return }
+  turns = @turns_of(id)
+  if turns.is_empty() { return }
+  @athletes[id].kept_waiting += 1
+  if @athletes[id].kept_waiting < patience { return }
+
+  @athletes[id].kept_waiting = 0
+  for (event, line) in turns {
+    @cards[event].withdraw(line)
+
+    // If that was a race's last runner, the hold on it mustn't pass to the next race.
+    if event is :race(_) and @cards[event].is_complete() { @track = :waiting }
+    @announce(:withdrawal(event, line))
+    @announce_if_finished(event)
+  }
+}
+
+// The events in which it's this athlete's turn, each with their line on its card.
+fn Meet.turns_of(self, id: AthleteId) -> List<(Event, Int)> {
+  var turns = List<(Event, Int)>()
+  for event, card in @cards {
+    line = card.line_of(id) else continue
+    if event is :race(race) and not @is_upon_us(race, within: 0) { continue }
+    if card.is_due(line) { turns.push((event, line)) }
+  }
+
+  turns
+}
