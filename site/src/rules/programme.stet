@@ -5,8 +5,8 @@ import ./warm_up { Tick, second }
 // `entrants` is the number in each field event, and `closes` is when everything should be over.
 pub table Programme | title: Str             | attempts: Size | entrants: Size | closes: Tick {
   club_night        | "Club Night"           | 2              | 3              | 90 * second
-  county            | "County Championships" | 3              | 3              | 150 * second
-  grand_final       | "Grand Final"          | 3              | 4              | 210 * second
+  county            | "County Championships" | 3              | 3              | 140 * second
+  grand_final       | "Grand Final"          | 3              | 4              | 195 * second
 }
 
 pub const runners_in_a_race = 4
@@ -23,7 +23,7 @@ pub fn starts(programme: Programme) -> List<Start> {
   match programme {
     :club_night => [start(:one_lap, 40)]
     :county => [start(:two_laps, 30), start(:one_lap, 95)]
-    :grand_final => [start(:one_lap, 35), start(:mile, 75), start(:two_laps, 160)]
+    :grand_final => [start(:one_lap, 35), start(:mile, 75), start(:two_laps, 145)]
   }
 }
 

@@ -54,6 +54,10 @@ pub fn Scorecard.is_due(self, line: Int) -> Bool {
   @is_owed(line) and @entries.all(rival => rival.has_withdrawn or rival.attempts.size >= taken)
 }
 
+pub fn Scorecard.is_best_effort_next(self, line: Int) -> Bool {
+  @is_owed(line) and @entries[line].attempts.size == @entries[line].best_round
+}
+
 pub fn Scorecard.due_lines(self) -> List<Int> {
   var lines = List<Int>()
   for line in 0..@entries.size {

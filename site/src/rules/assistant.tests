@@ -1,0 +1,91 @@
+// These play whole meets, and watch them from outside.
+import random
+import ./geometry { Point }
+import ./ground { Person }
+import ./programme { Programme }
+import ./stadium
+
+test "every timetable can be kept, with nobody lost and most best efforts made" {
+  programme = each(Programme.club_night, Programme.county, Programme.grand_final)
+  var meet = Meet(programme, each(0..20))
+  while not meet.is_over() and meet.now() < programme.closes { play_tick(edit meet) }
+  expect meet.is_over()
+
+  entries = meet.cards.values().flat_map(card => card.entries)
+  expect entries.all(entry => entry.attempts.size == entry.efforts.size)
+  made = entries.count(entry => entry.attempts[entry.best_round].timing == :peak)
+  expect made * 5 >= entries.size * 4
+}
+
+fn any_order(meet: Meet, edit rng: random.Rng) -> Order {
+  field = Field.all[rng.below(Field.all.size)]
+  event = meet.cards.keys()[rng.below(meet.cards.size)]
+  match rng.below(10) {
+    0..=2 => :wave_in(field)
+    3 => :measure(field)
+    4 => :hold_race
+    5 => :release_race
+    6 => :rewarm(event, rng.below(5))
+    else => :fetch(event, rng.below(5))
+  }
+}
+
+fn places(meet: Meet) -> Map<Person, Point> {
+  Map.of(meet.ground.routes.keys(), person => (person, meet.ground.place_of(person)))
+}
+
+// Goes by what the pitches say is happening, and not by the ground's own list of closures.
+fn expect_nobody_in_danger(meet: Meet) {
+  for field, pitch in meet.pitches {
+    :in_use(line, _) = pitch else continue
+    for person, place in places(meet) {
+      is_competing = person == :athlete(meet.id_on(:field(field), line))
+      expect is_competing or not stadium.is_in_danger_area(field, place)
+    }
+  }
+}
+
+// Jumpers walk back over ground that's open again, and they mustn't meet a race there.
+fn expect_nobody_in_a_runners_way(meet: Meet) {
+  if meet.track is not :running(_, _) { return }
+  event = Event.race(meet.current_start()?.race else panic("a race is being run"))
+  card = meet.cards[event]
+  runners = card.entries.filter(entry => not entry.has_withdrawn).map(entry => entry.athlete)
+  for runner in runners {
+    here = meet.ground.place_of(:athlete(runner))
+    if not Field.all.any(field => stadium.is_in_danger_area(field, here)) { continue }
+    for person, place in places(meet) {
+      expect (person is :athlete(id) and runners.has(id)) or (place - here).length() > 10.0
+    }
+  }
+}
+
+test "a marshal who gives orders at random harms nobody, and the meet can still be finished" {
+  set_time_limit(120s)
+  programme = each(Programme.club_night, Programme.county, Programme.grand_final)
+  seed = each(0..12)
+  var meet = Meet(programme, seed), rng = random.new(seed)
+  while not meet.is_over() {
+    expect meet.now() < 6000
+    before = places(meet)
+    if meet.now() < 1500 {
+      for _ in 0..rng.below(seed % 4 + 2) { _ = meet.give(any_order(meet, edit rng)) }
+      meet.tick()
+    } else {
+      play_tick(edit meet)
+    }
+
+    expect_nobody_in_danger(meet)
+    expect_nobody_in_a_runners_way(meet)
+
+    // Nobody gets anywhere without crossing the ground in between.
+    for person, place in places(meet) { expect (place - before[person]).length() < 30.0 }
+  }
+
+  for event, card in meet.cards {
+    allotted = if event is :race(_) { 1 } else { programme.attempts }
+    for entry in card.entries {
+      expect entry.has_withdrawn == (entry.attempts.size != allotted)
+    }
+  }
+}
