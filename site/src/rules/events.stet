@@ -20,6 +20,17 @@ pub table Race | title: Str | typical: Mark | laps: Int {
 
 pub type Event = field(Field) | race(Race)
 
+// The five places that the marshal looks after. All the races share the track.
+pub type Station = hammer | javelin | high_jump | long_jump | track
+
+pub table station_of(event: Event) -> Station {
+  :field(:hammer)    => :hammer
+  :field(:javelin)   => :javelin
+  :field(:high_jump) => :high_jump
+  :field(:long_jump) => :long_jump
+  :race(_)           => :track
+}
+
 pub fn Event.title(self) -> Text {
   match self {
     :field(field) => field.title

@@ -7,6 +7,14 @@ pub const patience = 15 * second
 // How long before its gun a race can send for its runners.
 const first_call = 25 * second
 
+pub fn Meet.events_of(self, id: AthleteId) -> List<Event> {
+  @cards.keys().filter(event => @cards[event].line_of(id) is not none)
+}
+
+pub fn Meet.has_more_to_do(self, id: AthleteId) -> Bool {
+  @cards.any((_, card) => card.line_of(id) is some(line) and card.is_owed(line))
+}
+
 pub fn Meet.can_fetch(self, event: Event, line: Int) -> Bool {
   if event is :race(race) and not @is_upon_us(race, within: first_call) { return false }
   @cards[event].is_owed(line)

@@ -1,0 +1,5 @@
+main {
+  display: grid;
+  height: 100dvh;
+  color: var(--chalk);
+}

@@ -1,0 +1,14 @@
+// The stadium, with all that's happening in it.
+import ./people { People }
+import ./scenery { Scenery }
+import ./svg
+
+// The scenery is a drawing of its own, so that the browser needn't paint it again for each frame.
+pub view Arena() {
+  <div class="arena">
+    <Scenery/>
+    <svg viewBox={svg.stadium_view_box} role="img" aria-label="The stadium, seen from above">
+      <People/>
+    </svg>
+  </div>
+}
