@@ -1,4 +1,5 @@
 // The stadium, with all that's happening in it.
+import ./attempts { Attempts, DangerAreas, WaysAhead }
 import ./people { People }
 import ./scenery { Scenery }
 import ./svg
@@ -8,7 +9,10 @@ pub view Arena() {
   <div class="arena">
     <Scenery/>
     <svg viewBox={svg.stadium_view_box} role="img" aria-label="The stadium, seen from above">
-      <People/>
+      <DangerAreas/>
+      <WaysAhead/>
+      <g><People/></g>
+      <Attempts/>
     </svg>
   </div>
 }
