@@ -61,6 +61,12 @@ pub fn Meet.new(programme: Programme, seed: Int) -> Meet {
 
 pub fn Meet.now(self) -> Tick { @ground.now }
 
+// What's on at each station: the field events, and the race that's next or else was last.
+pub fn Meet.events_in_view(self) -> List<Event> {
+  start = @current_start() else starts(@programme).last() else panic("every meet has a race")
+  fields(@programme).map(field => Event.field(field)) + [Event.race(start.race)]
+}
+
 pub fn Meet.id_on(self, event: Event, line: Int) -> AthleteId {
   @cards[event].entries[line].athlete
 }
