@@ -27,3 +27,11 @@ body {
 .at-high_jump { --event: #ff8fc2 }
 .at-long_jump { --event: #58e6c4 }
 .at-track { --event: #f4f1e8 }
+
+/* A station's mood colors both its button and its sign on the field. */
+.is-go { --mood-fill: var(--gold); --mood-edge: var(--gold); --mood-text: var(--night) }
+.is-measure, .is-fetch { --mood-fill: var(--chalk); --mood-edge: var(--chalk); --mood-text: var(--night) }
+.is-ready, .is-warming { --mood-fill: #243252; --mood-edge: #566890; --mood-text: var(--chalk) }
+.is-cooling { --mood-fill: #1c4569; --mood-edge: var(--ice); --mood-text: #e0f2ff }
+.is-held { --mood-fill: #4a1c24; --mood-edge: var(--alarm); --mood-text: #ffd9d5 }
+.is-busy, .is-done { --mood-fill: var(--night); --mood-edge: var(--panel-edge); --mood-text: var(--dim) }

@@ -1,14 +1,98 @@
+// In draw 3 of Club Night, the hammer opens with Moreau, who peaks from 3 s to 12.3 s, and the
+// javelin with Chen, who peaks from 7 s and is in the high jump too. The 400 m is due at 40 s.
 import test_tabs { css, open_tab, wait }
+import ./helpers { call, start, text_of }
 
 with test_tabs
 
-test "the stadium has everybody in it, and they move" {
+test "the title has a meet going on behind it, which the number keys leave alone" {
   tab = open_tab("/")
   tab.set_frame_rate(4)
-  expect tab.count(css(".person")) == 24 + 4 and tab.count(css(".official")) == 4
-  before = tab.attribute(css(".official.at-hammer"), "transform")
-  expect test_tabs.becomes_true(
-    30s,
-    () => tab.attribute(css(".official.at-hammer"), "transform") != before,
-  )
+  expect tab.count(css(".person")) == 24 + 4
+  tab.press("1")
+  expect tab.count(css(".is-closed")) == 0
+  wait(2s)
+  expect tab.count(css(".is-closed")) > 0
+}
+
+test "the clock waits for the briefing to be read, and Back leaves it" {
+  tab = open_tab("/")
+  tab.set_frame_rate(4)
+  tab.click("Club Night")
+  wait(5s)
+  expect tab.is_visible("Club Night: finish by 15:30")
+  expect text_of(tab, ".clock *, .timetable li, .to-come")
+    == "14:00 | 90 min left | 400 m 14:40 | Close 15:30 | 22 attempts to go"
+  tab.click("Back")
+  expect tab.is_visible("Grand Final")
+}
+
+test "a throw is waved in, holds the javelin, and is measured" {
+  tab = start("Club Night")
+  wait(3500ms)
+  expect call(tab, "hammer") == "Wave in Moreau | At a peak for 9 s more"
+  tab.click(css(".at-hammer .call"))
+  expect call(tab, "javelin") == "Chen is held | The hammer has the ground"
+  tab.click(css(".at-javelin .call"))
+  expect text_of(tab, ".to-come") == "21 attempts to go"
+  wait(5s)
+  expect call(tab, "hammer") == "Send the measurer | Moreau's mark is waiting"
+  tab.press("1")
+  wait(3s)
+  expect call(tab, "hammer") == "Holm is held | The hammer measurer is in the way"
+  wait(2s)
+  expect call(tab, "hammer") == "Wave in Holm | Too soon: peaks in 2 s"
+}
+
+test "a double click waves in one athlete" {
+  tab = start("Club Night")
+  tab.double_click(css(".at-high_jump .call"))
+  wait(6s)
+  expect text_of(tab, ".to-come") == "21 attempts to go"
+}
+
+test "a pause stops the clock and takes no orders" {
+  tab = start("Club Night")
+  wait(2500ms)
+  tab.press("p")
+  wait(30s)
+  tab.press("1")
+  expect text_of(tab, ".clock strong, .to-come") == "14:02 | 22 attempts to go"
+  tab.press("p")
+  wait(2s)
+  expect text_of(tab, ".clock strong") == "14:04"
+}
+
+test "the gentle pace slows the clock" {
+  tab = start("Club Night")
+  tab.click("Pause")
+  tab.click("Gentle")
+  tab.click("Resume")
+  wait(9s)
+  expect text_of(tab, ".clock strong") == "14:05"
+}
+
+test "an abandoned meet leaves nothing behind for the next" {
+  tab = start("Club Night")
+  tab.press("1")
+  wait(2s)
+  tab.click("Pause")
+  tab.click("Abandon the meet")
+  tab.click("County Championships")
+  expect text_of(tab, ".clock strong, .to-come") == "14:00 | 44 attempts to go"
+  expect tab.count(css(".is-closed")) == 0
+}
+
+test "a race that's held doesn't start until it's released" {
+  set_time_limit(120s)
+  tab = start("Club Night")
+  tab.press("4")
+  wait(42s)
+  expect call(tab, "track") == "Release the 400 m | You're holding the runners"
+  tab.press("4")
+  wait(1s)
+  expect call(tab, "track") == "Hold the 400 m | On their marks: gun in 3 s"
+  expect call(tab, "javelin").ends_with("is due through")
+  wait(3s)
+  expect call(tab, "track").starts_with("The 400 m is on")
 }

@@ -1,10 +1,22 @@
 // The page's state: the meet, and the clock that drives it.
+import router
 import ./rules/assistant
-import ./rules/meet { Meet }
+import ./rules/events { Event }
+import ./rules/meet { Meet, Order }
 import ./rules/programme { Programme }
+import ./words/prompts
 
-const tick_ms = 100.0
+// Behind the title, the assistant runs a meet. A briefing comes before the player's own.
+pub type Phase = title | briefing | playing | paused | finished
 
+pub table Pace | title: Str | tick_ms: F64 {
+  gentle       | "Gentle"   | 160.0
+  regular      | "Regular"  | 100.0
+  brisk        | "Brisk"    | 70.0
+}
+
+pub var phase = Phase.title
+pub var pace = Pace.regular
 pub var meet = new_meet(:grand_final)
 
 // How far the drawing is from the meet's tick to the next one, from 0 to 1.
@@ -12,24 +24,69 @@ var between_ticks = 0.0
 
 pub live time = F64(@meet.now()) + @between_ticks
 
-fn new_meet(programme: Programme) -> Meet { Meet(programme, Random.below(1_000_000_000)) }
+fn new_meet(programme: Programme) -> Meet { Meet(programme, random_seed()) }
+
+fn random_seed() -> Int { 1 + Random.below(99_999) }
+
+pub fn show_title() {
+  @meet = new_meet(:grand_final)
+  @phase = :title
+}
+
+// An address that ends in "?draw=123" gives everyone who opens it the same athletes.
+pub fn choose(programme: Programme) {
+  prepare(programme, router.query("draw")?.to_int() else random_seed())
+}
+
+fn prepare(programme: Programme, seed: Int) {
+  @meet = Meet(programme, seed)
+  @between_ticks = 0.0
+  @phase = :briefing
+}
+
+pub fn play() {
+  if @phase is :briefing | :paused { @phase = :playing }
+}
+
+pub fn pause() {
+  if @phase == :playing { @phase = :paused }
+}
+
+pub fn set_pace(pace: Pace) { @pace = pace }
+
+pub fn give(order: Order) {
+  if @phase == :playing { _ = @meet.give(order) }
+}
+
+// Does whatever the event's button says.
+pub fn press(event: Event) {
+  if prompts.prompt(@meet, event).order is some(order) { give(order) }
+}
 
 task keep_time {
+  run while @phase is :title | :playing
+  restart on @phase
+
   var last_frame = await Window.next_frame()
-  loop {
+  while not @meet.is_over() {
     now = await Window.next_frame()
 
     // A hidden tab gets no frames, so a long gap counts as a short one.
-    pass(min(now - last_frame, 250.0) / tick_ms)
+    pass(min(now - last_frame, 250.0) / @pace.tick_ms)
     last_frame = now
   }
+
+  // This leaves time to see the last mark.
+  await sleep(1500ms)
+  @phase = :finished
 }
 
 fn pass(ticks: F64) {
   @between_ticks += ticks
   while @between_ticks >= 1.0 {
     @between_ticks -= 1.0
-    assistant.play_tick(edit @meet)
-    if @meet.is_over() { @meet = new_meet(:grand_final) }
+    if @phase == :title { assistant.play_tick(edit @meet) } else { @meet.tick() }
   }
+
+  if @phase == :title and @meet.is_over() { show_title() }
 }

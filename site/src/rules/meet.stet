@@ -31,6 +31,7 @@ pub data News { time: Tick, what: Happening }
 
 pub type Meet {
   pub readonly programme: Programme,
+  pub readonly seed: Int,
   pub readonly athletes: List<Athlete>,
   pub readonly cards: Map<Event, Scorecard>,
   pub readonly ground: Ground,
@@ -52,6 +53,7 @@ pub fn Meet.new(programme: Programme, seed: Int) -> Meet {
   for field in fields(programme) { routes[:official(field)] = Route(stadium.post(field), 0) }
   Meet {
     programme,
+    seed,
     athletes: lineup.athletes,
     cards: Map.of(lineup.cards, card => (card.event, card)),
     ground: Ground(routes),
@@ -80,6 +82,19 @@ pub fn Meet.timing_of(self, id: AthleteId) -> Timing { @athletes[id].warm_up.tim
 // Whether the athlete on this line is waiting at the event's bench.
 pub fn Meet.is_present(self, event: Event, line: Int) -> Bool {
   @athlete_on(event, line).venue == event and @ground.is_at_rest(:athlete(@id_on(event, line)))
+}
+
+pub fn Meet.attempts_to_come(self) -> Int {
+  var total = 0
+  for _, card in @cards {
+    total += card.entries.sum(entry => if entry.has_withdrawn {
+      0
+    } else {
+      card.allotted - entry.attempts.size
+    })
+  }
+
+  total
 }
 
 pub fn Meet.is_over(self) -> Bool {

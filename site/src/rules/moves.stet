@@ -8,7 +8,7 @@ import ./warm_up { Tick }
 const stroll = 9.5
 const jog = 13.0
 const sprint = 17.0
-const measuring_time = 7
+pub const measuring_time = 7
 const typical_lap = 120.0
 
 // A lap is run as this many straight pieces.

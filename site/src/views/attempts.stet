@@ -4,7 +4,7 @@ import ../game
 import ../rules/events { Field, station_of }
 import ../rules/geometry { Point, heading, point }
 import ../rules/ground { Person }
-import ../rules/moves { Trial }
+import ../rules/moves { Trial, measuring_time }
 import ../rules/programme { fields }
 import ../rules/stadium
 import ./svg
@@ -59,8 +59,13 @@ pub view Attempts() {
         :open => {}
         :in_use(_, trial) => if field is :hammer | :javelin { <Throw field={field} trial={trial}/> }
         :unmeasured(_, trial) => <Landing field={field} place={trial.landing}/>
-        :measuring(_, trial, _) => {
-          <polyline class="tape" points={svg.points([stadium.layout(field).line, trial.landing])}/>
+        :measuring(_, trial, done) => {
+          if game.meet.now() >= done - measuring_time {
+            <polyline
+              class="tape"
+              points={svg.points([stadium.layout(field).line, trial.landing])}
+            />
+          }
           <Landing field={field} place={trial.landing}/>
         }
       }

@@ -28,7 +28,7 @@ view Stands() {
   <defs>
     <pattern id="crowd" width="143" height="117" patternUnits="userSpaceOnUse">
       for seat in 0..99 {
-        shirt = (seat * seat * 7 + seat * 3) % 11
+        shirt = (seat * seat * seat + seat * 31) % 101 % 11
         if shirt >= 9 { continue }
         <g transform="translate({seat % 11 * 13 + 5 + seat / 11 % 2 * 3} {seat / 11 * 13 + 4})">
           <rect class="shirt shirt-{shirt % 5}" x="-4" y="2" width="8" height="6" rx="2.5"/>

@@ -1,0 +1,29 @@
+/* It sits high, with a clear backdrop, so that the cards which it describes can be seen. */
+.briefing {
+  width: min(44rem, 100vw - 1.5rem);
+  max-width: none;
+  margin-top: clamp(0.75rem, 50dvh - 19rem, 12rem);
+  border: 1px solid var(--panel-edge);
+  background: var(--panel);
+  color: var(--chalk);
+}
+
+.briefing::backdrop { background: #0d152633; backdrop-filter: none }
+
+h2 { margin: 0; font-size: 1.5rem }
+
+ul {
+  display: grid;
+  grid-template-columns: repeat(auto-fit, minmax(16rem, 1fr));
+  gap: 1rem 1.5rem;
+  margin: 1rem 0 1.25rem;
+  padding: 0;
+}
+
+li { display: flex; gap: 0.7rem; margin: 0 }
+.tip-icon { flex: none; width: 1.4rem; height: 1.4rem; color: var(--gold) }
+p { margin: 0; color: var(--dim); line-height: 1.4 }
+strong { color: var(--chalk) }
+
+footer { display: flex; flex-wrap: wrap; gap: 0.5rem; justify-content: end }
+.segmented { margin-inline-end: auto }

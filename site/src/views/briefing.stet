@@ -1,0 +1,61 @@
+// How to play, which is shown before a meet and whenever it's paused.
+import icons { Drawing, Icon }
+import widgets/dialog
+import ../game { Pace }
+import ../rules/programme { time_of_day }
+
+pub view Briefing() {
+  live is_paused = game.phase == :paused
+  live programme = game.meet.programme
+
+  <dialog.AlertDialog
+    class="briefing"
+    aria-label="How to play"
+    on.close={if @is_paused { game.play() } else { game.show_title() }}
+    on.keydown={if @is_paused and event.key == "p" and not event.repeat { game.play() }}
+  >
+    <h2>
+      if @is_paused {
+        "Paused"
+      } else {
+        "{@programme.title}: finish by {time_of_day(@programme.closes)}"
+      }
+    </h2>
+    <ul>
+      <Tip icon={icons.flag} title="Go on gold.">
+        "Wave each athlete in as their gold bar crosses the line. Click the event's button, or press its number."
+      </Tip>
+      <Tip icon={icons.sparkles} title="Don't waste a big one.">
+        "A sparkle means that the next attempt is a personal best, if it's taken at a peak."
+      </Tip>
+      <Tip icon={icons.ruler} title="Share the ground.">
+        "Measurers and runners hold up whatever they cross. Races start themselves, unless you hold them."
+      </Tip>
+      <Tip icon={icons.footprints} title="Look after people.">
+        "Fetch those who have two events. Warm up those who are cooling, or they'll withdraw."
+      </Tip>
+    </ul>
+    <footer>
+      <div class="segmented" role="group" aria-label="Pace">
+        for pace in Pace.all {
+          <button aria-pressed={pace == game.pace} on.click={game.set_pace(pace)}>
+            {pace.title}
+          </button>
+        }
+      </div>
+      <button class="ghost" on.click={game.show_title()}>
+        if @is_paused { "Abandon the meet" } else { "Back" }
+      </button>
+      <button class="primary" autofocus on.click={game.play()}>
+        if @is_paused { "Resume" } else { "Start the meet" }
+      </button>
+    </footer>
+  </dialog.AlertDialog>
+}
+
+view Tip(icon: Drawing, title: Str, children: view()) {
+  <li>
+    <Icon name={icon} class="tip-icon"/>
+    <p><strong>{title}</strong> " " children()</p>
+  </li>
+}

@@ -1,0 +1,61 @@
+.cards {
+  display: grid;
+  grid-auto-columns: minmax(0, 22rem);
+  grid-auto-flow: column;
+  justify-content: center;
+  gap: 0.5rem;
+  padding: 0.5rem;
+}
+
+.station {
+  display: flex;
+  flex-direction: column;
+  gap: 0.35rem;
+  padding: 0.4rem 0.5rem;
+  border-top: 3px solid var(--event);
+  border-radius: 4px 4px var(--radius) var(--radius);
+  background: var(--panel);
+  font-variant-numeric: tabular-nums;
+}
+
+header { display: flex; align-items: baseline; justify-content: space-between }
+h2 { margin: 0; color: var(--event); font-size: 1rem }
+header small { color: var(--dim); font-size: 0.75rem }
+
+.call {
+  display: grid;
+  grid-template-columns: auto minmax(0, 1fr);
+  align-content: center;
+  align-items: center;
+  gap: 0 0.5rem;
+  height: 3.1rem;
+  padding: 0 0.5rem;
+  border: 1.5px solid var(--mood-edge);
+  border-radius: 8px;
+  background: var(--mood-fill);
+  color: var(--mood-text);
+  text-align: start;
+  line-height: 1.25;
+  opacity: 1;
+  cursor: pointer;
+  touch-action: manipulation;
+}
+
+.call[aria-disabled="true"] { cursor: not-allowed }
+.call:not([aria-disabled="true"]):hover { filter: brightness(1.12) }
+.call.is-go { box-shadow: 0 0 16px #ffcb3d77 }
+.call strong, .call small { overflow: hidden; color: inherit; text-overflow: ellipsis; white-space: nowrap }
+.call strong { font-size: 0.98rem }
+.call small { margin: 0; font-size: 0.72rem }
+
+kbd {
+  grid-row: span 2;
+  min-width: 1.3rem;
+  padding: 0.1rem 0;
+  border: 1px solid;
+  border-radius: 4px;
+  background: none;
+  color: inherit;
+  font-size: 0.8rem;
+  text-align: center;
+}

@@ -1,0 +1,43 @@
+.title {
+  display: flex;
+  flex-direction: column;
+  justify-content: safe center;
+  gap: 1rem;
+  padding: 2rem 2.25rem;
+  overflow-y: auto;
+}
+
+h1 {
+  margin: 0 0 0.25rem;
+  font-size: 2.9rem;
+  font-style: italic;
+  font-weight: 800;
+  line-height: 1;
+  text-transform: uppercase;
+}
+
+h1 span { display: block; color: var(--gold) }
+
+p { margin: 0; color: var(--dim); font-size: 1.05rem; line-height: 1.5 }
+p strong { color: var(--chalk) }
+
+nav { display: grid; gap: 0.6rem; margin-top: 0.75rem }
+
+.meet {
+  display: flex;
+  align-items: center;
+  gap: 0.5rem;
+  padding: 0.8rem 0.8rem 0.8rem 1rem;
+  border: 1px solid var(--panel-edge);
+  border-radius: var(--radius);
+  background: var(--panel);
+  text-align: start;
+  cursor: pointer;
+}
+
+.meet:hover { border-color: var(--gold) }
+.meet > span:first-child { display: grid; flex: 1 }
+.meet strong { font-size: 1.1rem }
+.meet small { color: var(--dim); font-size: 0.8rem }
+.meet.is-first { background: var(--gold); color: var(--night) }
+.meet.is-first small { color: inherit }

@@ -1,0 +1,53 @@
+// The clock, and how the meet stands against its timetable.
+import icons { Icon }
+import ../game
+import ../rules/events { Event }
+import ../rules/programme { starts, time_of_day }
+import ../rules/warm_up { Tick, second }
+
+pub view TopBar() {
+  live programme = game.meet.programme
+  live to_come = game.meet.attempts_to_come()
+
+  <header>
+    <h1>{@programme.title}</h1>
+    <TimeOfDay/>
+    <Timetable/>
+    <p class="to-come">{@to_come.with_noun("attempt", "attempts")} " to go"</p>
+    <button class="ghost icon" aria-label="Pause" on.click={game.pause()}>
+      <Icon name={icons.pause}/>
+    </button>
+  </header>
+}
+
+view TimeOfDay() {
+  live minutes_over = game.meet.now() / second - game.meet.programme.closes / second
+
+  <p class="clock" class.is-late={@minutes_over > 0}>
+    <strong>{time_of_day(game.meet.now())}</strong>
+    <small>
+      if @minutes_over > 0 { "{@minutes_over} min over" } else { "{-@minutes_over} min left" }
+    </small>
+  </p>
+}
+
+fn percent_of_the_day(time: Tick) -> F64 {
+  min(100.0, 100.0 * F64(time) / F64(game.meet.programme.closes)).round_to(1)
+}
+
+view Timetable() {
+  live programme = game.meet.programme
+
+  <ol
+    class="timetable"
+    aria-label="Timetable"
+    style.background-size="{percent_of_the_day(game.meet.now())}% 100%"
+  >
+    for start in starts(@programme) key start.race {
+      <li style.left="{percent_of_the_day(start.time)}%">
+        "{Event.race(start.race).title()} " <time>{time_of_day(start.time)}</time>
+      </li>
+    }
+    <li class="close" style.left="100%">"Close " <time>{time_of_day(@programme.closes)}</time></li>
+  </ol>
+}
