@@ -2,11 +2,14 @@
 import ../game
 import ../rules/events { Event, station_of }
 import ../words/prompts
+import ./lanes { LanePaints }
+import ./roster { Roster }
 
 pub view Cards() {
   live events = game.meet.events_in_view()
 
   <div class="cards">
+    <LanePaints/>
     for i, event in @events key i { <Card subject={event} number={i + 1}/> }
   </div>
 }
@@ -34,5 +37,6 @@ view Card(subject: Event, number: Int) {
       <strong>{@prompt.label}</strong>
       <small>{@prompt.note}</small>
     </button>
+    <Roster subject={subject}/>
   </section>
 }

@@ -1,0 +1,48 @@
+ul { display: grid; gap: 2px; margin: 0; padding: 0; list-style: none }
+
+li {
+  display: grid;
+  grid-template-columns: 4.7rem minmax(0, 1fr);
+  align-items: center;
+  margin: 0;
+}
+
+.outlook small { color: var(--dim); font-size: 0.65rem; line-height: 1.2 }
+
+.entrant { height: 1.75rem; color: var(--dim) }
+.entrant.is-due { color: var(--chalk) }
+.who { display: grid; line-height: 1.1 }
+.name { display: flex; align-items: center; gap: 0.2rem; font-size: 0.85rem; font-weight: 600 }
+.sparkle { width: 0.85rem; height: 0.85rem; color: var(--gold); fill: var(--gold) }
+
+.progress { display: flex; align-items: center; gap: 0.3rem; height: 0.7rem; color: var(--dim); font-size: 0.68rem }
+.dots { display: flex; gap: 2px }
+i { width: 6px; height: 6px; border: 1px solid var(--dim); border-radius: 50% }
+i.is-taken { background: var(--dim) }
+i.at-peak { border-color: var(--gold); background: var(--gold) }
+
+.outlook-of { position: relative }
+.entrant:not(.is-due) :global(.lane), .is-away :global(.lane) { opacity: 0.4 }
+
+.errand {
+  position: absolute;
+  top: -2px;
+  bottom: -2px;
+  min-height: 0;
+  padding: 0;
+  border: 1px solid var(--dim);
+  border-radius: 6px;
+  background: var(--panel);
+  color: var(--chalk);
+  font-size: 0.72rem;
+  font-weight: 600;
+  text-align: center;
+  cursor: pointer;
+}
+
+.errand:hover { background: var(--chalk); color: var(--night) }
+.errand.warm { right: 0; width: 3.7rem }
+.errand.fetch { right: 3.85rem; width: 2.7rem }
+
+.standing { font-size: 0.75rem }
+.has-withdrawn { color: var(--alarm) }

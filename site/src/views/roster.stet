@@ -1,0 +1,112 @@
+// The athletes on a station's card, each with their warm-up.
+import icons { Icon }
+import ../game
+import ../rules/events { Event }
+import ../words/ordinals { ordinal }
+import ./lanes { GroundLane, GunLane, WarmUpLane }
+
+pub view Roster(subject: Event) {
+  live size = game.meet.cards[subject].entries.size
+
+  <ul>
+    <li class="outlook" aria-hidden="true">
+      match subject {
+        :field(field) => {
+          <small>"Ground in use"</small>
+          <GroundLane field={field}/>
+        }
+        :race(_) => {
+          <small>"The gun"</small>
+          <GunLane/>
+        }
+      }
+    </li>
+    for line in 0..@size { <Entrant subject={subject} line={line}/> }
+  </ul>
+}
+
+view Entrant(subject: Event, line: Int) {
+  live athlete = game.meet.athlete_on(subject, line)
+  live is_owed = game.meet.cards[subject].is_owed(line)
+  live is_due = game.meet.cards[subject].is_due(line)
+  live has_big_one = game.meet.cards[subject].is_best_effort_next(line)
+
+  <li class="entrant" class.is-due={@is_due}>
+    <div class="who">
+      <span class="name">
+        {@athlete.surname}
+        if @has_big_one {
+          <Icon name={icons.sparkle} class="sparkle" aria-label="has a big one coming"/>
+        }
+      </span>
+      <Progress subject={subject} line={line}/>
+    </div>
+    if @is_owed {
+      <div class="outlook-of" class.is-away={@athlete.venue != subject}>
+        <WarmUpLane warm_up={@athlete.warm_up} shows_gun={subject is :race(_)}/>
+        <Errands subject={subject} line={line} surname={@athlete.surname}/>
+      </div>
+    } else {
+      <Standing subject={subject} line={line}/>
+    }
+  </li>
+}
+
+// A dot for each allotted attempt, and the best mark so far.
+view Progress(subject: Event, line: Int) {
+  live attempts = game.meet.cards[subject].entries[line].attempts
+  live allotted = game.meet.cards[subject].allotted
+  live best = game.meet.cards[subject].best_mark(line)
+
+  <span class="progress">
+    <span class="dots" role="img" aria-label="{@attempts.size} of {@allotted} taken">
+      for round in 0..@allotted {
+        <i
+          class.is-taken={round < @attempts.size}
+          class.at-peak={@attempts.get(round)?.timing == :peak}
+        ></i>
+      }
+    </span>
+    if @best is some(mark) { <span class="best">{subject.figures(mark)}</span> }
+  </span>
+}
+
+view Errands(subject: Event, line: Int, surname: Str) {
+  live can_rewarm = game.meet.can_rewarm(subject, line)
+  live can_fetch = game.meet.can_fetch(subject, line)
+
+  // Each button keeps its own place, so that a second click can't land on the other.
+  <button
+    class="plain errand warm"
+    hidden={not @can_rewarm}
+    aria-label="Warm up {surname} for the {subject.noun()}"
+    on.click={game.give(:rewarm(subject, line))}
+  >
+    "Warm up"
+  </button>
+  <button
+    class="plain errand fetch"
+    hidden={not @can_fetch}
+    aria-label="Fetch {surname} for the {subject.noun()}"
+    on.click={game.give(:fetch(subject, line))}
+  >
+    "Fetch"
+  </button>
+}
+
+view Standing(subject: Event, line: Int) {
+  live entry = game.meet.cards[subject].entries[line]
+  live place = game.meet.cards[subject].places()[line]
+
+  <span class="standing" class.has-withdrawn={@entry.has_withdrawn}>
+    if @entry.has_withdrawn {
+      "Withdrew"
+    } else if @entry.attempts.any(attempt => not attempt.is_official) {
+      "Result to come"
+    } else if @place is some(place) {
+      "Done, in {ordinal(place)} place"
+    } else {
+      "No mark"
+    }
+  </span>
+}

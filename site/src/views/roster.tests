@@ -1,0 +1,62 @@
+// In draw 3 of Club Night, Moreau's first throw is the big one, at 65.28 m, and her peak is from
+// tick 30 to 123. Chen starts at the javelin, and is in the high jump too.
+import test_tabs { BrowserTab, css, wait }
+import ../helpers { call, start, text_of }
+
+with test_tabs
+
+fn first_row(selector: Str) -> Text { ".station.at-hammer .entrant:nth-child(2) {selector}" }
+
+fn span_of(tab: BrowserTab, selector: Str) -> (Text?, Text?) {
+  (tab.attribute(css(selector), "x"), tab.attribute(css(selector), "width"))
+}
+
+test "a row shows the peak, the sparkle, and then the attempt that was taken" {
+  tab = start("Club Night")
+  expect text_of(tab, ".at-hammer .name") == "Moreau | Holm | Ortiz"
+  expect span_of(tab, first_row(".peak")) == ("30", "93")
+  expect tab.count(css(first_row(".sparkle"))) == 1 and tab.count(css(".at-javelin .sparkle")) == 0
+  wait(4s)
+  tab.press("1")
+  wait(4s)
+  expect tab.count(css(first_row(".sparkle"))) == 0 and tab.count(css(first_row(".best"))) == 0
+  expect tab.attribute(css(first_row(".dots")), "aria-label") == "1 of 2 taken"
+  tab.press("1")
+  wait(3s)
+  expect text_of(tab, first_row(".best")) == "65.28" and tab.count(css(first_row(".at-peak"))) == 1
+}
+
+test "the lanes slide with the clock" {
+  tab = start("Club Night")
+  wait(5100ms)
+  expect tab.attribute(css(first_row(".lane g")), "transform") == "translate(-51.0 0)"
+}
+
+test "a throw shows in the outlook of the events that share its ground" {
+  tab = start("Club Night")
+  tab.press("1")
+  expect tab.count(css(".at-javelin .taken")) == 1 and tab.count(css(".at-high_jump .taken")) == 0
+  expect span_of(tab, ".at-javelin .taken").0 == "0"
+}
+
+test "an athlete is fetched from one event for the other, and can be fetched back" {
+  tab = start("Club Night")
+  expect not tab.is_visible("Fetch Chen for the javelin")
+  tab.click("Fetch Chen for the high jump")
+  expect not tab.is_visible("Fetch Chen for the high jump")
+  expect call(tab, "hammer") == "Moreau is held | Chen is due through"
+  expect call(tab, "javelin").starts_with("Banda is held")
+  wait(7s)
+  expect call(tab, "high_jump").starts_with("Wave in Chen")
+  expect tab.is_visible("Fetch Chen for the javelin")
+}
+
+test "warming up is offered once a peak has passed, and brings another in six seconds" {
+  tab = start("Club Night")
+  wait(12s)
+  expect not tab.is_visible("Warm up Moreau for the hammer")
+  wait(1s)
+  tab.click("Warm up Moreau for the hammer")
+  expect not tab.is_visible("Warm up Moreau for the hammer")
+  expect span_of(tab, first_row(".peak")) == ("190", "93")
+}
