@@ -124,6 +124,23 @@ pub fn Scorecard.best_mark(self, line: Int) -> Mark? {
   if @event is :race(_) { marks.min() } else { marks.max() }
 }
 
+pub fn Scorecard.is_personal_best(self, line: Int, mark: Mark) -> Bool {
+  @event.merit(mark) > @event.merit(@entries[line].personal_best)
+}
+
+pub fn Scorecard.has_personal_best(self, line: Int) -> Bool {
+  @best_mark(line) is some(mark) and @is_personal_best(line, mark)
+}
+
+pub fn Scorecard.personal_bests(self) -> Int {
+  var count = 0
+  for line in 0..@entries.size {
+    if @has_personal_best(line) { count += 1 }
+  }
+
+  count
+}
+
 // The place of each line.
 pub fn Scorecard.places(self) -> List<Int?> {
   places_by(@event, @entries.map(entry => entry.attempts.map(attempt => attempt.valid_mark())))

@@ -1,8 +1,14 @@
 .arena {
   position: relative;
-  min-height: 0;
+  container-type: size;
   overflow: hidden;
   user-select: none;
+}
+
+.stadium { position: absolute; inset: 0 }
+
+@container (min-aspect-ratio: 2.2) {
+  .stadium.beside-screen { right: 15.75rem }
 }
 
 svg {
@@ -13,3 +19,6 @@ svg {
   overflow: visible;
   will-change: transform;
 }
+
+/* Someone who walks over a sign mustn't take a click that's meant for it. */
+.passing { pointer-events: none }

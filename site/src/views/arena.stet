@@ -1,18 +1,28 @@
 // The stadium, with all that's happening in it.
+import ../game
+import ./announcer { Announcer }
 import ./attempts { Attempts, DangerAreas, WaysAhead }
 import ./people { People }
 import ./scenery { Scenery }
+import ./signs { Headlines, Signs }
 import ./svg
 
-// The scenery is a drawing of its own, so that the browser needn't paint it again for each frame.
 pub view Arena() {
+  live is_players = game.phase != :title
+
   <div class="arena">
-    <Scenery/>
-    <svg viewBox={svg.stadium_view_box} role="img" aria-label="The stadium, seen from above">
-      <DangerAreas/>
-      <WaysAhead/>
-      <g><People/></g>
-      <Attempts/>
-    </svg>
+    // The scenery is a drawing of its own, so that the browser needn't paint it for each frame.
+    <div class="stadium" class.beside-screen={@is_players}>
+      <Scenery/>
+      <svg viewBox={svg.stadium_view_box} role="img" aria-label="The stadium, seen from above">
+        <DangerAreas/>
+        <WaysAhead/>
+        if @is_players { <Signs/> }
+        <g class="passing"><People/></g>
+        <g class="passing"><Attempts/></g>
+        <Headlines/>
+      </svg>
+    </div>
+    if @is_players { <Announcer/> }
   </div>
 }

@@ -25,7 +25,12 @@ pub view LanePaints() {
 
 // The children are drawn with a tick for each unit of x.
 view Lane(children: view(), ...svg) {
-  <svg viewBox="{-shown_past} 0 {shown_past + shown_future} 10" preserveAspectRatio="none" aria-hidden="true" ...>
+  <svg
+    viewBox="{-shown_past} 0 {shown_past + shown_future} 10"
+    preserveAspectRatio="none"
+    aria-hidden="true"
+    ...
+  >
     <g transform="translate({(-game.time).to_fixed(1)} 0)">children()</g>
     <path class="present outline" d="M 0 0 V 10"/>
     <path class="present" d="M 0 0 V 10"/>
@@ -37,7 +42,12 @@ pub view WarmUpLane(warm_up: WarmUp, shows_gun: Bool) {
 
   <Lane class="lane">
     <rect fill="url(#building)" x={warm_up.peak_from - build_up} width={build_up} height="10"/>
-    <rect class="peak" x={warm_up.peak_from} width={warm_up.peak_until - warm_up.peak_from} height="10"/>
+    <rect
+      class="peak"
+      x={warm_up.peak_from}
+      width={warm_up.peak_until - warm_up.peak_from}
+      height="10"
+    />
     <rect fill="url(#fading)" x={warm_up.peak_until} width={cooling_time} height="10"/>
     <rect class="cold" x={@cold_from} width="100000" height="10"/>
     if shows_gun { <Gun/> }
@@ -58,11 +68,13 @@ pub view GunLane() {
   <Lane class="lane thin"><Gun/></Lane>
 }
 
-// Marks when the gun will go, as things stand. While a race is held, that's if it were released now.
+// Marks when the gun will go, as things stand. While a race is held, that's if it were released
+// now.
 view Gun() {
   live gun: Tick? = match game.meet.track {
     :on_marks(gun) | :running(gun, _) => gun
-    :waiting | :held => game.meet.current_start().map(start => max(start.time, game.meet.now() + countdown))
+    :waiting | :held =>
+      game.meet.current_start().map(start => max(start.time, game.meet.now() + countdown))
   }
 
   if @gun is some(gun) { <rect class="gun" x={gun - 2} width="4" height="10"/> }

@@ -1,0 +1,41 @@
+aside {
+  position: absolute;
+  inset: 0.5rem 0.5rem 0.25rem auto;
+  width: 15rem;
+  padding: 0.6rem 0.75rem;
+  overflow: hidden;
+  border: 1px solid var(--panel-edge);
+  border-radius: var(--radius);
+  background: #0a1020;
+}
+
+aside::after {
+  content: "";
+  position: absolute;
+  inset: auto 0 0;
+  height: 3rem;
+  background: linear-gradient(transparent, #0a1020);
+}
+
+/* Where there's no room for it, the marks on the field do its job, and it's only read aloud. */
+@container (max-aspect-ratio: 2.2) {
+  aside { clip-path: inset(50%) }
+}
+
+h2 { margin: 0; color: var(--dim); font-size: 0.7rem; letter-spacing: 0.12em; text-transform: uppercase }
+ol { margin: 0; padding: 0; list-style: none }
+li { margin: 0.5rem 0 0; animation: arrive 0.35s ease-out }
+small { color: var(--event); font-size: 0.7rem; font-weight: 700 }
+time { color: var(--dim); font-weight: 400 }
+p { margin: 0; font-size: 0.82rem; line-height: 1.3 }
+.welcome { margin-top: 0.5rem; color: var(--dim) }
+.triumph-tone p { color: var(--gold); font-weight: 600 }
+.poor-tone p { color: var(--dim) }
+
+@keyframes arrive {
+  from { opacity: 0; translate: 0 -0.5rem }
+}
+
+@media (prefers-reduced-motion) {
+  li { animation: none }
+}

@@ -1,0 +1,69 @@
+// What the announcer says about each piece of news.
+import ../rules/events { Event }
+import ../rules/meet { Happening, Meet }
+import ../rules/warm_up { Timing }
+import ./prompts { outcome }
+
+pub type Tone = triumph | plain | poor
+
+// The headline is short enough to float over the field.
+pub data Remark { event: Event, tone: Tone, headline: Text, sentence: Text }
+
+pub fn remark(meet: Meet, happening: Happening) -> Remark {
+  match happening {
+    :attempt(event, line, round) => on_attempt(meet, event, line, round)
+    :withdrawal(event, line) => {
+      sentence = "{meet.athlete_on(event, line).name()} has gone cold, and withdraws."
+      Remark { event, tone: :poor, headline: "Withdrawn", sentence }
+    }
+    :gun(race) => Remark {
+      event: :race(race),
+      tone: :plain,
+      headline: "They're off!",
+      sentence: "They're off!",
+    }
+    :finish(event) => on_finish(meet, event)
+  }
+}
+
+fn on_attempt(meet: Meet, event: Event, line: Int, round: Int) -> Remark {
+  name = meet.athlete_on(event, line).name()
+  attempt = meet.cards[event].entries[line].attempts[round]
+  mark = attempt.mark else return Remark {
+    event,
+    tone: :poor,
+    headline: "Foul",
+    sentence: "{name} fouls{excuse(attempt.timing)}.",
+  }
+
+  headline = event.with_unit(mark)
+  if meet.cards[event].is_personal_best(line, mark) {
+    return Remark {
+      event,
+      tone: :triumph,
+      headline: "{headline} PB!",
+      sentence: "{name}, {headline}. A personal best!",
+    }
+  }
+
+  tone: Tone = if attempt.timing == :peak { :plain } else { :poor }
+  Remark { event, tone, headline, sentence: "{name}, {headline}{excuse(attempt.timing)}." }
+}
+
+table excuse(timing: Timing) -> Str {
+  :early   => ", rushed"
+  :peak    => ""
+  :cooling => ", past the peak"
+  :cold    => ", stone cold"
+}
+
+// A race's times are all announced together, so its personal bests are counted here.
+fn on_finish(meet: Meet, event: Event) -> Remark {
+  bests = meet.cards[event].personal_bests()
+  if event is :field(_) or bests == 0 {
+    return Remark { event, tone: :plain, headline: "Finished", sentence: "{outcome(meet, event)}." }
+  }
+
+  sentence = "{outcome(meet, event)}. {bests.with_noun("personal best", "personal bests")}!"
+  Remark { event, tone: :triumph, headline: bests.with_noun("PB!", "PBs!"), sentence }
+}
