@@ -63,6 +63,9 @@ pub fn Meet.new(programme: Programme, seed: Int) -> Meet {
 
 pub fn Meet.now(self) -> Tick { @ground.now }
 
+// How far the stadium's clock is past closing time. It's negative until then.
+pub fn Meet.minutes_late(self) -> Int { @now() / second - @programme.closes / second }
+
 // What's on at each station: the field events, and the race that's next or else was last.
 pub fn Meet.events_in_view(self) -> List<Event> {
   start = @current_start() else starts(@programme).last() else panic("every meet has a race")

@@ -3,7 +3,7 @@ import icons { Icon }
 import ../game
 import ../rules/events { Event }
 import ../rules/programme { starts, time_of_day }
-import ../rules/warm_up { Tick, second }
+import ../rules/warm_up { Tick }
 
 pub view TopBar() {
   live programme = game.meet.programme
@@ -21,7 +21,7 @@ pub view TopBar() {
 }
 
 view TimeOfDay() {
-  live minutes_over = game.meet.now() / second - game.meet.programme.closes / second
+  live minutes_over = game.meet.minutes_late()
 
   <p class="clock" class.is-late={@minutes_over > 0}>
     <strong>{time_of_day(game.meet.now())}</strong>

@@ -1,0 +1,94 @@
+// What goes on the results sheet: the standings, and what the marshal's timing had to do with them.
+import ./events { Event, Mark }
+import ./meet { Meet }
+import ./scorecard { Attempt, Scorecard }
+import ./warm_up { Timing }
+
+// What became of the best effort that an athlete had in them.
+pub type Fate = made | mistimed(Timing) | never_taken
+
+pub data Result {
+  name: Text,
+  place: Int?,
+  attempts: List<Attempt>,
+  best: Mark?,
+  has_withdrawn: Bool,
+  previous_best: Mark,
+  best_effort: Mark,
+  best_round: Int,
+  fate: Fate,
+}
+
+// An event's results from first place down, with those who have no mark at the end.
+pub fn standings(meet: Meet, event: Event) -> List<Result> {
+  claim every i in 1..result.size {
+    if result[i].place is some(place) { result[i - 1].place is some(above) and above <= place }
+  }
+
+  card = meet.cards[event]
+  var results = List<Result>()
+  for line, place in card.places() {
+    entry = card.entries[line]
+    results.push(Result {
+      name: meet.athletes[entry.athlete].name(),
+      place,
+      attempts: entry.attempts,
+      best: card.best_mark(line),
+      has_withdrawn: entry.has_withdrawn,
+      previous_best: entry.personal_best,
+      best_effort: entry.efforts[entry.best_round].potential else panic("a best effort is no foul"),
+      best_round: entry.best_round,
+      fate: fate_of(card, line),
+    })
+  }
+
+  results.sort_by(row => (row.place is none, row.place else 0))
+  results
+}
+
+fn fate_of(card: Scorecard, line: Int) -> Fate {
+  entry = card.entries[line]
+  attempt = entry.attempts.get(entry.best_round) else return :never_taken
+  if card.has_personal_best(line) { :made } else { :mistimed(attempt.timing) }
+}
+
+// Whoever would have won with every attempt at a peak, but didn't.
+pub fn denied_winners(meet: Meet, event: Event) -> List<Text> {
+  places = meet.cards[event].places()
+  var names = List<Text>()
+  for line, ideal in meet.cards[event].ideal_places() {
+    if ideal == 1 and places[line] != 1 { names.push(meet.athlete_on(event, line).name()) }
+  }
+
+  names
+}
+
+// `minutes_late` is negative if the meet ended early.
+pub data Review { entries: Int, best_efforts: Int, withdrawals: Int, minutes_late: Int }
+
+pub fn review(meet: Meet) -> Review {
+  cards = meet.cards.values()
+  Review {
+    entries: cards.sum(card => Int(card.entries.size)),
+    best_efforts: cards.sum(card => card.personal_bests()),
+    withdrawals: cards.sum(card => card.entries.count(entry => entry.has_withdrawn)),
+    minutes_late: meet.minutes_late(),
+  }
+}
+
+// Each goal that's met earns a star.
+pub type Goal = nobody_lost | on_schedule | best_efforts
+
+pub fn Review.best_efforts_wanted(self) -> Int { (@entries * 3).ceil_div(4) }
+
+pub fn Review.meets(self, goal: Goal) -> Bool {
+  match goal {
+    :nobody_lost => @withdrawals == 0
+
+    // Otherwise the quickest way to finish would be to let everyone go home.
+    :on_schedule => @withdrawals == 0 and @minutes_late <= 0
+    :best_efforts => @best_efforts >= @best_efforts_wanted()
+  }
+}
+
+pub fn Review.stars(self) -> Int { Goal.all.count(goal => @meets(goal)) }
