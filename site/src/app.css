@@ -9,3 +9,9 @@ main {
 main.in-title {
   grid-template: minmax(0, 1fr) / 27rem minmax(0, 1fr);
 }
+
+main.in-finished {
+  display: block;
+  height: auto;
+  min-height: 100dvh;
+}

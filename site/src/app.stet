@@ -4,6 +4,7 @@ import ./game
 import ./views/arena { Arena }
 import ./views/briefing { Briefing }
 import ./views/cards { Cards }
+import ./views/results { Results }
 import ./views/title { Title }
 import ./views/top_bar { TopBar }
 
@@ -43,6 +44,8 @@ view Page() {
     if game.phase == :title {
       <Title/>
       <Arena/>
+    } else if game.phase == :finished {
+      <Results/>
     } else {
       <TopBar/>
       <Arena/>

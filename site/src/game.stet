@@ -38,6 +38,8 @@ pub fn choose(programme: Programme) {
   prepare(programme, router.query("draw")?.to_int() else random_seed())
 }
 
+pub fn run_again() { prepare(@meet.programme, @meet.seed) }
+
 fn prepare(programme: Programme, seed: Int) {
   @meet = Meet(programme, seed)
   @between_ticks = 0.0

@@ -1,5 +1,5 @@
 // What the page's tests share.
-import test_tabs { BrowserTab, css, open_tab }
+import test_tabs { BrowserTab, css, open_tab, wait }
 
 // Opens the page, and starts a meet with the athletes of draw 3.
 pub fn start(meet: Str) -> BrowserTab {
@@ -15,4 +15,18 @@ pub fn text_of(tab: BrowserTab, selector: Str) -> Text { tab.texts(css(selector)
 // The words on a station's button.
 pub fn call(tab: BrowserTab, station: Str) -> Text {
   text_of(tab, ".at-{station} .call strong, .at-{station} .call small")
+}
+
+// Plays to the end as a simple marshal would, by pressing whatever is lit up. Gold comes first.
+pub fn finish(tab: BrowserTab) {
+  for _ in 0..300 {
+    if tab.count(css(".results")) > 0 { return }
+    for mood in ["go", "cooling", "measure", "fetch"] {
+      for key in tab.texts(css(".call.is-{mood} kbd")) { tab.press(key) }
+    }
+
+    wait(1s)
+  }
+
+  panic("the meet didn't end")
 }

@@ -52,6 +52,12 @@ fn fate_of(card: Scorecard, line: Int) -> Fate {
   if card.has_personal_best(line) { :made } else { :mistimed(attempt.timing) }
 }
 
+pub fn best_efforts_made(meet: Meet) -> List<(Event, Result)> {
+  meet.cards.keys().flat_map(event => {
+    standings(meet, event).filter(row => row.fate == :made).map(row => (event, row))
+  })
+}
+
 // Whoever would have won with every attempt at a peak, but didn't.
 pub fn denied_winners(meet: Meet, event: Event) -> List<Text> {
   places = meet.cards[event].places()

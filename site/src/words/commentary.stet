@@ -3,6 +3,7 @@ import ../rules/events { Event }
 import ../rules/meet { Happening, Meet }
 import ../rules/warm_up { Timing }
 import ./prompts { outcome }
+import ./verdicts
 
 pub type Tone = triumph | plain | poor
 
@@ -50,11 +51,8 @@ fn on_attempt(meet: Meet, event: Event, line: Int, round: Int) -> Remark {
   Remark { event, tone, headline, sentence: "{name}, {headline}{excuse(attempt.timing)}." }
 }
 
-table excuse(timing: Timing) -> Str {
-  :early   => ", rushed"
-  :peak    => ""
-  :cooling => ", past the peak"
-  :cold    => ", stone cold"
+fn excuse(timing: Timing) -> Text {
+  if timing == :peak { "" } else { ", {verdicts.state(timing)}" }
 }
 
 // A race's times are all announced together, so its personal bests are counted here.

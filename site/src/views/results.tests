@@ -1,0 +1,68 @@
+// The marks here are worked out from what the athletes of draw 3 have in them.
+import test_tabs { BrowserTab, css, wait }
+import ../helpers { finish, start, text_of }
+
+with test_tabs
+
+fn rows_of(tab: BrowserTab, event: Str) -> List<Text> {
+  rows = "section[aria-label='{event}'] tbody tr"
+  List.filled_by(tab.count(css(rows)), i => text_of(tab, "{rows}:nth-of-type({i + 1}) td"))
+}
+
+test "a whole meet ends in a results sheet, and can be run again" {
+  set_time_limit(240s)
+  tab = start("Club Night")
+
+  // This rushes Moreau's best effort.
+  tab.press("1")
+  finish(tab)
+
+  expect text_of(tab, "h1") == "A day to remember"
+  expect text_of(tab, ".goals li > span:last-child")
+    == "Everyone had every attempt | Ended at 15:26, 4 min early | 10 of a possible 13"
+  expect tab.count(css(".thanks li")) == 10 and tab.count(css(".goals .is-earned")) == 3
+  expect text_of(tab, ".thanks li:first-child") == "Nia Holm hammer, 64.95 m"
+
+  expect rows_of(tab, "Hammer") == [
+    "1 | Nia Holm | 64.95 | 62.02 | 64.95 | Personal best in round 1, beating 64.06 m",
+    "2 | Luz Ortiz | 64.69 | 61.52 | 64.69 | Personal best in round 1, beating 63.68 m",
+    "3 | Vera Moreau | 62.92 early | 61.70 late | 62.92 | Could have had 65.28 m in round 1, but was rushed",
+  ]
+  expect rows_of(tab, "Javelin")[2].starts_with("3 | Zoe Park | X | 56.76 | 56.76 |")
+
+  // All three clear 1.87 m. The next best mark puts Berg last, and can't separate the others.
+  expect rows_of(tab, "High jump").map(row => row.cut_text(" | Personal").0) == [
+    "1 | Amara Castro | 1.81 | 1.87 | 1.87",
+    "1 | Thea Chen | 1.87 | 1.81 | 1.87",
+    "3 | Bea Berg | 1.87 | 1.79 | 1.87",
+  ]
+  expect rows_of(tab, "400 m")[0] == "1 | Esme Tam | 51.83 | Personal best, beating 52.40 s"
+  expect rows_of(tab, "400 m")[3]
+    == "4 | Greta Novak | 52.55 early | Could have had 51.41 s, but was rushed"
+  expect text_of(tab, ".event header p")
+    == "With perfect timing, Vera Moreau would have won. | With perfect timing, Greta Novak would have won."
+
+  tab.click("Same athletes again")
+  expect text_of(tab, ".at-hammer .name") == "Moreau | Holm | Ortiz"
+  expect text_of(tab, ".clock strong, .to-come") == "14:00 | 22 attempts to go"
+  expect tab.count(css("aside li")) == 0
+}
+
+test "a marshal who does nothing but hold the race loses everyone, and is told so" {
+  set_time_limit(240s)
+  tab = start("Club Night")
+  tab.press("4")
+  wait(60s)
+  expect text_of(tab, ".at-hammer .standing") == "Withdrew"
+  expect tab.is_visible("Vera Moreau has gone cold, and withdraws.")
+  wait(35s)
+
+  expect text_of(tab, "h1") == "One to forget" and tab.count(css(".is-earned")) == 0
+  expect text_of(tab, ".goals li:first-child > span:last-child") == "13 withdrawals"
+  expect text_of(tab, ".thanks p").starts_with("Everyone had a personal best in them")
+  expect rows_of(tab, "Hammer")[0]
+    == "– | Vera Moreau withdrew | – | – | No mark | Withdrew with 65.28 m still to come"
+
+  tab.click("On to the County Championships")
+  expect tab.is_visible("County Championships: finish by 16:20")
+}
