@@ -48,8 +48,14 @@ fn is_worth_fetching(meet: Meet, event: Event, line: Int) -> Bool {
 
 fn is_worth_rewarming(meet: Meet, event: Event, line: Int) -> Bool {
   if not meet.can_rewarm(event, line) { return false }
-  if event is :race(_) { return meet.is_present(event, line) }
   warmth = meet.athlete_on(event, line).warm_up.warmth(meet.now())
+
+  // Once a race is overdue, chasing every runner's peak could put it off for ever.
+  if event is :race(_) {
+    is_overdue = meet.current_start() is some(start) and meet.now() > start.time
+    return meet.is_present(event, line) and (warmth < 60 or not is_overdue)
+  }
+
   meet.cards[event].is_best_effort_next(line) or warmth < 60
 }
 
@@ -73,7 +79,7 @@ fn race_advice(meet: Meet) -> Order? {
 }
 
 // Moves the meet on by a tick. The assistant gives no more orders than a person comfortably could.
-pub fn play_tick(edit meet: Meet) {
-  if meet.now() % 7 == 0 and advice(meet) is some(order) { _ = meet.give(order) }
+pub fn play_tick(edit meet: Meet, ticks_between_orders: Int = 7) {
+  if meet.now() % ticks_between_orders == 0 and advice(meet) is some(order) { _ = meet.give(order) }
   meet.tick()
 }

@@ -17,6 +17,12 @@ test "every timetable can be kept, with nobody lost and most best efforts made" 
   expect made * 5 >= entries.size * 4
 }
 
+test "a slow marshal doesn't hold a race for ever, waiting for all its runners to peak" {
+  var meet = Meet(:club_night, 0)
+  while not meet.is_over() and meet.now() < 2000 { play_tick(edit meet, ticks_between_orders: 22) }
+  expect meet.is_over()
+}
+
 fn any_order(meet: Meet, edit rng: random.Rng) -> Order {
   field = Field.all[rng.below(Field.all.size)]
   event = meet.cards.keys()[rng.below(meet.cards.size)]
