@@ -96,3 +96,18 @@ test "a race that's held doesn't start until it's released" {
   wait(3s)
   expect call(tab, "track").starts_with("The 400 m is on")
 }
+
+test "a meet can be played aloud, and muting it is remembered" {
+  tab = open_tab("/")
+  tab.set_frame_rate(4)
+  tab.click("Club Night")
+  tab.click("Start the meet")
+  tab.press("1")
+  tab.press("2")
+  expect text_of(tab, ".to-come") == "21 attempts to go"
+  expect tab.attribute("Mute", "aria-pressed") == "false"
+  tab.click("Mute")
+  tab.reload()
+  tab.click("Club Night")
+  expect tab.attribute(css("[aria-label=Mute]"), "aria-pressed") == "true"
+}

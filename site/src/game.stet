@@ -2,8 +2,12 @@
 import router
 import ./rules/assistant
 import ./rules/events { Event }
-import ./rules/meet { Meet, Order }
+import ./rules/meet { Happening, Meet, Order }
 import ./rules/programme { Programme }
+import ./rules/report
+import ./saved
+import ./sound { Cue }
+import ./words/commentary
 import ./words/prompts
 
 // Behind the title, the assistant runs a meet. A briefing comes before the player's own.
@@ -57,12 +61,13 @@ pub fn pause() {
 pub fn set_pace(pace: Pace) { @pace = pace }
 
 pub fn give(order: Order) {
-  if @phase == :playing { _ = @meet.give(order) }
+  if @phase != :playing or not @meet.give(order) { return }
+  sound.play(if order is :wave_in(_) { :whistle } else { :blip })
 }
 
 // Does whatever the event's button says.
 pub fn press(event: Event) {
-  if prompts.prompt(@meet, event).order is some(order) { give(order) }
+  if prompts.prompt(@meet, event).order is some(order) { give(order) } else { sound.play(:refusal) }
 }
 
 task keep_time {
@@ -78,6 +83,8 @@ task keep_time {
     last_frame = now
   }
 
+  saved.record_stars(@meet.programme, report.review(@meet).stars())
+
   // This leaves time to see the last mark.
   await sleep(1500ms)
   @phase = :finished
@@ -87,8 +94,25 @@ fn pass(ticks: F64) {
   @between_ticks += ticks
   while @between_ticks >= 1.0 {
     @between_ticks -= 1.0
-    if @phase == :title { assistant.play_tick(edit @meet) } else { @meet.tick() }
+    if @phase == :title { assistant.play_tick(edit @meet) } else { tick_aloud() }
   }
 
   if @phase == :title and @meet.is_over() { show_title() }
+}
+
+fn tick_aloud() {
+  heard = @meet.news.size
+  @meet.tick()
+  for news in @meet.news[heard..] {
+    if cue_for(news.what) is some(cue) { sound.play(cue) }
+  }
+}
+
+fn cue_for(happening: Happening) -> Cue? {
+  if happening is :gun(_) { return :gun }
+  match commentary.remark(@meet, happening).tone {
+    :triumph => :fanfare
+    :poor => :groan
+    :plain => none
+  }
 }

@@ -1,9 +1,12 @@
 // What the page's tests share.
-import test_tabs { BrowserTab, css, open_tab, wait }
+import test_tabs { BrowserTab, css, open_blank_tab, wait }
 
-// Opens the page, and starts a meet with the athletes of draw 3.
+// Opens the page, and starts a meet with the athletes of draw 3. Sound would move the test to
+// Chromium, which is slower, so it's muted.
 pub fn start(meet: Str) -> BrowserTab {
-  tab = open_tab("/?draw=3")
+  tab = open_blank_tab()
+  tab.store(:local, "one-field-every-event", `{"is_muted": true}`)
+  tab.visit("/?draw=3")
   tab.set_frame_rate(4)
   tab.click(meet)
   tab.click("Start the meet")

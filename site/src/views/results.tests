@@ -46,11 +46,16 @@ test "a whole meet ends in a results sheet, and can be run again" {
   expect text_of(tab, ".at-hammer .name") == "Moreau | Holm | Ortiz"
   expect text_of(tab, ".clock strong, .to-come") == "14:00 | 22 attempts to go"
   expect tab.count(css("aside li")) == 0
+
+  tab.reload()
+  expect tab.attribute(css("#stars-club_night"), "aria-label") == "3 of 3 stars"
+  expect text_of(tab, ".is-suggested strong") == "County Championships"
 }
 
 test "a marshal who does nothing but hold the race loses everyone, and is told so" {
   set_time_limit(240s)
   tab = start("Club Night")
+  tab.store(:local, "one-field-every-event", `{"stars": {"club_night": 2}, "is_muted": true}`)
   tab.press("4")
   wait(60s)
   expect text_of(tab, ".at-hammer .standing") == "Withdrew"
@@ -65,4 +70,8 @@ test "a marshal who does nothing but hold the race loses everyone, and is told s
 
   tab.click("On to the County Championships")
   expect tab.is_visible("County Championships: finish by 16:20")
+
+  // A worse run doesn't take away the stars of a better one.
+  tab.click("Back")
+  expect tab.attribute(css("#stars-club_night"), "aria-label") == "2 of 3 stars"
 }

@@ -39,5 +39,6 @@ nav { display: grid; gap: 0.6rem; margin-top: 0.75rem }
 .meet > span:first-child { display: grid; flex: 1 }
 .meet strong { font-size: 1.1rem }
 .meet small { color: var(--dim); font-size: 0.8rem }
-.meet.is-first { background: var(--gold); color: var(--night) }
-.meet.is-first small { color: inherit }
+.stars { display: flex; gap: 2px; font-size: 1.1rem }
+.meet.is-suggested { --star: var(--night); background: var(--gold); color: var(--night) }
+.meet.is-suggested small { color: inherit }

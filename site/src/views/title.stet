@@ -1,7 +1,12 @@
 // The first screen, from which a meet is chosen.
-import icons { Icon }
+import ../saved
+import ./stars { Star }
 import ../game
 import ../rules/programme { Programme, doubles, fields, starts }
+
+// The first meet that hasn't earned a star, or else the hardest.
+live suggested =
+  Programme.all.first_where(it => saved.best_stars(it) == 0) else Programme.grand_final
 
 pub view Title() {
   <section class="title">
@@ -20,12 +25,14 @@ pub view Title() {
 }
 
 view MeetButton(programme: Programme) {
+  live stars = saved.best_stars(programme)
   live events = fields(programme).size + starts(programme).size
   live double_entries = doubles(programme).size.with_noun("double entry", "double entries")
 
   <button
     class="plain meet"
-    class.is-first={programme == :club_night}
+    class.is-suggested={programme == @suggested}
+    aria-describedby="stars-{programme.name}"
     aria-label={programme.title}
     on.click={game.choose(programme)}
   >
@@ -33,6 +40,8 @@ view MeetButton(programme: Programme) {
       <strong>{programme.title}</strong>
       <small>"{@events} events · {programme.attempts} rounds · {@double_entries}"</small>
     </span>
-    <Icon name={icons.chevron_right}/>
+    <span class="stars" id="stars-{programme.name}" role="img" aria-label="{@stars} of 3 stars">
+      for i in 0..3 { <Star is_earned={i < @stars}/> }
+    </span>
   </button>
 }

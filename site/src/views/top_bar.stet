@@ -1,5 +1,6 @@
 // The clock, and how the meet stands against its timetable.
 import icons { Icon }
+import ../saved
 import ../game
 import ../rules/events { Event }
 import ../rules/programme { starts, time_of_day }
@@ -14,6 +15,14 @@ pub view TopBar() {
     <TimeOfDay/>
     <Timetable/>
     <p class="to-come">{@to_come.with_noun("attempt", "attempts")} " to go"</p>
+    <button
+      class="ghost icon"
+      aria-label="Mute"
+      aria-pressed={saved.is_muted}
+      on.click={saved.set_muted(not saved.is_muted)}
+    >
+      <Icon name={if saved.is_muted { icons.volume_x } else { icons.volume_2 }}/>
+    </button>
     <button class="ghost icon" aria-label="Pause" on.click={game.pause()}>
       <Icon name={icons.pause}/>
     </button>
