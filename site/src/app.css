@@ -15,3 +15,16 @@ main.in-finished {
   height: auto;
   min-height: 100dvh;
 }
+
+/* On a narrow screen the cards wrap and scroll, under a stadium that stays in view. */
+@media (max-width: 60rem) {
+  main {
+    grid-template-rows: auto min(54vw, 42dvh) minmax(0, 1fr);
+  }
+
+  main.in-title {
+    grid-template: min(58vw, 42dvh) auto / minmax(0, 1fr);
+    height: auto;
+    min-height: 100dvh;
+  }
+}

@@ -111,3 +111,12 @@ test "a meet can be played aloud, and muting it is remembered" {
   tab.click("Club Night")
   expect tab.attribute(css("[aria-label=Mute]"), "aria-pressed") == "true"
 }
+
+test "the largest meet fits a phone, with every station's button on the screen" {
+  tab = start("Grand Final")
+  tab.resize(390, 844)
+  expect not tab.overflows_horizontally(css("html"))
+    and not tab.overflows_horizontally(css(".cards"))
+  button = tab.bounding_box(css(".at-track .call"))
+  expect button.y + button.height <= 844.0
+}

@@ -27,3 +27,8 @@ strong { color: var(--chalk) }
 
 footer { display: flex; flex-wrap: wrap; gap: 0.5rem; justify-content: end }
 .segmented { margin-inline-end: auto }
+
+@media (max-width: 31rem) {
+  .segmented { flex-basis: 100% }
+  .segmented button { flex: 1 }
+}

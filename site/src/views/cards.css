@@ -8,6 +8,7 @@
 }
 
 .station {
+  container-type: inline-size;
   display: flex;
   flex-direction: column;
   gap: 0.35rem;
@@ -58,4 +59,40 @@ kbd {
   color: inherit;
   font-size: 0.8rem;
   text-align: center;
+}
+
+@media (max-width: 60rem) {
+  .cards {
+    grid-template-columns: repeat(auto-fit, minmax(10rem, 1fr));
+    grid-auto-flow: row;
+    align-content: start;
+    gap: 0.3rem;
+    padding: 0.3rem;
+    overflow-y: auto;
+  }
+
+  .station { gap: 0.2rem; padding: 0.15rem 0.35rem 0.25rem }
+}
+
+/* On a phone, a fifth card takes a whole row, with its runners beside its button. */
+@media (max-width: 31rem) {
+  .station:nth-of-type(5) {
+    display: grid;
+    grid-column: 1 / -1;
+    grid-template: auto 1fr / repeat(2, minmax(0, 1fr));
+    grid-auto-flow: column;
+    column-gap: 1rem;
+  }
+
+  .station:nth-of-type(5) > :global(ul) { grid-row: span 2 }
+  kbd { display: none }
+  .call { grid-template-columns: minmax(0, 1fr) }
+}
+
+/* A narrow card gives up its key's number, to make room for the words. */
+@container (max-width: 13rem) {
+  kbd { display: none }
+  .call { grid-template-columns: minmax(0, 1fr); padding: 0 0.4rem; line-height: 1.1 }
+  .call strong { font-size: 0.9rem }
+  .call small { white-space: normal }
 }

@@ -2,12 +2,12 @@ ul { display: grid; gap: 2px; margin: 0; padding: 0; list-style: none }
 
 li {
   display: grid;
-  grid-template-columns: 4.7rem minmax(0, 1fr);
+  grid-template-columns: min(4.7rem, 42%) minmax(0, 1fr);
   align-items: center;
   margin: 0;
 }
 
-.outlook small { color: var(--dim); font-size: 0.65rem; line-height: 1.2 }
+.outlook small { color: var(--dim); font-size: 0.65rem; line-height: 1.2; white-space: nowrap }
 
 .entrant { height: 1.75rem; color: var(--dim) }
 .entrant.is-due { color: var(--chalk) }
@@ -37,12 +37,13 @@ i.at-peak { border-color: var(--gold); background: var(--gold) }
   font-size: 0.72rem;
   font-weight: 600;
   text-align: center;
+  white-space: nowrap;
   cursor: pointer;
 }
 
 .errand:hover { background: var(--chalk); color: var(--night) }
-.errand.warm { right: 0; width: 3.7rem }
-.errand.fetch { right: 3.85rem; width: 2.7rem }
+.errand.warm { right: 0; width: min(3.7rem, 56%) }
+.errand.fetch { right: min(3.85rem, 58%); width: min(2.7rem, 42%) }
 
 .standing { font-size: 0.75rem }
 .has-withdrawn { color: var(--alarm) }

@@ -41,9 +41,9 @@ view Stands() {
       <stop offset="1" stop-color="#0d1526" stop-opacity="0.9"/>
     </radialGradient>
   </defs>
-  <rect class="terraces" x="-1000" y="-1000" width="3000" height="2600"/>
-  <rect fill="url(#crowd)" x="-1000" y="-1000" width="3000" height="2600"/>
-  <rect fill="url(#dusk)" x="-1000" y="-1000" width="3000" height="2600"/>
+  <rect class="terraces" x="-2000" y="-1000" width="5000" height="2600"/>
+  <rect fill="url(#crowd)" x="-2000" y="-1000" width="5000" height="2600"/>
+  <rect fill="url(#dusk)" x="-2000" y="-1000" width="5000" height="2600"/>
   <rect class="apron" x="22" y="34" width="964" height="512" rx="150"/>
 }
 

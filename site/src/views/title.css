@@ -42,3 +42,9 @@ nav { display: grid; gap: 0.6rem; margin-top: 0.75rem }
 .stars { display: flex; gap: 2px; font-size: 1.1rem }
 .meet.is-suggested { --star: var(--night); background: var(--gold); color: var(--night) }
 .meet.is-suggested small { color: inherit }
+
+@media (max-width: 60rem) {
+  .title { order: 1; justify-content: start; gap: 0.7rem; padding: 1.25rem }
+  h1 { font-size: 2.1rem }
+  p { font-size: 0.95rem }
+}

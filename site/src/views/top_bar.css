@@ -1,7 +1,7 @@
 header {
   display: flex;
   align-items: center;
-  gap: 1.25rem;
+  gap: 1rem;
   padding: 0.4rem 0.6rem 0.4rem 1rem;
   font-variant-numeric: tabular-nums;
   white-space: nowrap;
@@ -39,3 +39,11 @@ li {
 
 li.close { border-color: var(--alarm) }
 time { color: var(--dim) }
+
+@media (max-width: 60rem) {
+  header { gap: 0.5rem; padding-block: 0.1rem }
+  h1, .timetable { display: none }
+  .clock { flex: 1; min-width: 0 }
+  .clock strong { font-size: 1.25rem }
+  .to-come { min-width: 0 }
+}
