@@ -23,7 +23,8 @@ pub view LanePaints() {
   </svg>
 }
 
-// The children are drawn with a tick for each unit of x.
+// The children are drawn with a tick for each unit of x. That's about a pixel, so a lane needn't move
+// between ticks.
 view Lane(children: view(), ...svg) {
   <svg
     viewBox="{-shown_past} 0 {shown_past + shown_future} 10"
@@ -31,7 +32,7 @@ view Lane(children: view(), ...svg) {
     aria-hidden="true"
     ...
   >
-    <g transform="translate({(-game.time).to_fixed(1)} 0)">children()</g>
+    <g transform="translate({-game.meet.now()} 0)">children()</g>
     <path class="present outline" d="M 0 0 V 10"/>
     <path class="present" d="M 0 0 V 10"/>
   </svg>

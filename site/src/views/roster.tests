@@ -29,7 +29,7 @@ test "a row shows the peak, the sparkle, and then the attempt that was taken" {
 test "the lanes slide with the clock" {
   tab = start("Club Night")
   wait(5100ms)
-  expect tab.attribute(css(first_row(".lane g")), "transform") == "translate(-51.0 0)"
+  expect tab.attribute(css(first_row(".lane g")), "transform") == "translate(-51 0)"
 }
 
 test "a throw shows in the outlook of the events that share its ground" {
