@@ -120,3 +120,33 @@ test "the largest meet fits a phone, with every station's button on the screen" 
   button = tab.bounding_box(css(".at-track .call"))
   expect button.y + button.height <= 844.0
 }
+
+test "Escape resumes a paused meet, and leaves a briefing" {
+  tab = start("Club Night")
+  tab.press("p")
+  tab.press("escape")
+  wait(1500ms)
+  expect text_of(tab, ".clock strong") == "14:01"
+  tab.press("p")
+  tab.click("Abandon the meet")
+  tab.click("Club Night")
+  tab.press("escape")
+  expect tab.is_visible("Grand Final")
+}
+
+test "the clock shows an overrun, and the meet waits for a mark that nobody has measured" {
+  set_time_limit(120s)
+  tab = start("Club Night")
+  tab.press("1")
+  wait(97500ms)
+  expect text_of(tab, ".clock.is-late *") == "15:37 | 7 min over"
+  expect call(tab, "hammer") == "Send the measurer | Moreau's mark is waiting"
+  tab.press("1")
+  wait(6s)
+  expect text_of(tab, ".goals li:nth-child(2) > span:last-child") == "Ended at 15:39, 9 min late"
+}
+
+test "clicking about at random breaks nothing" {
+  set_time_limit(120s)
+  start("Grand Final").run_random_steps(60)
+}

@@ -34,6 +34,20 @@ pub type Scorecard {
     }
   }
 
+  // The allotment never changes, and nothing takes an attempt off the card or alters its mark.
+  claim every method { keeps_attempts(old self, self) }
+
+spec fn keeps_attempts(before: Scorecard, after: Scorecard) -> Bool {
+  after.allotted == before.allotted
+    and after.entries.size == before.entries.size
+    and every line, entry in before.entries {
+      every round, attempt in entry.attempts {
+        round < after.entries[line].attempts.size
+          and after.entries[line].attempts[round].mark == attempt.mark
+      }
+    }
+}
+
 pub fn Scorecard.new(event: Event, allotted: Size, entries: [Entry]) -> Scorecard {
   Scorecard { event, allotted, entries: entries.map(entry => Entry { ..entry, attempts: [] }) }
 }
@@ -83,7 +97,7 @@ pub fn Scorecard.record(edit self, line: Int, attempt: Attempt) -> Bool {
     @entries[line].attempts == (old @entries)[line].attempts + [attempt]
   }
 
-  claim @allotted == old @allotted and @entries.size == old @entries.size
+  claim @entries.size == old @entries.size
   claim every other, entry in old @entries { other == line or @entries[other] == entry }
 
   if not @is_due(line) { return false }

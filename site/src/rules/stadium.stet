@@ -69,8 +69,7 @@ pub table share_ground(field: Field, other: Field) -> Bool {
   _                      | _                      => field == other
 }
 
-pub const seats_on_a_bench = 4
-pub const seat_width = 24.0
+const seat_width = 24.0
 
 // Where the first athlete of an event waits. The others are to the right.
 pub table bench(event: Event) -> Point {

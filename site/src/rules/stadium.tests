@@ -1,4 +1,7 @@
 import ./events { Race }
+import ./programme { Programme, runners_in_a_race }
+
+const largest_field = max(runners_in_a_race, Programme.grand_final.entrants)
 
 fn areas_at(place: Point) -> List<Field> {
   Field.all.filter(field => is_in_danger_area(field, place))
@@ -44,7 +47,7 @@ test "a lap goes anticlockwise from the end of the home straight" {
 test "every seat and every post is safe" {
   events = Field.all.map(field => Event.field(field)) + Race.all.map(race => Event.race(race))
   for event in events {
-    for line in 0..seats_on_a_bench { expect areas_at(seat(event, line)) == [] }
+    for line in 0..largest_field { expect areas_at(seat(event, line)) == [] }
   }
 
   for field in Field.all { expect areas_at(post(field)) == [] }

@@ -1,5 +1,6 @@
 // These read the drawing back, and judge it by what it shows.
 import test_tabs { BrowserTab, css, open_tab, wait }
+import ../helpers { start }
 import ../rules/geometry { Area, Point, point }
 
 with test_tabs
@@ -16,11 +17,13 @@ fn closed_area(tab: BrowserTab, station: Str) -> Area? {
   Area(outline.words().list().map(read_point))
 }
 
+fn place_of(tab: BrowserTab, selector: Str) -> Point {
+  transform = tab.attribute(css(selector), "transform") else panic("{selector} has no place")
+  read_point(transform.replace("translate(", "").replace(")", ""))
+}
+
 fn drawn_places(tab: BrowserTab) -> List<Point> {
-  List.filled_by(tab.count(css(".person")), i => {
-    transform = tab.attribute(css(".person:nth-child({i + 1})"), "transform") else panic("no place")
-    read_point(transform.replace("translate(", "").replace(")", ""))
-  })
+  List.filled_by(tab.count(css(".person")), i => place_of(tab, ".person:nth-child({i + 1})"))
 }
 
 test "no more than one person is ever drawn in an area that's drawn as closed" {
@@ -40,4 +43,14 @@ test "no more than one person is ever drawn in an area that's drawn as closed" {
   }
 
   expect occupied.size == 4
+}
+
+// In draw 3, Moreau's first throw goes 65.28 m, and the sector is drawn at 5.4 units to a metre.
+test "a hammer lies as far from the circle as its mark says" {
+  tab = start("Club Night")
+  wait(4s)
+  tab.press("1")
+  wait(4s)
+  distance = (place_of(tab, ".landing") - point(257.0, 171.0)).length()
+  expect distance.is_near(352.5, 0.2)
 }

@@ -23,8 +23,8 @@ pub view LanePaints() {
   </svg>
 }
 
-// The children are drawn with a tick for each unit of x. That's about a pixel, so a lane needn't move
-// between ticks.
+// The children are drawn with a tick for each unit of x. That's about a pixel, so a lane needn't
+// move between ticks.
 view Lane(children: view(), ...svg) {
   <svg
     viewBox="{-shown_past} 0 {shown_past + shown_future} 10"
