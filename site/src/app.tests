@@ -150,3 +150,10 @@ test "clicking about at random breaks nothing" {
   set_time_limit(120s)
   start("Grand Final").run_random_steps(60)
 }
+
+test "the timetable is drawn to scale" {
+  tab = start("Club Night")
+  wait(9s)
+  expect (tab.attribute(css(".timetable"), "style") else "").contains("10% 100%")
+  expect (tab.attribute(css(".timetable li:first-child"), "style") else "").contains("44.4%")
+}

@@ -59,6 +59,9 @@ test "a marshal who does nothing but hold the race loses everyone, and is told s
   tab.press("4")
   wait(60s)
   expect text_of(tab, ".at-hammer .standing") == "Withdrew"
+
+  // By now Moreau and Berg have each given up two attempts, and Chen has given up four.
+  expect text_of(tab, ".to-come") == "14 attempts to go"
   expect tab.is_visible("Vera Moreau has gone cold, and withdraws.")
   wait(35s)
 

@@ -60,3 +60,20 @@ test "warming up is offered once a peak has passed, and brings another in six se
   expect not tab.is_visible("Warm up Moreau for the hammer")
   expect span_of(tab, first_row(".peak")) == ("190", "93")
 }
+
+test "an athlete at their peak goes before one who's been waiting longer" {
+  tab = start("Club Night")
+  wait(14s)
+  expect call(tab, "hammer") == "Wave in Moreau | Cooling: 93% warm"
+  wait(2s)
+  expect call(tab, "hammer") == "Wave in Holm | At a peak for 7 s more"
+}
+
+test "the gun is marked at its time, and stays three seconds off while the race is held" {
+  set_time_limit(120s)
+  tab = start("Club Night")
+  expect span_of(tab, ".outlook .gun") == ("398", "4")
+  tab.press("4")
+  wait(42s)
+  expect span_of(tab, ".outlook .gun") == ("448", "4")
+}

@@ -38,4 +38,6 @@ test "a race is announced with its winner and its personal bests" {
   wait(53s)
   expect text_of(tab, "aside .at-track p")
     == "Won by Tam with 51.83 s. 3 personal bests! | They're off!"
+  expect text_of(tab, ".at-track .standing")
+    == "Done, in 1st place | Done, in 2nd place | Done, in 4th place | Done, in 3rd place"
 }
