@@ -34,6 +34,11 @@ pub type Ground {
     }
   }
 
+  // An area is never opened early.
+  claim every method {
+    every closure in old @closures { closure.until < @now or @closures.has(closure) }
+  }
+
 spec fn stays_out(route: Route, field: Field, from: Int, until: Int) -> Bool {
   every tick: Tick {
     if from <= tick <= until { not is_exposed(route, field, tick) }
@@ -123,9 +128,6 @@ pub fn Ground.begin(edit self, attempt: Closure, take route: Route) -> Bool {
 }
 
 pub fn Ground.tick(edit self) {
-  // An area is never opened early.
-  claim every closure in old @closures { closure.until < @now or @closures.has(closure) }
-
   now = @now + 1
   @closures.retain(closure => closure.until >= now)
   @now = now
