@@ -81,10 +81,10 @@ pub fn Scorecard.due_lines(self) -> List<Int> {
   lines
 }
 
-// The round that's under way, counted from 1. It's the last one once everybody has been.
+// The round that's under way, counted from 1. A round lasts until its last mark is measured.
 pub fn Scorecard.round(self) -> Int {
   still_in = @entries.filter(entry => not entry.has_withdrawn)
-  fewest = still_in.map(entry => entry.attempts.size).min() else @allotted
+  fewest = still_in.map(entry => entry.attempts.count(it => it.is_official)).min() else @allotted
   min(fewest + 1, @allotted)
 }
 

@@ -40,6 +40,13 @@ test "a mark doesn't count, and the event isn't over, until it's measured" {
   expect card.places() == [1] and card.best_mark(0) == 500 and card.is_complete()
 }
 
+test "a round is still under way while its last mark is being measured" {
+  var card = card_for(long_jump, 1, 2)
+  expect card.record(0, any_attempt) and card.round() == 1
+  card.make_official(0)
+  expect card.round() == 2
+}
+
 test "an athlete who withdraws keeps their marks, and holds nobody up" {
   var card = card_for(long_jump, 2, 3)
   take_attempt(edit card, 0, 620)
