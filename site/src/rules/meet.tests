@@ -180,3 +180,92 @@ test "a meet that's left alone still ends, and its clock stops" {
   meet.wait(200 * second)
   expect meet.is_over() and meet.now() < 200 * second
 }
+
+// The tick at which the athlete on this line goes stone cold, as their warm-up stands.
+fn Meet.goes_cold(self, event: Event, line: Int) -> Tick {
+  @athlete_on(event, line).warm_up.peak_until + 25 * second
+}
+
+fn Meet.wait_until(edit self, time: Tick) { @wait(time - @now()) }
+
+// Lets the clock run until the athlete on this line withdraws, and returns when that is.
+fn Meet.wait_for_withdrawal(edit self, event: Event, line: Int) -> Tick {
+  while not @cards[event].entries[line].has_withdrawn {
+    expect @now() < 300 * second and not @is_over()
+    @tick()
+  }
+
+  @now()
+}
+
+// The tick that's the last of fifteen seconds which begin with this one.
+fn fifteen_seconds_from(first: Tick) -> Tick { first + 15 * second - 1 }
+
+test "a fresh warm-up restarts the fifteen seconds" {
+  var meet = county_meet()
+  meet.wait_until(meet.goes_cold(hammer, 0) + 14 * second)
+  expect meet.give(:rewarm(hammer, 0))
+  cold = meet.goes_cold(hammer, 0)
+  expect meet.wait_for_withdrawal(hammer, 0) == fifteen_seconds_from(cold)
+}
+
+test "an attempt restarts the fifteen seconds" {
+  var meet = county_meet()
+  meet.wait_until(meet.goes_cold(hammer, 0) + 14 * second)
+  expect meet.next_up(:hammer) == 0 and meet.give(:wave_in(:hammer))
+  cold = meet.goes_cold(hammer, 0)
+  expect meet.wait_for_withdrawal(hammer, 0) == fifteen_seconds_from(cold)
+}
+
+test "the fifteen seconds don't run while the rest of the round is still to go" {
+  var meet = county_meet()
+  expect meet.give(:wave_in(:hammer))
+
+  // The last thrower is kept warm, so the first round goes on long after the first is stone cold.
+  meet.wait_until(meet.goes_cold(hammer, 2))
+  expect meet.give(:rewarm(hammer, 2))
+  round_ends = meet.wait_for_withdrawal(hammer, 2)
+  expect meet.goes_cold(hammer, 0) + 15 * second < round_ends
+  expect not meet.cards[hammer].entries[0].has_withdrawn
+  expect meet.wait_for_withdrawal(hammer, 0) == round_ends + 15 * second
+}
+
+test "the fifteen seconds stop while an athlete is being fetched, and then go on" {
+  var meet = county_meet(), ticks_on_the_way = 0
+  cold = meet.goes_cold(javelin, 0)
+  meet.wait_until(cold + 14 * second)
+  expect meet.give(:fetch(high_jump, 2))
+  meet.tick()
+  while not meet.is_present(high_jump, 2) {
+    ticks_on_the_way += 1
+    meet.tick()
+  }
+
+  expect ticks_on_the_way > 5 * second
+  expect meet.wait_for_withdrawal(high_jump, 2) == fifteen_seconds_from(cold) + ticks_on_the_way
+}
+
+const long_jump = Event.field(:long_jump)
+const quarter_mile = Event.race(:one_lap)
+
+test "an athlete who withdraws from one event stays in another, until it's their turn there" {
+  var meet = county_meet()
+  expect meet.id_on(long_jump, 0) == meet.id_on(quarter_mile, 3)
+  cold = meet.goes_cold(long_jump, 0)
+  expect meet.wait_for_withdrawal(long_jump, 0) == fifteen_seconds_from(cold)
+
+  // It's a runner's turn once the gun is due.
+  expect meet.wait_for_withdrawal(quarter_mile, 3) == fifteen_seconds_from(95 * second)
+}
+
+test "it isn't a runner's turn while the race before theirs is still to be run" {
+  var meet = county_meet()
+  expect meet.give(:hold_race)
+  while meet.now() < 150 * second {
+    _ = meet.give(:rewarm(half_mile, 0))
+    meet.tick()
+  }
+
+  expect meet.timing_of(meet.id_on(quarter_mile, 3)) == :cold
+  expect meet.cards[quarter_mile].due_lines() == [0, 1, 2, 3]
+}
