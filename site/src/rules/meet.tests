@@ -258,6 +258,25 @@ test "an athlete who withdraws from one event stays in another, until it's their
   expect meet.wait_for_withdrawal(quarter_mile, 3) == fifteen_seconds_from(95 * second)
 }
 
+test "time spent waiting for one event doesn't count against an athlete in another" {
+  var meet = county_meet()
+  meet.wait(50 * second)
+  expect meet.give(:rewarm(long_jump, 0))
+
+  // She goes cold on her turn in the long jump, a few seconds before her race is due.
+  cold = meet.goes_cold(long_jump, 0)
+  expect 85 * second < cold < 95 * second
+  expect meet.wait_for_withdrawal(long_jump, 0) == fifteen_seconds_from(cold)
+  expect meet.wait_for_withdrawal(quarter_mile, 3) == fifteen_seconds_from(95 * second)
+}
+
+test "an athlete who's left cold on their turn in two events withdraws from both" {
+  var meet = county_meet()
+  cold = meet.goes_cold(javelin, 0)
+  expect meet.wait_for_withdrawal(javelin, 0) == fifteen_seconds_from(cold)
+  expect meet.cards[high_jump].entries[2].has_withdrawn
+}
+
 test "it isn't a runner's turn while the race before theirs is still to be run" {
   var meet = county_meet()
   expect meet.give(:hold_race)

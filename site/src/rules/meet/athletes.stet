@@ -1,7 +1,8 @@
 // Looking after the athletes: fetching them, warming them up again, and losing them to the cold.
 part of meet
 
-// How long an athlete stays stone cold, when it's their turn, before they withdraw.
+// How long an athlete stays stone cold, when it's their turn in an event, before they withdraw
+// from it.
 pub const patience = 15 * second
 
 // How long before its gun a race can send for its runners.
@@ -56,20 +57,21 @@ fn Meet.has_line(self, event: Event, line: Int) -> Bool {
 
 fn Meet.tend_athlete(edit self, id: AthleteId) {
   if @timing_of(id) != :cold or not @ground.is_at_rest(:athlete(id)) { return }
-  turns = @turns_of(id)
-  if turns.is_empty() { return }
-  @athletes[id].kept_waiting += 1
-  if @athletes[id].kept_waiting < patience { return }
+  for (event, line) in @turns_of(id) { @keep_waiting(event, line) }
+}
 
-  @athletes[id].kept_waiting = 0
-  for (event, line) in turns {
-    @cards[event].withdraw(line)
+// Counts a tick of an athlete's turn against them, in that event alone.
+fn Meet.keep_waiting(edit self, event: Event, line: Int) {
+  id = @id_on(event, line)
+  waited = @athletes[id].waited_for(event) + 1
+  @athletes[id].kept_waiting[event] = waited
+  if waited < patience { return }
+  @cards[event].withdraw(line)
 
-    // If that was a race's last runner, the hold on it mustn't pass to the next race.
-    if event is :race(_) and @cards[event].is_complete() { @track = :waiting }
-    @announce(:withdrawal(event, line))
-    @announce_if_finished(event)
-  }
+  // If that was a race's last runner, the hold on it mustn't pass to the next race.
+  if event is :race(_) and @cards[event].is_complete() { @track = :waiting }
+  @announce(:withdrawal(event, line))
+  @announce_if_finished(event)
 }
 
 // The events in which it's this athlete's turn, each with their line on its card.
