@@ -2,6 +2,7 @@
 import random
 import ./geometry { Point }
 import ./ground { Person }
+import ./moves
 import ./programme { Programme }
 import ./stadium
 
@@ -83,6 +84,7 @@ test "a marshal who gives orders at random harms nobody, and the meet can still 
 
     expect_nobody_in_danger(meet)
     expect_nobody_in_a_runners_way(meet)
+    expect_runs_to_match_times(meet)
 
     // Nobody gets anywhere without crossing the ground in between.
     for person, place in places(meet) { expect (place - before[person]).length() < 30.0 }
@@ -94,4 +96,45 @@ test "a marshal who gives orders at random harms nobody, and the meet can still 
       expect entry.has_withdrawn == (entry.attempts.size != allotted)
     }
   }
+}
+
+// At the moment that stands for each runner's time on the card, they're on the finish line.
+fn expect_runs_to_match_times(meet: Meet) {
+  :running(gun, _) = meet.track else return
+  race = meet.current_start()?.race else panic("a race is being run")
+  for lane, entry in meet.cards[:race(race)].entries {
+    if entry.has_withdrawn { continue }
+    finish = F64(gun) + moves.running_time(race, entry.attempts[0].mark else panic("no time"))
+    if finish < F64(meet.now()) { continue }
+    place = meet.ground.routes[:athlete(entry.athlete)].place_at(finish)
+    expect (place - stadium.track_point(lane, 0.0)).length() < 0.01
+  }
+}
+
+test "however a marshal meddles with a race, the run that's drawn is the time on the sheet" {
+  seed = each(0..12)
+  var meet = Meet(:grand_final, seed), rng = random.new(seed), guns = 0
+  while meet.current_start() is some(start) {
+    expect meet.now() < 6000
+
+    // Holding a race lets its runners cool, so that they'd gain by warming up at the last moment.
+    _ = meet.give(if meet.now() < start.time + seed * 20 { :hold_race } else { :release_race })
+    for event, card in copy meet.cards {
+      for line in 0..card.entries.size {
+        if event == :race(start.race) { _ = meet.give(:fetch(event, line)) }
+        if meet.track is :on_marks(_) {
+          _ = meet.give(:fetch(event, line))
+          _ = meet.give(:rewarm(event, line))
+        } else if rng.chance(0.005) {
+          _ = meet.give(:rewarm(event, line))
+        }
+      }
+    }
+
+    meet.tick()
+    if meet.track is :running(gun, _) and gun == meet.now() { guns += 1 }
+    expect_runs_to_match_times(meet)
+  }
+
+  expect guns == 3
 }

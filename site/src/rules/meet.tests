@@ -168,6 +168,32 @@ test "an athlete withdraws after fifteen seconds of being stone cold on their tu
   expect meet.cards[hammer].entries[0].has_withdrawn
 }
 
+test "a runner on their marks can't warm up again, until the race is held" {
+  var meet = county_meet()
+  expect meet.give(:hold_race)
+  meet.wait(45 * second)
+  expect meet.can_rewarm(half_mile, 0) and meet.give(:release_race)
+  meet.tick()
+  expect meet.track is :on_marks(_) and not meet.give(:rewarm(half_mile, 0))
+
+  // That's no reason for anybody else not to.
+  expect meet.give(:rewarm(hammer, 0))
+  expect meet.give(:hold_race) and meet.give(:rewarm(half_mile, 0))
+}
+
+test "a runner on their marks can't warm up for their other event either" {
+  var meet = county_meet()
+  meet.wait(50 * second)
+  expect meet.give(:rewarm(long_jump, 0))
+  meet.wait_until(80 * second)
+  expect meet.give(:fetch(quarter_mile, 3))
+  meet.wait_until(95 * second - countdown - 1)
+  expect meet.can_rewarm(long_jump, 0)
+  meet.tick()
+  expect meet.track is :on_marks(_)
+  expect not meet.give(:rewarm(long_jump, 0)) and not meet.give(:fetch(long_jump, 0))
+}
+
 test "a hold ends with its race, if every runner withdraws" {
   var meet = county_meet()
   expect meet.give(:hold_race)
