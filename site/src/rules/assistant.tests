@@ -3,7 +3,7 @@ import random
 import ./geometry { Point }
 import ./ground { Person }
 import ./moves
-import ./programme { Programme }
+import ./programme { Programme, starts }
 import ./stadium
 
 test "every timetable can be kept, with nobody lost and most best efforts made" {
@@ -137,4 +137,65 @@ test "however a marshal meddles with a race, the run that's drawn is the time on
   }
 
   expect guns == 3
+}
+
+// Whether an entrant is the next to be called on, going by the cards and the timetable alone.
+fn is_their_turn(meet: Meet, event: Event, line: Int, now: Int) -> Bool {
+  card = meet.cards[event]
+  taken = card.entries[line].attempts.size
+  if taken == card.allotted { return false }
+  :race(race) =
+    event else return card.entries.all(rival => rival.has_withdrawn or rival.attempts.size >= taken)
+
+  to_be_run = starts(meet.programme).filter(it => not meet.cards[:race(it.race)].is_complete())
+  start = starts(meet.programme).first_where(it => it.race == race) else panic("no such race")
+  now >= start.time and to_be_run.all(it => it.time >= start.time)
+}
+
+// An entrant's wait, in ticks. The one in which their turn comes may count or not.
+data Stopwatch { at_least: Int = 0, at_most: Int = 0 }
+
+test "under a neglectful marshal, athletes withdraw just when a stopwatch says that they should" {
+  set_time_limit(120s)
+  programme = each(Programme.club_night, Programme.county, Programme.grand_final)
+  seed = each(0..12)
+  var meet = Meet(programme, seed), rng = random.new(seed), withdrawals = 0
+  var watches = Map<(Event, Int), Stopwatch>()
+  while not meet.is_over() {
+    expect meet.now() < 9000
+    before = copy meet
+
+    // This marshal mostly forgets to wave anyone in, and sometimes does little else.
+    order = any_order(meet, edit rng)
+    if rng.below(if order is :wave_in(_) { 100 } else { 3 + seed * 3 }) == 0 {
+      _ = meet.give(order)
+    }
+
+    ordered = copy meet
+    meet.tick()
+    for event, card in meet.cards {
+      for line, entry in card.entries {
+        if before.cards[event].entries[line].has_withdrawn {
+          expect entry.has_withdrawn
+          continue
+        }
+
+        edit watch = watches.get_or_insert((event, line), Stopwatch {})
+        warm_up = meet.athletes[entry.athlete].warm_up
+        if meet.now() < warm_up.peak_until + 250 {
+          watch = Stopwatch {}
+        } else if meet.ground.is_at_rest(:athlete(entry.athlete)) {
+          if is_their_turn(ordered, event, line, meet.now()) { watch.at_least += 1 }
+          if is_their_turn(meet, event, line, meet.now()) { watch.at_most += 1 }
+        }
+
+        expect if entry.has_withdrawn { watch.at_most >= 150 } else { watch.at_least < 150 }
+        expect watch.at_most - watch.at_least <= 1
+        if entry.has_withdrawn { withdrawals += 1 }
+      }
+    }
+  }
+
+  expect withdrawals > 0
+  expect meet.news.count(news => news.what is :withdrawal(_, _)) == withdrawals
 }
