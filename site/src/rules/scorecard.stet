@@ -34,18 +34,35 @@ pub type Scorecard {
     }
   }
 
-  // The allotment never changes, and nothing takes an attempt off the card or alters its mark.
-  claim every method { keeps_attempts(old self, self) }
+  // What's on the card stands.
+  claim every method { keeps_card(old self, self) }
 
-spec fn keeps_attempts(before: Scorecard, after: Scorecard) -> Bool {
-  after.allotted == before.allotted
+// The event, its allotment and its entrants never change.
+pub spec fn keeps_card(before: Scorecard, after: Scorecard) -> Bool {
+  after.event == before.event
+    and after.allotted == before.allotted
     and after.entries.size == before.entries.size
-    and every line, entry in before.entries {
-      every round, attempt in entry.attempts {
-        round < after.entries[line].attempts.size
-          and after.entries[line].attempts[round].mark == attempt.mark
-      }
+    and every line, entry in before.entries { keeps_entry(entry, after.entries[line]) }
+}
+
+// No attempt is taken off the card, and one who has withdrawn neither comes back nor has another.
+spec fn keeps_entry(before: Entry, after: Entry) -> Bool {
+  after.athlete == before.athlete
+    and after.personal_best == before.personal_best
+    and after.best_round == before.best_round
+    and identical(after.efforts, before.efforts)
+    and after.attempts.size >= before.attempts.size
+    and (every round, attempt in before.attempts { keeps_attempt(attempt, after.attempts[round]) })
+    and if before.has_withdrawn {
+      after.has_withdrawn and after.attempts.size == before.attempts.size
     }
+}
+
+// A mark is never altered, and once it's measured it stays measured.
+spec fn keeps_attempt(before: Attempt, after: Attempt) -> Bool {
+  after.mark == before.mark
+    and after.timing == before.timing
+    and if before.is_official { after.is_official }
 }
 
 pub fn Scorecard.new(event: Event, allotted: Size, entries: [Entry]) -> Scorecard {
@@ -97,6 +114,7 @@ pub fn Scorecard.record(edit self, line: Int, attempt: Attempt) -> Bool {
     @entries[line].attempts == (old @entries)[line].attempts + [attempt]
   }
 
+  claim @entries[line].has_withdrawn == (old @entries)[line].has_withdrawn
   claim @entries.size == old @entries.size
   claim every other, entry in old @entries { other == line or @entries[other] == entry }
 
@@ -107,11 +125,21 @@ pub fn Scorecard.record(edit self, line: Int, attempt: Attempt) -> Bool {
 
 // Makes the latest attempt on this line count.
 pub fn Scorecard.make_official(edit self, line: Int) {
+  claim if @entries[line].attempts.last() is some(attempt) { attempt.is_official }
+  claim @entries[line].attempts.size == (old @entries)[line].attempts.size
+  claim @entries[line].has_withdrawn == (old @entries)[line].has_withdrawn
+  claim every other, entry in old @entries { other == line or @entries[other] == entry }
+
   if edit @entries[line].attempts.last() is some(attempt) { attempt.is_official = true }
 }
 
 // The athlete gives up the attempts that they're owed. The marks that they've made still stand.
 pub fn Scorecard.withdraw(edit self, line: Int) {
+  spec before = (old @entries)[line]
+  claim @entries[line].has_withdrawn == (before.has_withdrawn or before.attempts.size < @allotted)
+  claim @entries[line].attempts == before.attempts
+  claim every other, entry in old @entries { other == line or @entries[other] == entry }
+
   if @is_owed(line) { @entries[line].has_withdrawn = true }
 }
 
