@@ -34,10 +34,16 @@ pub type Ground {
     }
   }
 
-  // An area is never opened early.
-  claim every method {
-    every closure in old @closures { closure.until < @now or @closures.has(closure) }
-  }
+  claim every method { keeps_ground(old self, self) }
+
+// The clock never goes back, no area is opened early, and the ground never loses sight of anyone.
+pub spec fn keeps_ground(before: Ground, after: Ground) -> Bool {
+  after.now >= before.now
+    and (every closure in before.closures {
+      closure.until < after.now or after.closures.has(closure)
+    })
+    and every person, _ in before.routes { after.routes.has(person) }
+}
 
 spec fn stays_out(route: Route, field: Field, from: Int, until: Int) -> Bool {
   every tick: Tick {

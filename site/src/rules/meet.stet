@@ -2,11 +2,11 @@
 import ./athlete { Athlete, rewarming_time }
 import ./draw
 import ./events { Event, Field, Race }
-import ./ground { Closure, Ground, Hold, Person }
+import ./ground { Closure, Ground, Hold, Person, keeps_ground }
 import ./moves { Trial }
 import ./programme { Programme, Start, fields, starts }
 import ./route { Route }
-import ./scorecard { AthleteId, Attempt, Scorecard }
+import ./scorecard { AthleteId, Attempt, Scorecard, keeps_card }
 import ./stadium
 import ./warm_up { Tick, Timing, second }
 
@@ -38,6 +38,17 @@ pub type Meet {
   pub readonly pitches: Map<Field, Pitch>,
   pub readonly track: Track = :waiting,
   pub readonly news: List<News> = [],
+}
+  // No order or tick gets round the ground's rules or a card's, as it could by replacing one.
+  claim every method { keeps_ground(old @ground, @ground) }
+  claim every method { keeps_cards(old @cards, @cards) }
+
+  // Only a tick moves the clock.
+  claim every method except [tick] { @ground.now == old @ground.now }
+
+spec fn keeps_cards(before: Map<Event, Scorecard>, after: Map<Event, Scorecard>) -> Bool {
+  (every event, card in before { after.has(event) and keeps_card(card, after[event]) })
+    and every event, _ in after { before.has(event) }
 }
 
 pub fn Meet.new(programme: Programme, seed: Int) -> Meet {
@@ -113,6 +124,8 @@ pub fn Meet.is_over(self) -> Bool {
 
 // Carries out an order. Returns false, and changes nothing, if that can't be done now.
 pub fn Meet.give(edit self, order: Order) -> Bool {
+  claim result or identical(self, old self)
+
   match order {
     :wave_in(field) => @wave_in(field)
     :measure(field) => @send_measurer(field)
@@ -125,11 +138,22 @@ pub fn Meet.give(edit self, order: Order) -> Bool {
 
 // The clock stops when the meet is over.
 pub fn Meet.tick(edit self) {
+  claim if (old self).is_over() { identical(self, old self) } else { @now() == old @now() + 1 }
+
   if @is_over() { return }
   @ground.tick()
-  for field in fields(@programme) { @tend_pitch(field) }
+  for field in fields(@programme) {
+    invariant keeps_cards(old @cards, @cards)
+
+    @tend_pitch(field)
+  }
+
   @tend_track()
-  for id in 0..@athletes.size { @tend_athlete(id) }
+  for id in 0..@athletes.size {
+    invariant keeps_cards(old @cards, @cards)
+
+    @tend_athlete(id)
+  }
 }
 
 // What the athlete on this line would do with their next attempt, if they began it at `time`.
