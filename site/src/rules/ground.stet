@@ -125,6 +125,7 @@ pub fn Ground.hold_for(self, attempt: Closure, route: Route) -> Hold? {
 pub fn Ground.begin(edit self, attempt: Closure, take route: Route) -> Bool {
   claim result == ((old self).hold_for(attempt, route) is none)
   claim if result { @closures == old @closures + [attempt] } else { identical(self, old self) }
+  claim if result { identical(@routes.get(attempt.athlete), some(route)) }
   claim @now == old @now
 
   if @hold_for(attempt, route) is not none { return false }

@@ -43,6 +43,13 @@ pub type Meet {
   claim every method { keeps_ground(old @ground, @ground) }
   claim every method { keeps_cards(old @cards, @cards) }
 
+  // A throw or a jump that's under way has its area closed, and goes on until it's over.
+  claim every field, pitch in @pitches { is_protected(field, pitch, @cards, @ground) }
+  claim every method { keeps_trials(old @pitches, @pitches, @ground.now) }
+
+  // A throw or a jump gets onto a card only by way of being waved in.
+  claim every method except [give, wave_in] { adds_no_field_attempt(old @cards, @cards) }
+
   // Only a tick moves the clock.
   claim every method except [tick] { @ground.now == old @ground.now }
 
@@ -125,6 +132,10 @@ pub fn Meet.is_over(self) -> Bool {
 // Carries out an order. Returns false, and changes nothing, if that can't be done now.
 pub fn Meet.give(edit self, order: Order) -> Bool {
   claim result or identical(self, old self)
+  claim match order {
+    :wave_in(field) if result => was_waved_in(old self, self, field)
+    else => adds_no_field_attempt(old @cards, @cards)
+  }
 
   match order {
     :wave_in(field) => @wave_in(field)

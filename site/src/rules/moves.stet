@@ -27,6 +27,8 @@ pub data Trial {
 
 // `drift` is from -1 to 1, and says where in the sector a throw comes down.
 pub fn trial(field: Field, seat: Point, now: Tick, mark: Mark?, drift: F64) -> Trial {
+  claim result.release < result.lands < result.ends
+
   layout = stadium.layout(field)
   var route = Route(seat, now)
   if way_in(field) is some(corner) { route.go(corner, sprint) }

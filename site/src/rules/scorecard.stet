@@ -81,8 +81,19 @@ pub fn Scorecard.is_owed(self, line: Int) -> Bool {
 
 // Whether the athlete on this line has an attempt to come in the round that's under way.
 pub fn Scorecard.is_due(self, line: Int) -> Bool {
+  claim result == (not @entries[line].has_withdrawn and is_in_round(self, line))
+
   taken = @entries[line].attempts.size
   @is_owed(line) and @entries.all(rival => rival.has_withdrawn or rival.attempts.size >= taken)
+}
+
+// Whether this line is short of its allotment, and nobody who's still in has had fewer attempts.
+pub spec fn is_in_round(card: Scorecard, line: Int) -> Bool {
+  0 <= line < card.entries.size
+    and card.entries[line].attempts.size < card.allotted
+    and every rival in card.entries {
+      rival.has_withdrawn or rival.attempts.size >= card.entries[line].attempts.size
+    }
 }
 
 pub fn Scorecard.is_best_effort_next(self, line: Int) -> Bool {
@@ -90,6 +101,10 @@ pub fn Scorecard.is_best_effort_next(self, line: Int) -> Bool {
 }
 
 pub fn Scorecard.due_lines(self) -> List<Int> {
+  claim every line: Int {
+    result.has(line) == (0 <= line < @entries.size and @is_due(line))
+  }
+
   var lines = List<Int>()
   for line in 0..@entries.size {
     if @is_due(line) { lines.push(line) }

@@ -8,9 +8,78 @@ pub type Pitch =
   | unmeasured(Int, Trial)
   | measuring(Int, Trial, done: Tick)
 
+// An attempt's area is closed to everyone but the athlete who's making it, until after it lands.
+spec fn is_protected(
+  field: Field,
+  pitch: Pitch,
+  cards: Map<Event, Scorecard>,
+  ground: Ground,
+) -> Bool {
+  :in_use(line, trial) = pitch else return true
+  entry = cards.get(:field(field))?.entries.get(line) else return false
+  closure = Closure { field, athlete: :athlete(entry.athlete), until: trial.ends }
+  trial.lands < trial.ends and (trial.ends < ground.now or ground.closures.has(closure))
+}
+
+// The harm that the first rule is there to prevent.
+pub proof fn nobody_else_is_in_danger(meet: Meet, field: Field, line: Int, trial: Trial) {
+  require meet.pitches.get(field) is some(pitch) and identical(pitch, Pitch.in_use(line, trial))
+  require meet.now() <= trial.lands
+  claim every person, _ in meet.ground.routes {
+    person == :athlete(meet.id_on(:field(field), line))
+      or not stadium.is_in_danger_area(field, meet.ground.place_of(person))
+  }
+}
+
+spec fn keeps_trials(before: Map<Field, Pitch>, after: Map<Field, Pitch>, now: Tick) -> Bool {
+  every field, pitch in before {
+    if pitch is :in_use(_, trial) and now <= trial.ends { identical(after.get(field), some(pitch)) }
+  }
+}
+
+spec fn adds_no_field_attempt(before: Map<Event, Scorecard>, after: Map<Event, Scorecard>) -> Bool {
+  every event, card in before {
+    every line, entry in card.entries {
+      event is :race(_) or attempts_on(after, event, line) == entry.attempts.size
+    }
+  }
+}
+
+spec fn attempts_on(cards: Map<Event, Scorecard>, event: Event, line: Int) -> Int {
+  cards.get(event)?.entries.get(line)?.attempts.size else 0
+}
+
+// One athlete, who was due and at the bench, is let in. The area is closed to everyone else for the
+// whole of their attempt, which is the only one that's written down, and doesn't count yet.
+spec fn was_waved_in(before: Meet, after: Meet, field: Field) -> Bool {
+  event = Event.field(field)
+  some(:in_use(line, trial)) = after.pitches.get(field) else return false
+  entry = after.cards.get(event)?.entries.get(line) else return false
+  athlete = Person.athlete(entry.athlete)
+  before.cards.get(event) is some(card)
+    and 0 <= line < card.entries.size
+    and card.is_due(line)
+    and before.is_present(event, line)
+    and after.ground.closures
+      == before.ground.closures + [Closure { field, athlete, until: trial.ends }]
+    and identical(after.ground.routes.get(athlete), some(trial.route))
+    and entry.attempts.last()?.is_official == false
+    and every other_event, other_card in before.cards {
+      every other_line, other in other_card.entries {
+        attempts_on(after.cards, other_event, other_line)
+          == other.attempts.size + if (other_event, other_line) == (event, line) { 1 } else { 0 }
+      }
+    }
+}
+
 // Who goes next: of those who are due and here, the one whose peak ends first if anyone is at their
 // peak, and otherwise the one who was or will be ready first.
 pub fn Meet.next_up(self, field: Field) -> Int? {
+  spec card = @cards[:field(field)]
+  claim (result is none) == every line in 0..card.entries.size {
+    not (card.is_due(line) and @is_present(:field(field), line))
+  }
+
   event = Event.field(field)
   here = @cards[event].due_lines().filter(line => @is_present(event, line))
   here.min_by(line => {
@@ -39,13 +108,13 @@ fn Meet.closure_for(self, field: Field, line: Int, trial: Trial) -> Closure {
 }
 
 fn Meet.wave_in(edit self, field: Field) -> Bool {
-  // No attempt is made, or written down, unless its area has been closed for it.
-  claim if result {
-    @ground.closures.size == (old @ground.closures.size) + 1
-      and @ground.closures.last()?.field == field
-  } else {
-    identical(self, old self)
-  }
+  claim if result { was_waved_in(old self, self, field) } else { identical(self, old self) }
+
+  // An athlete who's next up at an open pitch is held by nothing but the ground.
+  claim result
+    == (old @pitches.get(field) is some(:open)
+      and (old self).next_up(field) is some(line)
+      and (old self).hold_for(field, line) is none)
 
   if @pitches.get(field) is not some(:open) { return false }
   event = Event.field(field)
@@ -86,6 +155,8 @@ fn Meet.tend_pitch(edit self, field: Field) {
 }
 
 fn Meet.settle_attempt(edit self, field: Field, line: Int) {
+  proved require if @pitches.get(field) is some(:in_use(_, trial)) { @ground.now > trial.ends }
+
   event = Event.field(field)
   @cards[event].make_official(line)
   @pitches[field] = :open
