@@ -14,12 +14,12 @@ pub data Athlete {
   recovery: Tick,
   warm_up: WarmUp,
   venue: Event,
-  kept_waiting: Map<Event, Tick> = Map(),
+  kept_waiting: Map<Event, Size> = Map(),
 }
 
 pub fn Athlete.name(self) -> Text { "{@given_name} {@surname}" }
 
-pub fn Athlete.waited_for(self, event: Event) -> Tick { @kept_waiting.get(event) else 0 }
+pub fn Athlete.waited_for(self, event: Event) -> Size { @kept_waiting.get(event) else 0 }
 
 // Starts a new warm-up. An athlete's peaks all last equally long.
 pub fn Athlete.peak_again(edit self, from: Tick) {

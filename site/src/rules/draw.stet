@@ -14,6 +14,8 @@ const rhythm = 12 * second
 pub data Lineup { athletes: List<Athlete>, cards: List<Scorecard> }
 
 pub fn lineup(programme: Programme, seed: Int) -> Lineup {
+  claim every athlete in result.athletes { athlete.kept_waiting.is_empty() }
+
   var draw = Draw(programme, seed)
 
   // An athlete with two events opens the first of them, and is last up in the other.
@@ -48,6 +50,7 @@ type Draw {
   surnames: List<Text>,
   athletes: List<Athlete> = [],
 }
+  claim every athlete in @athletes { athlete.kept_waiting.is_empty() }
 
 fn Draw.new(programme: Programme, seed: Int) -> Draw {
   var rng = random.new(seed), given_names = names.given_names, surnames = names.surnames

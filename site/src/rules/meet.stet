@@ -6,11 +6,11 @@ import ./ground { Closure, Ground, Hold, Person, keeps_ground }
 import ./moves { Trial }
 import ./programme { Programme, Start, fields, starts }
 import ./route { Route }
-import ./scorecard { AthleteId, Attempt, Scorecard, keeps_card }
+import ./scorecard { AthleteId, Attempt, Scorecard, is_in_round, keeps_card }
 import ./stadium
-import ./warm_up { Tick, Timing, second }
+import ./warm_up { Tick, Timing, cooling_time, second }
 
-part meet/athletes, meet/field_events, meet/races
+part meet/athletes, meet/field_events, meet/races, meet/withdrawal_rules
 
 // An athlete is named by an event and their line on its card.
 pub type Order =
@@ -50,6 +50,11 @@ pub type Meet {
   // A throw or a jump gets onto a card only by way of being waved in.
   claim every method except [give, wave_in] { adds_no_field_attempt(old @cards, @cards) }
 
+  // No order withdraws anybody, or adds to their fifteen seconds. A fresh warm-up restarts those.
+  claim every method except [tick, tend_athlete, keep_waiting] {
+    withdraws_nobody(old @cards, @cards) and adds_no_wait(old @athletes, @athletes)
+  }
+
   // Only a tick moves the clock.
   claim every method except [tick] { @ground.now == old @ground.now }
 
@@ -59,6 +64,8 @@ spec fn keeps_cards(before: Map<Event, Scorecard>, after: Map<Event, Scorecard>)
 }
 
 pub fn Meet.new(programme: Programme, seed: Int) -> Meet {
+  claim every athlete in result.athletes { athlete.kept_waiting.is_empty() }
+
   lineup = draw.lineup(programme, seed)
   var routes = Map<Person, Route>()
   for card in lineup.cards {
@@ -150,11 +157,14 @@ pub fn Meet.give(edit self, order: Order) -> Bool {
 // The clock stops when the meet is over.
 pub fn Meet.tick(edit self) {
   claim if (old self).is_over() { identical(self, old self) } else { @now() == old @now() + 1 }
+  claim counts_fairly(old @athletes, self, @athletes.size)
+  claim withdraws_fairly(old @cards, self)
 
   if @is_over() { return }
   @ground.tick()
   for field in fields(@programme) {
     invariant keeps_cards(old @cards, @cards)
+    invariant withdraws_nobody(old @cards, @cards) and adds_no_wait(old @athletes, @athletes)
 
     @tend_pitch(field)
   }
@@ -162,6 +172,7 @@ pub fn Meet.tick(edit self) {
   @tend_track()
   for id in 0..@athletes.size {
     invariant keeps_cards(old @cards, @cards)
+    invariant counts_fairly(old @athletes, self, id) and withdraws_fairly(old @cards, self)
 
     @tend_athlete(id)
   }

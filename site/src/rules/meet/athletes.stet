@@ -56,12 +56,43 @@ fn Meet.has_line(self, event: Event, line: Int) -> Bool {
 }
 
 fn Meet.tend_athlete(edit self, id: AthleteId) {
+  claim only_waits(old self, self, id)
+  claim every event: Event {
+    @athletes[id].waited_for(event)
+      <= (old @athletes)[id].waited_for(event) + tick_owed(self, id, event)
+  }
+
+  claim withdraws_fairly(old @cards, self)
+
   if @timing_of(id) != :cold or not @ground.is_at_rest(:athlete(id)) { return }
-  for (event, line) in @turns_of(id) { @keep_waiting(event, line) }
+  turns = @turns_of(id)
+  for at, (event, line) in turns {
+    invariant keeps_cards(old @cards, @cards)
+    invariant only_waits(old self, self, id)
+    invariant withdraws_fairly(old @cards, self)
+    invariant every (turn, its_line) in turns { is_turn(self, id, turn, its_line) }
+    invariant every it: Event {
+      is_counted = any done in 0..at { turns[done].0 == it }
+      @athletes[id].waited_for(it)
+        <= (old @athletes)[id].waited_for(it) + if is_counted { 1 } else { 0 }
+    }
+
+    @keep_waiting(event, line)
+  }
 }
 
 // Counts a tick of an athlete's turn against them, in that event alone.
 fn Meet.keep_waiting(edit self, event: Event, line: Int) {
+  spec waiter = (old self).id_on(event, line)
+  proved require is_left_cold(self, @id_on(event, line), event)
+  claim only_waits(old self, self, waiter)
+  claim every it: Event {
+    @athletes[waiter].waited_for(it)
+      == (old @athletes)[waiter].waited_for(it) + if it == event { 1 } else { 0 }
+  }
+
+  claim withdraws_fairly(old @cards, self)
+
   id = @id_on(event, line)
   waited = @athletes[id].waited_for(event) + 1
   @athletes[id].kept_waiting[event] = waited
@@ -76,6 +107,11 @@ fn Meet.keep_waiting(edit self, event: Event, line: Int) {
 
 // The events in which it's this athlete's turn, each with their line on its card.
 fn Meet.turns_of(self, id: AthleteId) -> List<(Event, Int)> {
+  claim every (event, line) in result { is_turn(self, id, event, line) }
+  claim every later in 0..result.size {
+    every earlier in 0..later { result[earlier].0 != result[later].0 }
+  }
+
   var turns = List<(Event, Int)>()
   for event, card in @cards {
     line = card.line_of(id) else continue
