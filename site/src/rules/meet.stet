@@ -55,6 +55,9 @@ pub type Meet {
     withdraws_nobody(old @cards, @cards) and adds_no_wait(old @athletes, @athletes)
   }
 
+  // A run is planned at "on your marks" and timed at the gun, and both go by the runner's warm-up.
+  claim every pub method { keeps_runners_as_they_were(old self, self) }
+
   // Only a tick moves the clock.
   claim every method except [tick] { @ground.now == old @ground.now }
 

@@ -7,6 +7,29 @@ pub const countdown = 3 * second
 
 pub type Track = waiting | held | on_marks(gun: Tick) | running(gun: Tick, ends: Tick)
 
+// Between "on your marks" and the gun, nobody at that race gets a new warm-up.
+spec fn keeps_runners_as_they_were(before: Meet, after: Meet) -> Bool {
+  :on_marks(gun) = before.track else return true
+  every id, athlete in before.athletes {
+    if athlete.venue is :race(race) and is_next_race(before, race) and after.ground.now < gun {
+      after.athletes.get(id)?.warm_up == athlete.warm_up
+    }
+  }
+}
+
+spec fn is_next_race(meet: Meet, race: Race) -> Bool {
+  timetable = starts(meet.programme)
+  any i, start in timetable {
+    start.race == race
+      and not is_run(meet, race)
+      and every earlier in 0..i { is_run(meet, timetable[earlier].race) }
+  }
+}
+
+spec fn is_run(meet: Meet, race: Race) -> Bool {
+  meet.cards.get(:race(race)) is some(card) and card.is_complete()
+}
+
 // The race that's being run, or else the next one.
 pub fn Meet.current_start(self) -> Start? {
   starts(@programme).first_where(start => not @cards[:race(start.race)].is_complete())
