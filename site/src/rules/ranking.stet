@@ -5,16 +5,37 @@
 pub fn best_first(series: [Int?]) -> List<Int> {
   claim is_permutation(result, series.filter_map(mark => mark))
   claim every i in 1..result.size { result[i - 1] >= result[i] }
+  claim result == descending(series.filter_map(mark => mark))
 
   var marks = series.filter_map(mark => mark)
   marks.sort_with((a, b) => a > b)
+  proof permutation_sorted(marks, descending(series.filter_map(mark => mark)), (a, b) => a > b)
   marks
+}
+
+pub spec fn descending(marks: [Int]) -> [Int] {
+  claim is_permutation(result, marks)
+  claim every i in 1..result.size { result[i - 1] >= result[i] }
+
+  last = marks.last() else return []
+  slotted_in(last, descending(marks[..marks.size - 1]))
+}
+
+spec fn slotted_in(mark: Int, marks: [Int]) -> [Int] {
+  require every i in 1..marks.size { marks[i - 1] >= marks[i] }
+  claim is_permutation(result, marks + [mark])
+  claim result.size == marks.size + 1
+  claim every i in 1..result.size { result[i - 1] >= result[i] }
+  claim result[marks.size] == min(mark, marks.last() else mark)
+
+  worst = marks.last() else return [mark]
+  if worst >= mark { marks + [mark] } else { slotted_in(mark, marks[..marks.size - 1]) + [worst] }
 }
 
 // Whether one athlete's marks beat another's, given each from the best down. At the first place
 // where they differ, the better mark wins, and any mark is better than having none left.
 pub fn beats(marks: [Int], rival: [Int]) -> Bool {
-  claim result == any i in 0..marks.size { pulls_ahead_at(i, marks, rival) }
+  claim result == is_ahead(marks, rival)
 
   for i, mark in marks {
     invariant i <= rival.size and marks[..i] == rival[..i]
@@ -28,6 +49,10 @@ pub fn beats(marks: [Int], rival: [Int]) -> Bool {
   }
 
   false
+}
+
+pub spec fn is_ahead(marks: [Int], rival: [Int]) -> Bool {
+  any i in 0..marks.size { pulls_ahead_at(i, marks, rival) }
 }
 
 spec fn pulls_ahead_at(i: Int, marks: [Int], rival: [Int]) -> Bool {
@@ -63,4 +88,12 @@ pub proof fn a_better_best_always_wins(marks: [Int], rival: [Int]) {
   claim beats(marks, rival) and not beats(rival, marks)
 
   prove pulls_ahead_at(0, marks, rival)
+}
+
+pub proof fn ahead_by_the_best(marks: [Int], rival: [Int]) {
+  claim if marks.size > 0 and rival.size > 0 and marks[0] > rival[0] { is_ahead(marks, rival) }
+
+  if marks.size > 0 and rival.size > 0 and marks[0] > rival[0] {
+    prove pulls_ahead_at(0, marks, rival)
+  }
 }

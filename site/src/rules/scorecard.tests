@@ -76,3 +76,13 @@ test "somebody is always due until everyone has had their attempts" (steps: List
     expect card.is_complete() == card.due_lines().is_empty()
   }
 }
+
+test "a tie is settled by the next best mark, but only once that's measured" {
+  var card = card_for(long_jump, 2, 2)
+  take_attempt(edit card, 0, 620)
+  take_attempt(edit card, 1, 620)
+  take_attempt(edit card, 0, 600)
+  expect card.record(1, Attempt { mark: 610, timing: :peak }) and card.places() == [1, 2]
+  card.make_official(1)
+  expect card.places() == [2, 1]
+}
