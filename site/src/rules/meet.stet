@@ -39,6 +39,9 @@ pub type Meet {
   pub readonly track: Track = :waiting,
   pub readonly news: List<News> = [],
 }
+  // Each event is ranked by its own card.
+  claim every event, card in @cards { card.event == event }
+
   // No order or tick gets round the ground's rules or a card's, as it could by replacing one.
   claim every method { keeps_ground(old @ground, @ground) }
   claim every method { keeps_cards(old @cards, @cards) }

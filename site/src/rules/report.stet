@@ -1,7 +1,7 @@
 // What goes on the results sheet: the standings, and what the marshal's timing had to do with them.
 import ./events { Event, Mark }
 import ./meet { Meet }
-import ./scorecard { Attempt, Scorecard }
+import ./scorecard { Attempt, Entry, Scorecard, is_best_of, place_earned }
 import ./warm_up { Timing }
 
 // What became of the best effort that an athlete had in them.
@@ -25,9 +25,23 @@ pub fn standings(meet: Meet, event: Event) -> List<Result> {
     if result[i].place is some(place) { result[i - 1].place is some(above) and above <= place }
   }
 
+  // Every entrant has a row of their own, and there are no others.
+  spec entries = meet.cards[event].entries
+  claim result.size == entries.size
+  claim every entry in entries {
+    any row in result { is_row_of(row, meet, event, entry) }
+  }
+
+  claim every row in result {
+    any entry in entries { is_row_of(row, meet, event, entry) }
+  }
+
   card = meet.cards[event]
   var results = List<Result>()
   for line, place in card.places() {
+    invariant results.size == line
+    invariant every i, row in results { is_row_of(row, meet, event, card.entries[i]) }
+
     entry = card.entries[line]
     results.push(Result {
       name: meet.athletes[entry.athlete].name(),
@@ -44,6 +58,18 @@ pub fn standings(meet: Meet, event: Event) -> List<Result> {
 
   results.sort_by(row => (row.place is none, row.place else 0))
   results
+}
+
+// The row has this entrant's name, with the place, the marks and the withdrawal that are theirs.
+spec fn is_row_of(row: Result, meet: Meet, event: Event, entry: Entry) -> Bool {
+  card = meet.cards.get(event) else return false
+  athlete = meet.athletes.get(entry.athlete) else return false
+  row.name == "{athlete.given_name} {athlete.surname}"
+    and row.place == place_earned(card, entry)
+    and row.attempts == entry.attempts
+    and is_best_of(card.event, entry.attempts, row.best)
+    and row.has_withdrawn == entry.has_withdrawn
+    and row.previous_best == entry.personal_best
 }
 
 fn fate_of(card: Scorecard, line: Int) -> Fate {

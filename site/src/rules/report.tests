@@ -1,4 +1,5 @@
 import ./assistant
+import ./programme { Programme }
 
 const hammer = Event.field(:hammer)
 
@@ -37,4 +38,36 @@ test "the goals are met right up to their limits" {
   expect not Review { ..just, best_efforts: 9 }.meets(:best_efforts)
   expect not Review { ..just, minutes_late: 1 }.meets(:on_schedule)
   expect Review { ..just, withdrawals: 1 }.stars() == 1
+}
+
+// A row's valid marks, from the best down, in a form that `>` compares as the rules do.
+fn series_of(row: Result, event: Event) -> List<Int> {
+  marks = row.attempts.filter_map(attempt => attempt.mark).sorted()
+  if event is :race(_) { marks.map(time => -time) } else { marks.reversed() }
+}
+
+test "the sheet has each entrant once, in the place that their own marks earn" {
+  programme = each(Programme.club_night, Programme.county, Programme.grand_final)
+  seed = each(0..6)
+
+  // The slower assistants let athletes foul and withdraw.
+  var meet = Meet(programme, seed)
+  while not meet.is_over() {
+    assistant.play_tick(edit meet, ticks_between_orders: 7 + seed * 20)
+  }
+
+  for event, card in meet.cards {
+    rows = standings(meet, event)
+    expect rows.size == card.entries.size
+    for line, entry in card.entries {
+      [row] = rows.filter(it => it.name == meet.athlete_on(event, line).name()) else panic("no row")
+      expect row.attempts == entry.attempts and row.has_withdrawn == entry.has_withdrawn
+      own = series_of(row, event)
+      ahead = rows.count(rival => series_of(rival, event) > own)
+      expect row.place == if own.is_empty() { none } else { some(ahead + 1) }
+      expect row.best == own.first().map(best => best.abs())
+    }
+
+    expect rows.is_sorted_by(row => row.place else 99)
+  }
 }
