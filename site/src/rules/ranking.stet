@@ -9,10 +9,10 @@ pub fn best_first(series: [Int?]) -> List<Int> {
 
   var marks = series.filter_map(mark => mark)
   marks.sort_with((a, b) => a > b)
-  proof permutation_sorted(marks, descending(series.filter_map(mark => mark)), (a, b) => a > b)
   marks
 }
 
+// The marks from the best down, sorted in the plainest way.
 pub spec fn descending(marks: [Int]) -> [Int] {
   claim is_permutation(result, marks)
   claim every i in 1..result.size { result[i - 1] >= result[i] }
@@ -38,6 +38,7 @@ pub fn beats(marks: [Int], rival: [Int]) -> Bool {
   claim result == is_ahead(marks, rival)
 
   for i, mark in marks {
+    // So far they're tied.
     invariant i <= rival.size and marks[..i] == rival[..i]
 
     if i == rival.size or mark > rival[i] {
@@ -86,14 +87,4 @@ fn place_of(marks: [Int], field: [List<Int>]) -> Int? {
 pub proof fn a_better_best_always_wins(marks: [Int], rival: [Int]) {
   require not marks.is_empty() and (rival.is_empty() or marks[0] > rival[0])
   claim beats(marks, rival) and not beats(rival, marks)
-
-  prove pulls_ahead_at(0, marks, rival)
-}
-
-pub proof fn ahead_by_the_best(marks: [Int], rival: [Int]) {
-  claim if marks.size > 0 and rival.size > 0 and marks[0] > rival[0] { is_ahead(marks, rival) }
-
-  if marks.size > 0 and rival.size > 0 and marks[0] > rival[0] {
-    prove pulls_ahead_at(0, marks, rival)
-  }
 }

@@ -59,7 +59,9 @@ spec fn was_waved_in(before: Meet, after: Meet, field: Field) -> Bool {
   before.cards.get(event) is some(card)
     and 0 <= line < card.entries.size
     and card.is_due(line)
-    and before.is_present(event, line)
+    and before.athletes.get(entry.athlete)?.venue == event
+    and before.ground.routes.get(athlete) is some(route)
+    and route.end_tick() <= before.ground.now
     and after.ground.closures
       == before.ground.closures + [Closure { field, athlete, until: trial.ends }]
     and identical(after.ground.routes.get(athlete), some(trial.route))
