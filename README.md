@@ -18,7 +18,7 @@ Each station has one button, which does whatever is needed next. Click it, click
 - **Send out measurers** after each valid throw or long jump. One who's sent under a throw waits until it's safe.
 - **Hold races.** A race starts itself once it's time and its runners are there. Hold it to let a jumper go first, or to put the gun's green line inside the runners' peaks.
 - **Fetch** athletes who have two events, and wear two colors. They walk across the infield, and hold up whatever they cross.
-- **Warm up** anyone who's cooling, which takes six seconds. An athlete who's left stone cold for fifteen seconds of their turn withdraws from that event.
+- **Warm up** anyone who's cooling, which takes six seconds, unless they're on their marks. An athlete who's left stone cold for fifteen seconds of their turn withdraws from that event.
 
 The stadium's clock gains a minute for each second of play at the regular pace. There's a star for losing nobody, one for also finishing on time, and one for three quarters of the personal bests. The browser remembers your stars. Add `?draw=123` to the address to get the athletes of that draw, and compare results with a friend.
 
@@ -26,18 +26,31 @@ The stadium's clock gains a minute for each second of play at the regular pace. 
 
 **An attempt is held while anyone is in its danger area or due to run through it.** "Due" means that they're on a route which enters the area before the attempt would be over. So a high jump can fit between two laps of a race, and runners count from the moment that they're called to their marks.
 
-- Proved: at every tick of a throw or a jump, which is a tenth of a second, everyone but its athlete is outside its area. No order can send someone into it, and no area opens before its time. Two attempts are never under way on shared ground, and nobody starts one whose own route would cross another. The ground holds an attempt for no other reason, and waving an athlete in always closes that event's area.
-- Only tested: the geometry that says whether a person is in an area, which areas overlap, that an area is closed for long enough, that nobody jumps from one place to another, and that the drawing agrees.
+- Proved: from the moment that an athlete is waved in until after their throw or jump lands, everyone else is outside its area at every tick, which is a tenth of a second. No order or tick sends someone into it, opens it early, cuts the attempt short or loses track of anyone. Two attempts are never under way on shared ground, and nobody starts one whose own route would cross another. The ground holds an attempt for no other reason.
+- Proved: a throw or a jump gets onto a card only by a wave, which lets in one athlete who's due and at the bench. At an open pitch with such an athlete, a wave is refused only if the ground holds it. An order that's refused changes nothing.
+- Only tested: the geometry that says whether a person is in an area, which areas overlap, that an attempt's planned times and landing are right, which of the due athletes goes first, that everyone is on the ground to begin with, that nobody jumps from one place to another, and that the drawing agrees.
 
 **Every athlete gets exactly the allotted attempts, unless they withdraw.** A foul uses one up. A round can be taken in any order, and a race is a single attempt.
 
-- Proved: nobody gets more than are allotted, or gets more than one attempt ahead of someone who's still in. An attempt that's written down is never removed, and its mark never changes. A meet can't end while anyone who's still in is short of one.
-- Only tested: when an athlete withdraws, that a meet can always be finished whatever orders were given, and that each timetable can be kept.
+- Proved: nobody gets more than are allotted, or gets more than one attempt ahead of someone who's still in. No order or tick changes an event's entrants or allotment, removes an attempt, alters its mark, or makes a measured mark unmeasured. A withdrawal stands, and no attempt follows it. A meet can't end while anyone who's still in is short of one.
+- Only tested: the entrants and allotments that a meet starts with, when a mark gets measured, that a meet can always be finished whatever orders were given, and that each timetable can be kept.
+
+**An athlete withdraws from an event only after fifteen seconds of being stone cold on their turn in it.** It's their turn when nobody who's still in has had fewer attempts. In a race, the gun also has to be due, and the races before it over. The seconds stop while they're on the move, and start again from nothing with an attempt or a fresh warm-up. An athlete with two events has fifteen seconds for each.
+
+- Proved: no order withdraws anyone, and a tick does so only once fifteen seconds have been counted for that athlete in that event. The count starts at nothing, and goes back to nothing with each new warm-up. It gains at most a tick at a time, and only while they're stone cold and standing still, the round has come to them, and in a race the gun is due.
+- Only tested: that a runner's seconds wait for the races before theirs, that an attempt brings a new warm-up, and that the count does run, so that an athlete who's left that long does withdraw.
+
+**The race that's drawn is the one on the sheet.** A run is planned at "on your marks" and timed at the gun.
+
+- Proved: nobody at a race gets a new warm-up between those two.
+- Only tested: that nobody is fetched from their marks, and that each runner crosses the line at their time.
 
 **Rankings use the best valid mark, with ties settled by the next best.** Any further mark beats having none. Athletes whom nothing separates share a place, and one who withdraws keeps the marks that they've made. The high jump is ranked in this way too, and not by countback.
 
-- Proved: the ranking sorts an athlete's valid marks from the best down, compares two athletes at the first mark where they differ, and places each one behind just those who beat them. The sheet's rows are in order of place.
-- Only tested: the code that hands it the measured marks, and makes a lower time the better one.
+- Proved: each athlete is placed behind just those who beat them, going by the measured, valid marks on the card, from the best down, with the lower time the better. So whoever has the better best mark has the better place. The sheet has as many rows as the event has entrants, in order of place, and every entrant has one with their own name, place, attempts, best mark and withdrawal.
+- Only tested: that no two entrants share a name, the sheet's words about best efforts and who would have won, the stars, and the drawing of those rows.
+
+The proofs are about the rules in site/src/rules, and say nothing of a call that panics or never ends. That none does is only tested, by playing whole meets well, carelessly and at random. The game checks as it runs that indexes are in range, that the runners who are called have safe routes, and that nobody fouls in a race.
 
 It's also proved that an attempt at full warmth gets all that the athlete had in them, and that bad timing never improves a mark. That a personal best needs a peak is only tested, as is everything that the page shows. No test listens to the sounds or looks at a printout.
 
@@ -45,8 +58,10 @@ It's also proved that an attempt at full warmth gets all that the athlete had in
 
 It's all in site/src.
 
-- rules/ has no vars or views. ground.stet keeps the first rule, scorecard.stet the second and ranking.stet the third. meet.stet puts them together, and assistant.stet plays the meet behind the title.
+- rules/ has no vars or views. ground.stet keeps the first rule, scorecard.stet the second and ranking.stet the third. meet.stet puts them together, with the claims that every order and tick has to keep, and assistant.stet plays the meet behind the title. The two files that end in _rules.stet hold only what the claims mean.
 - words/ turns a meet into prompts, commentary and verdicts.
 - game.stet has the page's state and its clock, and views/ draws it.
+
+proofs/found has the proofs that took a long search. `stet prove` keeps it up to date.
 
 The page uses Stet's look, data table, dialog, shortcuts and icons. It leaves out toasts, since the announcer's lines have to stay for a while without covering the buttons, and tooltips, since every control is labeled and there's no time to hover. It leaves out extra/zoomable because the marshal has to see the whole stadium at once.
