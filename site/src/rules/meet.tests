@@ -314,3 +314,19 @@ test "it isn't a runner's turn while the race before theirs is still to be run" 
   expect meet.timing_of(meet.id_on(quarter_mile, 3)) == :cold
   expect meet.cards[quarter_mile].due_lines() == [0, 1, 2, 3]
 }
+
+test "one who has withdrawn from a race can warm up while the others are on their marks" {
+  var meet = county_meet()
+  meet.wait_until(meet.athlete_on(long_jump, 0).warm_up.peak_from)
+  expect meet.give(:wave_in(:long_jump))
+  meet.wait_until(70 * second)
+  expect meet.give(:fetch(quarter_mile, 3)) and meet.give(:hold_race)
+
+  // Another jumper is kept warm, so that her own turn in the long jump doesn't come round.
+  expect meet.give(:rewarm(long_jump, 2))
+  _ = meet.wait_for_withdrawal(quarter_mile, 3)
+  expect meet.can_rewarm(long_jump, 0) and meet.give(:release_race)
+  meet.tick()
+  expect meet.track is :on_marks(_)
+  expect meet.give(:rewarm(long_jump, 0))
+}
