@@ -150,6 +150,8 @@ pub fn Meet.give(edit self, order: Order) -> Bool {
     else => adds_no_field_attempt(old @cards, @cards)
   }
 
+  claim if order is :rewarm(event, line) { result == may_warm_up(old self, event, line) }
+
   match order {
     :wave_in(field) => @wave_in(field)
     :measure(field) => @send_measurer(field)

@@ -38,6 +38,8 @@ fn Meet.fetch(edit self, event: Event, line: Int) -> Bool {
 
 // An athlete can warm up again once their peak has passed, unless they're on their marks.
 pub fn Meet.can_rewarm(self, event: Event, line: Int) -> Bool {
+  claim result == may_warm_up(self, event, line)
+
   id = @id_on(event, line)
   is_on_marks =
     @track is :on_marks(_) and @athletes[id].venue is :race(race) and @current_start()?.race == race

@@ -7,14 +7,23 @@ pub const countdown = 3 * second
 
 pub type Track = waiting | held | on_marks(gun: Tick) | running(gun: Tick, ends: Tick)
 
-// Between "on your marks" and the gun, nobody at that race gets a new warm-up.
+// Between "on your marks" and the gun, none of the runners gets a new warm-up.
 spec fn keeps_runners_as_they_were(before: Meet, after: Meet) -> Bool {
   :on_marks(gun) = before.track else return true
   every id, athlete in before.athletes {
-    if athlete.venue is :race(race) and is_next_race(before, race) and after.ground.now < gun {
+    if is_called_runner(before, id) and after.ground.now < gun {
       after.athletes.get(id)?.warm_up == athlete.warm_up
     }
   }
+}
+
+// The athlete is at the race that has been called to its marks, and hasn't withdrawn from it.
+spec fn is_called_runner(meet: Meet, id: AthleteId) -> Bool {
+  some(:race(race)) = meet.athletes.get(id)?.venue else return false
+  card = meet.cards.get(:race(race)) else return false
+  meet.track is :on_marks(_)
+    and is_next_race(meet, race)
+    and any entry in card.entries { entry.athlete == id and not entry.has_withdrawn }
 }
 
 spec fn is_next_race(meet: Meet, race: Race) -> Bool {

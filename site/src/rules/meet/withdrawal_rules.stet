@@ -22,6 +22,18 @@ spec fn is_left_cold(meet: Meet, id: AthleteId, event: Event) -> Bool {
     and any line: Int { is_turn(meet, id, event, line) }
 }
 
+// The marshal can save anyone who has an attempt to come and is past their peak, by warming them
+// up, unless they're about to run.
+spec fn may_warm_up(meet: Meet, event: Event, line: Int) -> Bool {
+  card = meet.cards.get(event) else return false
+  entry = card.entries.get(line) else return false
+  athlete = meet.athletes.get(entry.athlete) else return false
+  not entry.has_withdrawn
+    and entry.attempts.size < card.allotted
+    and meet.ground.now >= max(athlete.warm_up.peak_from, athlete.warm_up.peak_until)
+    and not is_called_runner(meet, entry.athlete)
+}
+
 spec fn tick_owed(meet: Meet, id: AthleteId, event: Event) -> Int {
   if is_left_cold(meet, id, event) { 1 } else { 0 }
 }
