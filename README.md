@@ -42,7 +42,7 @@ The stadium's clock gains a minute for each second of play at the regular pace. 
 
 **The race that's drawn is the one on the sheet.** A run is planned at "on your marks" and timed at the gun.
 
-- Proved: nobody at a race gets a new warm-up between those two.
+- Proved: no runner who's at the race and still in it gets a new warm-up between those two. Anyone else who has an attempt to come and is past their peak can always be warmed up.
 - Only tested: that nobody is fetched from their marks, and that each runner crosses the line at their time.
 
 **Rankings use the best valid mark, with ties settled by the next best.** Any further mark beats having none. Athletes whom nothing separates share a place, and one who withdraws keeps the marks that they've made. The high jump is ranked in this way too, and not by countback.

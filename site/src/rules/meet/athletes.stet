@@ -41,9 +41,15 @@ pub fn Meet.can_rewarm(self, event: Event, line: Int) -> Bool {
   claim result == may_warm_up(self, event, line)
 
   id = @id_on(event, line)
-  is_on_marks =
-    @track is :on_marks(_) and @athletes[id].venue is :race(race) and @current_start()?.race == race
-  @cards[event].is_owed(line) and @timing_of(id) is :cooling | :cold and not is_on_marks
+  @cards[event].is_owed(line) and @timing_of(id) is :cooling | :cold and not @is_on_marks(id)
+}
+
+// One who has withdrawn from a race may still be at its bench, but isn't called with the others.
+fn Meet.is_on_marks(self, id: AthleteId) -> Bool {
+  :race(race) = @athletes[id].venue else return false
+  @track is :on_marks(_)
+    and @current_start()?.race == race
+    and @cards[:race(race)].entries.any(entry => entry.athlete == id and not entry.has_withdrawn)
 }
 
 fn Meet.rewarm(edit self, event: Event, line: Int) -> Bool {
