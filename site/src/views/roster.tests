@@ -77,3 +77,16 @@ test "the gun is marked at its time, and stays three seconds off while the race 
   wait(42s)
   expect span_of(tab, ".outlook .gun") == ("448", "4")
 }
+
+// The runners are called back from their marks, and the race is released before they've sat down.
+test "the gun goes where it was marked when the race was released" {
+  set_time_limit(120s)
+  tab = start("Club Night")
+  wait(39s)
+  tab.press("4")
+  tab.press("4")
+  marked = span_of(tab, ".outlook .gun")
+  wait(5s)
+  expect call(tab, "track").starts_with("The 400 m is on")
+  expect span_of(tab, ".outlook .gun") == marked
+}
