@@ -139,6 +139,46 @@ test "however a marshal meddles with a race, the run that's drawn is the time on
   expect guns == 3
 }
 
+// When the gun really goes, if the marshal lets the race go now and gives no other order.
+fn gun_if_left_alone(meet: Meet) -> Int {
+  var later = copy meet
+  _ = later.give(:release_race)
+  loop {
+    if later.track is :running(gun, _) { return gun }
+    later.tick()
+  }
+}
+
+test "the gun goes when it's expected, once every runner is at the race or on the way" {
+  set_time_limit(120s)
+  seed = each(0..8)
+  var meet = Meet(:grand_final, seed), rng = random.new(seed), forecasts = 0
+  while meet.current_start() is some(start) {
+    expect meet.now() < 6000
+    event = Event.race(start.race)
+
+    // This marshal dithers over each race, and leaves it late to fetch its runners.
+    if meet.now() > start.time - 60 {
+      if rng.chance(0.15) {
+        _ = meet.give(if rng.chance(0.3) { :hold_race } else { :release_race })
+      }
+
+      if rng.chance(0.2) { _ = meet.give(any_order(meet, edit rng)) }
+      if rng.chance(0.1) { _ = meet.give(:fetch(event, 3)) }
+    }
+
+    lines = meet.cards[event].due_lines()
+    if lines.all(line => meet.athlete_on(event, line).venue == event) and rng.chance(0.1) {
+      expect meet.expected_gun() == gun_if_left_alone(meet)
+      forecasts += 1
+    }
+
+    meet.tick()
+  }
+
+  expect forecasts > 0 and meet.expected_gun() is none
+}
+
 // Whether an entrant is the next to be called on, going by the cards and the timetable alone.
 fn is_their_turn(meet: Meet, event: Event, line: Int, now: Int) -> Bool {
   card = meet.cards[event]

@@ -2,7 +2,6 @@
 import ../game
 import ../rules/events { Field }
 import ../rules/forecast
-import ../rules/meet { countdown }
 import ../rules/warm_up { Tick, WarmUp, cooling_time, second }
 
 const shown_past = 3 * second
@@ -69,14 +68,8 @@ pub view GunLane() {
   <Lane class="lane thin"><Gun/></Lane>
 }
 
-// Marks when the gun will go, as things stand. While a race is held, that's if it were released
-// now.
 view Gun() {
-  live gun: Tick? = match game.meet.track {
-    :on_marks(gun) | :running(gun, _) => gun
-    :waiting | :held =>
-      game.meet.current_start().map(start => max(start.time, game.meet.now() + countdown))
-  }
+  live gun = game.meet.expected_gun()
 
   if @gun is some(gun) { <rect class="gun" x={gun - 2} width="4" height="10"/> }
 }

@@ -2,7 +2,7 @@
 // keys all work from this, so they can't disagree.
 import ../rules/events { Event, Field, Race }
 import ../rules/ground { Hold, Person }
-import ../rules/meet { Meet, Order, countdown }
+import ../rules/meet { Meet, Order }
 import ../rules/warm_up { Tick, second }
 
 // The word is for the station's sign on the field.
@@ -153,7 +153,8 @@ fn waiting_prompt(meet: Meet, race: Race) -> Prompt {
   to_go = (meet.current_start() else panic("this race is still to come")).time - meet.now()
   missing = meet.missing_runners(race)
   if not missing.is_empty() and to_go <= 15 * second { return absent_prompt(meet, event, missing) }
-  note = "Gun in {seconds(max(to_go, countdown))}"
+  gun = meet.expected_gun() else panic("this race is still to come")
+  note = "Gun in {seconds(gun - meet.now())}"
   Prompt { mood: :ready, label: "Hold the {event.noun()}", note, order: :hold_race }
 }
 

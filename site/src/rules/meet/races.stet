@@ -49,6 +49,14 @@ pub fn Meet.missing_runners(self, race: Race) -> List<Int> {
   @cards[:race(race)].due_lines().filter(line => not @is_present(:race(race), line))
 }
 
+// When the gun goes, as things stand. While a race is held, that's if it were released now. It's
+// none once every race is over.
+pub fn Meet.expected_gun(self) -> Tick? {
+  if @track is :on_marks(gun) | :running(gun, _) { return gun }
+  start = try @current_start()
+  max(start.time, @now() + countdown)
+}
+
 fn Meet.hold_race(edit self) -> Bool {
   start = @current_start() else return false
   match @track {
