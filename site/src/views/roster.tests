@@ -75,7 +75,7 @@ test "the gun is marked at its time, and stays three seconds off while the race 
   expect span_of(tab, ".outlook .gun") == ("398", "4")
   tab.press("4")
   wait(42s)
-  expect span_of(tab, ".outlook .gun") == ("448", "4")
+  expect span_of(tab, ".outlook .gun") == ("449", "4")
 }
 
 // The runners are called back from their marks, and the race is released before they've sat down.

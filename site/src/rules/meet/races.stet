@@ -49,12 +49,22 @@ pub fn Meet.missing_runners(self, race: Race) -> List<Int> {
   @cards[:race(race)].due_lines().filter(line => not @is_present(:race(race), line))
 }
 
-// When the gun goes, as things stand. While a race is held, that's if it were released now. It's
-// none once every race is over.
+// When the gun goes, as things stand. While a race is held, that's if it were released now, and a
+// runner who's still to be fetched will make it later. It's none once every race is over.
 pub fn Meet.expected_gun(self) -> Tick? {
   if @track is :on_marks(gun) | :running(gun, _) { return gun }
   start = try @current_start()
-  max(start.time, @now() + countdown)
+  event = Event.race(start.race)
+
+  // The starter calls the runners on a later tick, and waits for those who are walking to the
+  // bench.
+  var call = @now() + 1
+  for line in @cards[event].due_lines() {
+    if @athlete_on(event, line).venue != event { continue }
+    call = max(call, @ground.routes[:athlete(@id_on(event, line))].end_tick())
+  }
+
+  max(start.time, call + countdown)
 }
 
 fn Meet.hold_race(edit self) -> Bool {
