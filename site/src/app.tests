@@ -63,6 +63,16 @@ test "a pause stops the clock and takes no orders" {
   expect text_of(tab, ".clock strong") == "14:04"
 }
 
+test "the keys that resume a meet are just those that pause it" {
+  key = each("p", "shift+p", "ctrl+p", "alt+p", "meta+p")
+  tab = start("Club Night")
+  tab.press(key)
+  expect tab.is_visible("Paused") == (key == "p")
+  if key != "p" { tab.click("Pause") }
+  tab.press(key)
+  expect tab.is_visible("Paused") == (key != "p")
+}
+
 test "the gentle pace slows the clock" {
   tab = start("Club Night")
   tab.click("Pause")
