@@ -1,6 +1,7 @@
 // How to play, which is shown before a meet and whenever it's paused.
 import icons { Drawing, Icon }
 import widgets/dialog
+import widgets/shortcuts
 import ../game { Pace }
 import ../rules/programme { time_of_day }
 
@@ -12,7 +13,9 @@ pub view Briefing() {
     class="briefing"
     aria-label="How to play"
     on.close={if @is_paused { game.play() } else { game.show_title() }}
-    on.keydown={if @is_paused and event.key == "p" and not event.repeat { game.play() }}
+    on.keydown={
+      if @is_paused and shortcuts.keys_of(event) == "p" and not event.repeat { game.play() }
+    }
   >
     <h2>
       if @is_paused {
