@@ -150,6 +150,8 @@ pub fn Meet.give(edit self, order: Order) -> Bool {
     else => adds_no_field_attempt(old @cards, @cards)
   }
 
+  // A wave and a warm-up are refused only when the rules say so.
+  claim if order is :wave_in(field) { result == may_wave_in(old self, field) }
   claim if order is :rewarm(event, line) { result == may_warm_up(old self, event, line) }
 
   match order {

@@ -49,6 +49,13 @@ spec fn attempts_on(cards: Map<Event, Scorecard>, event: Event, line: Int) -> In
   cards.get(event)?.entries.get(line)?.attempts.size else 0
 }
 
+// An athlete who's next up at an open pitch is held by nothing but the ground.
+spec fn may_wave_in(meet: Meet, field: Field) -> Bool {
+  meet.pitches.get(field) is some(:open)
+    and meet.next_up(field) is some(line)
+    and meet.hold_for(field, line) is none
+}
+
 // One athlete, who was due and at the bench, is let in. The area is closed to everyone else for the
 // whole of their attempt, which is the only one that's written down, and doesn't count yet.
 spec fn was_waved_in(before: Meet, after: Meet, field: Field) -> Bool {
@@ -111,12 +118,7 @@ fn Meet.closure_for(self, field: Field, line: Int, trial: Trial) -> Closure {
 
 fn Meet.wave_in(edit self, field: Field) -> Bool {
   claim if result { was_waved_in(old self, self, field) } else { identical(self, old self) }
-
-  // An athlete who's next up at an open pitch is held by nothing but the ground.
-  claim result
-    == (old @pitches.get(field) is some(:open)
-      and (old self).next_up(field) is some(line)
-      and (old self).hold_for(field, line) is none)
+  claim result == may_wave_in(old self, field)
 
   if @pitches.get(field) is not some(:open) { return false }
   event = Event.field(field)
