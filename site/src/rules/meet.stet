@@ -6,7 +6,7 @@ import ./ground { Closure, Ground, Hold, Person, keeps_ground }
 import ./moves { Trial }
 import ./programme { Programme, Start, fields, starts }
 import ./route { Route }
-import ./scorecard { AthleteId, Attempt, Scorecard, is_in_round, keeps_card }
+import ./scorecard { AthleteId, Attempt, Scorecard, is_earned, is_in_round, keeps_card }
 import ./stadium
 import ./warm_up { Tick, Timing, cooling_time, second }
 
@@ -190,6 +190,9 @@ pub fn Meet.tick(edit self) {
 
 // What the athlete on this line would do with their next attempt, if they began it at `time`.
 fn Meet.next_attempt(self, event: Event, line: Int, time: Tick) -> Attempt {
+  spec entrant = @cards[event].entries[line]
+  claim is_earned(event, entrant.efforts, entrant.attempts.size, result)
+
   entry = @cards[event].entries[line]
   warm_up = @athletes[entry.athlete].warm_up
   mark = entry.efforts[entry.attempts.size].mark(event, warm_up.warmth(time))

@@ -36,8 +36,25 @@ pub type Scorecard {
     }
   }
 
+  // Each mark comes of what the athlete had in them for that round.
+  claim every entry in @entries {
+    every round, attempt in entry.attempts { is_earned(@event, entry.efforts, round, attempt) }
+  }
+
   // What's on the card stands.
   claim every method { keeps_card(old self, self) }
+
+// An attempt at a peak gets all of that round's effort, and no other attempt gets more.
+pub spec fn is_earned(event: Event, efforts: [Effort], round: Int, attempt: Attempt) -> Bool {
+  effort = efforts.get(round) else return true
+  if attempt.timing == :peak and effort.warmth_needed <= 100 {
+    return attempt.mark == effort.potential
+  }
+
+  mark = attempt.mark else return true
+  potential = effort.potential else return false
+  potential < 0 or if event is :race(_) { mark >= potential } else { mark <= potential }
+}
 
 // The event, its allotment and its entrants never change.
 pub spec fn keeps_card(before: Scorecard, after: Scorecard) -> Bool {
@@ -125,6 +142,7 @@ pub fn Scorecard.round(self) -> Int {
 // Writes down an attempt. Returns false, and changes nothing, if it isn't that athlete's turn.
 pub fn Scorecard.record(edit self, line: Int, attempt: Attempt) -> Bool {
   require 0 <= line < @entries.size
+  proved require is_earned(@event, @entries[line].efforts, @entries[line].attempts.size, attempt)
   claim result == (old self).is_due(line)
   claim if not result { identical(self, old self) }
   claim if result {

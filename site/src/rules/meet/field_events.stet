@@ -57,7 +57,8 @@ spec fn may_wave_in(meet: Meet, field: Field) -> Bool {
 }
 
 // One athlete, who was due and at the bench, is let in. The area is closed to everyone else for the
-// whole of their attempt, which is the only one that's written down, and doesn't count yet.
+// whole of their attempt, which is the only one that's written down. It's timed by their warm-up at
+// the wave, and doesn't count yet.
 spec fn was_waved_in(before: Meet, after: Meet, field: Field) -> Bool {
   event = Event.field(field)
   some(:in_use(line, trial)) = after.pitches.get(field) else return false
@@ -72,7 +73,9 @@ spec fn was_waved_in(before: Meet, after: Meet, field: Field) -> Bool {
     and after.ground.closures
       == before.ground.closures + [Closure { field, athlete, until: trial.ends }]
     and identical(after.ground.routes.get(athlete), some(trial.route))
-    and entry.attempts.last()?.is_official == false
+    and entry.attempts.last() is some(attempt)
+    and not attempt.is_official
+    and attempt.timing == before.athletes[entry.athlete].warm_up.timing(before.ground.now)
     and every other_event, other_card in before.cards {
       every other_line, other in other_card.entries {
         attempts_on(after.cards, other_event, other_line)
@@ -123,6 +126,10 @@ fn Meet.wave_in(edit self, field: Field) -> Bool {
   if @pitches.get(field) is not some(:open) { return false }
   event = Event.field(field)
   line = @next_up(field) else return false
+
+  // The prover is slow to find this for itself.
+  prove @cards[event].is_due(line) and @is_present(event, line)
+
   trial = @plan_trial(field, line)
   attempt = @next_attempt(event, line, @now())
   if not @ground.begin(@closure_for(field, line, trial), trial.route) { return false }
