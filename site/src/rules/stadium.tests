@@ -52,3 +52,39 @@ test "every seat and every post is safe" {
 
   for field in Field.all { expect areas_at(post(field)) == [] }
 }
+
+// Points all over a run-up, and all the ground where its attempt could come down.
+fn ground_in_use(site: Layout) -> List<Point> {
+  var places = List<Point>()
+  for step in 0..=20 {
+    share = F64(step) / 20.0
+    for across in [-1.0, -0.5, 0.0, 0.5, 1.0] {
+      aside = site.forward().perpendicular() * (site.half_width * across)
+      places.push(site.start.mix(site.line, share) + aside)
+      landing = site.beyond(site.reach * share, site.spread * across)
+      places.push(if site.spread == 0.0 { landing + aside } else { landing })
+    }
+  }
+
+  places
+}
+
+test "anyone on a run-up or in a sector is in danger, even by an arm's length" {
+  field = each(Field.hammer, Field.javelin, Field.high_jump, Field.long_jump)
+  for place in ground_in_use(layout(field)) {
+    for degrees in 0..360 by 30 {
+      expect is_in_danger_area(field, place + heading(F64(degrees)) * 6.0)
+    }
+  }
+}
+
+test "nobody who's well clear of a run-up and its sector is in danger" {
+  field = each(Field.hammer, Field.javelin, Field.high_jump, Field.long_jump)
+  in_use = ground_in_use(layout(field))
+  for x in 0..1000 by 10 {
+    for y in 0..580 by 10 {
+      place = point(F64(x), F64(y))
+      if is_in_danger_area(field, place) { expect in_use.any(it => (it - place).length() < 35.0) }
+    }
+  }
+}
