@@ -2,6 +2,7 @@
 import random
 import ./geometry { Point }
 import ./ground { Person }
+import ./meet { Pitch }
 import ./moves
 import ./programme { Programme, starts }
 import ./stadium
@@ -75,6 +76,7 @@ test "a marshal who gives orders at random harms nobody, and the meet can still 
   while not meet.is_over() {
     expect meet.now() < 6000
     before = places(meet)
+    pitches = copy meet.pitches
     if meet.now() < 1500 {
       for _ in 0..rng.below(seed % 4 + 2) { _ = meet.give(any_order(meet, edit rng)) }
       meet.tick()
@@ -85,6 +87,7 @@ test "a marshal who gives orders at random harms nobody, and the meet can still 
     expect_nobody_in_danger(meet)
     expect_nobody_in_a_runners_way(meet)
     expect_runs_to_match_times(meet)
+    expect_marks_to_be_measured(meet, pitches)
 
     // Nobody gets anywhere without crossing the ground in between.
     for person, place in places(meet) { expect (place - before[person]).length() < 30.0 }
@@ -94,6 +97,23 @@ test "a marshal who gives orders at random harms nobody, and the meet can still 
     allotted = if event is :race(_) { 1 } else { programme.attempts }
     for entry in card.entries {
       expect entry.has_withdrawn == (entry.attempts.size != allotted)
+    }
+  }
+}
+
+// A valid throw or long jump comes to count only with its measurer standing where it landed.
+fn expect_marks_to_be_measured(meet: Meet, pitches_before: Map<Field, Pitch>) {
+  for field, pitch in pitches_before {
+    (line, trial) = match pitch {
+      :open => continue
+      :in_use(line, trial) | :unmeasured(line, trial) | :measuring(line, trial, _) => (line, trial)
+    }
+
+    attempt = meet.cards[:field(field)].entries[line].attempts.last() else panic("no attempt")
+    if not attempt.is_official { continue }
+    expect meet.now() > trial.lands
+    if field != :high_jump and attempt.mark is not none {
+      expect (meet.ground.place_of(:official(field)) - trial.landing).length() < 10.0
     }
   }
 }

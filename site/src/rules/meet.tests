@@ -67,6 +67,18 @@ test "a high jump needs no measurer" {
   expect meet.cards[:field(:high_jump)].best_mark(0) is not none
 }
 
+test "of two athletes at their peaks, the one with less of it left goes first" {
+  var meet = county_meet()
+  meet.wait(25 * second)
+
+  // This brings the first thrower to a peak while the third is still at hers.
+  expect meet.give(:rewarm(hammer, 0))
+  meet.wait(6 * second)
+  (first, third) = (meet.id_on(hammer, 0), meet.id_on(hammer, 2))
+  expect meet.timing_of(first) == :peak and meet.timing_of(third) == :peak
+  expect meet.next_up(:hammer) == 2
+}
+
 test "an event that isn't on the programme takes no orders" {
   var meet = Meet(:club_night, 1)
   expect not meet.give(:wave_in(:long_jump)) and not meet.give(:measure(:long_jump))
@@ -83,6 +95,25 @@ test "a race goes off on time by itself, and its times count once everyone is ho
     and meet.cards[half_mile].places() == [none, none, none, none]
   meet.wait(8 * second)
   expect meet.cards[half_mile].is_complete() and meet.current_start()?.race == :one_lap
+}
+
+test "a race ends when its slowest runner is home, and each runner recovers from their finish" {
+  var meet = Meet(:county, each(0..8)), last_home = 0
+  meet.wait(30 * second)
+  for line, entry in meet.cards[half_mile].entries {
+    time = entry.attempts[0].mark else panic("no time")
+
+    // A typical 800 m of 2:03.00 is shown in 24 seconds.
+    home = 30 * second + (time * 24 * second).ceil_div(12_300)
+    runner = meet.athlete_on(half_mile, line)
+    expect runner.warm_up.peak_from == home + runner.recovery
+    last_home = max(last_home, home)
+  }
+
+  meet.wait_until(last_home - 1)
+  expect meet.cards[half_mile].places() == [none, none, none, none]
+  meet.tick()
+  expect meet.cards[half_mile].is_complete()
 }
 
 test "the runners cross the line in the order of their times" {
