@@ -1,5 +1,5 @@
 import ./assistant
-import ./programme { Programme }
+import ./programme { Programme, fields }
 
 const hammer = Event.field(:hammer)
 
@@ -70,4 +70,57 @@ test "the sheet has each entrant once, in the place that their own marks earn" {
 
     expect rows.is_sorted_by(row => row.place else 99)
   }
+}
+
+// The series that an entrant would have had with every attempt at a peak, in the same form.
+fn perfect_series(entry: Entry, event: Event) -> List<Int> {
+  marks = entry.efforts.filter_map(effort => effort.potential).sorted()
+  if event is :race(_) { marks.map(time => -time) } else { marks.reversed() }
+}
+
+test "the sheet credits just the best efforts that came at a peak, and names who lost a win" {
+  programme = each(Programme.club_night, Programme.county, Programme.grand_final)
+  seed = each(0..8)
+
+  // Partway through, the assistant gives up everything but measuring, which the meet would wait
+  // for. So some withdraw with their best effort made.
+  var meet = Meet(programme, seed), credited = Set<(Event, Text)>()
+  while not meet.is_over() {
+    expect meet.now() < 6000
+    if meet.now() < 300 + seed * 200 {
+      assistant.play_tick(edit meet, ticks_between_orders: 7 + seed % 3 * 20)
+    } else {
+      for field in fields(programme) { _ = meet.give(:measure(field)) }
+      meet.tick()
+    }
+  }
+
+  for event, card in meet.cards {
+    rows = standings(meet, event)
+    var denied = List<Text>()
+    for line, entry in card.entries {
+      name = meet.athlete_on(event, line).name()
+      row = rows.first_where(it => it.name == name) else panic("no row")
+      perfect = perfect_series(entry, event)
+      expect row.best_effort == perfect[0].abs()
+      expect entry.efforts[row.best_round].potential == row.best_effort
+
+      fate: Fate = match entry.attempts.get(row.best_round)?.timing {
+        none => :never_taken
+        some(:peak) => :made
+        some(timing) => :mistimed(timing)
+      }
+
+      expect row.fate == fate
+      if fate == :made { credited.add((event, name)) }
+      is_favorite = card.entries.all(rival => perfect_series(rival, event) <= perfect)
+      if is_favorite and row.place != 1 { denied.push(name) }
+    }
+
+    expect denied_winners(meet, event) == denied
+  }
+
+  thanked = best_efforts_made(meet).map(((event, row)) => (event, row.name))
+  expect Set.of(thanked) == credited and thanked.size == credited.size
+  expect review(meet).best_efforts == credited.size
 }
