@@ -1,4 +1,5 @@
 import ./assistant
+import ./events { Field }
 import ./programme { Programme, fields }
 
 const hammer = Event.field(:hammer)
@@ -88,6 +89,8 @@ test "the sheet credits just the best efforts that came at a peak, and names who
   while not meet.is_over() {
     expect meet.now() < 6000
     if meet.now() < 300 + seed * 200 {
+      // Now and then, someone is waved in whether they're ready or not.
+      if meet.now() % 50 == 0 { _ = meet.give(:wave_in(Field.all[meet.now() / 50 % 4])) }
       assistant.play_tick(edit meet, ticks_between_orders: 7 + seed % 3 * 20)
     } else {
       for field in fields(programme) { _ = meet.give(:measure(field)) }
