@@ -242,6 +242,13 @@ test "under a neglectful marshal, athletes withdraw just when a stopwatch says t
 
         edit watch = watches.get_or_insert((event, line), Stopwatch {})
         warm_up = meet.athletes[entry.athlete].warm_up
+
+        // The stopwatch goes by the warm-up, so the clock mustn't alter that, except at a gun.
+        has_just_started = meet.track is :running(gun, _)
+          and gun == meet.now()
+          and meet.athletes[entry.athlete].venue is :race(_)
+        expect has_just_started or warm_up == ordered.athletes[entry.athlete].warm_up
+
         if meet.now() < warm_up.peak_until + 250 {
           watch = Stopwatch {}
         } else if meet.ground.is_at_rest(:athlete(entry.athlete)) {
