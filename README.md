@@ -16,7 +16,7 @@ Each station has one button, which does whatever is needed next. Click it, click
 - **Wave athletes in on gold.** Each athlete's lane shows their peak sliding toward a line. Missing it costs 2% to 12% of the mark, and being far off it can cause a foul.
 - **Look for sparkles.** Every entry has one attempt in it that's a personal best, but only at a peak.
 - **Send out measurers** after each valid throw or long jump. One who's sent under a throw waits until it's safe.
-- **Hold races.** A race starts itself once it's time and its runners are there. Hold it to let a jumper go first, or to put the gun's green line inside the runners' peaks.
+- **Hold races.** A race starts itself once it's time and its runners are there. Hold it to let a jumper go first, or to put the gun's green line inside the runners' peaks. The line allows for runners who are walking to the race, but not for one who's still to be fetched.
 - **Fetch** athletes who have two events, and wear two colors. They walk across the infield, and hold up whatever they cross.
 - **Warm up** anyone who's cooling, which takes six seconds, unless they're on their marks. An athlete who's left stone cold for fifteen seconds of their turn withdraws from that event.
 
@@ -38,12 +38,12 @@ The stadium's clock gains a minute for each second of play at the regular pace. 
 **An athlete withdraws from an event only after fifteen seconds of being stone cold on their turn in it.** It's their turn when nobody who's still in has had fewer attempts. In a race, the gun also has to be due, and the races before it over. The seconds stop while they're on the move, and start again from nothing with an attempt or a fresh warm-up. An athlete with two events has fifteen seconds for each.
 
 - Proved: no order withdraws anyone, and a tick does so only once fifteen seconds have been counted for that athlete in that event. The count starts at nothing, and goes back to nothing with each new warm-up. It gains at most a tick at a time, and only while they're stone cold and standing still, the round has come to them, and in a race the gun is due.
-- Only tested: that a runner's seconds wait for the races before theirs, that an attempt brings a new warm-up, and that the count does run, so that an athlete who's left that long does withdraw.
+- Only tested: that a runner's seconds wait for the races before theirs, that an attempt brings a new warm-up and the clock otherwise leaves it alone, and that the count does run, so that an athlete who's left that long does withdraw.
 
 **The race that's drawn is the one on the sheet.** A run is planned at "on your marks" and timed at the gun.
 
-- Proved: no runner who's at the race and still in it gets a new warm-up between those two. Anyone else who has an attempt to come and is past their peak can always be warmed up.
-- Only tested: that nobody is fetched from their marks, and that each runner crosses the line at their time.
+- Proved: no runner who's at the race and still in it gets a new warm-up from the call until the tick before the gun. For anyone else who has an attempt to come and is past their peak, an order to warm up is never refused.
+- Only tested: that the order brings a peak in six seconds, that nobody is fetched from their marks, that the gun goes at its green line, and that each runner crosses the line at their time.
 
 **Rankings use the best valid mark, with ties settled by the next best.** Any further mark beats having none. Athletes whom nothing separates share a place, and one who withdraws keeps the marks that they've made. The high jump is ranked in this way too, and not by countback.
 
@@ -52,7 +52,14 @@ The stadium's clock gains a minute for each second of play at the regular pace. 
 
 The proofs are about the rules in site/src/rules, and say nothing of a call that panics or never ends. That none does is only tested, by playing whole meets well, carelessly and at random. The game checks as it runs that indexes are in range, that the runners who are called have safe routes, and that nobody fouls in a race.
 
-It's also proved that an attempt at full warmth gets all that the athlete had in them, and that bad timing never improves a mark. That a personal best needs a peak is only tested, as is everything that the page shows. No test listens to the sounds or looks at a printout.
+It's also proved that no mark on a card is better than what the athlete had in them for that round, that one which is recorded as at a peak is all of that, and that a throw or a jump is timed by the warm-up at its wave. That a run is timed at the gun, that the draw asks nobody for more than full warmth, and that a personal best needs a peak are only tested, as is everything that the page shows. No test listens to the sounds or looks at a printout.
+
+## Open questions
+
+- Should a race that's about to be called show in the "Ground in use" lanes? It shows only from "on your marks", three seconds before the gun, though the lanes look seventeen seconds ahead.
+- Should a reload keep the meet or its results sheet? Only the stars and the mute setting are saved.
+- Should "Warm up" have a key? A keyboard reaches it, and an early "Fetch", only by Tab, while the clock runs.
+- Should the marshal choose who goes next in a round? The button takes whoever is at a peak, or else was ready first.
 
 ## The code
 
