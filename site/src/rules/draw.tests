@@ -33,6 +33,7 @@ test "a personal best comes of the best effort at a peak, and of nothing else" (
   for card in lineup(:grand_final, seed).cards {
     for entry in card.entries {
       for round, effort in entry.efforts {
+        expect effort.warmth_needed <= 100
         for warmth in [0, 60, 99, 100] {
           is_record = effort.mark(card.event, warmth) is some(mark)
             and card.event.merit(mark) > card.event.merit(entry.personal_best)
