@@ -9,6 +9,13 @@ It's a web page of HTML and SVG, written in Stet. Stet's pages are experimental,
     stet prove
     stet release        # writes the site to site/dist
 
+## Open questions
+
+- Should a race that's about to be called show in the "Ground in use" lanes? It shows only from "on your marks", three seconds before the gun, though the lanes look seventeen seconds ahead.
+- Should a reload keep the meet or its results sheet? Only the stars and the mute setting are saved.
+- Should "Warm up" have a key? A keyboard reaches it, and an early "Fetch", only by Tab, while the clock runs.
+- Should the marshal choose who goes next in a round? The button takes whoever is at a peak, or else was ready first.
+
 ## How to play
 
 Each station has one button, which does whatever is needed next. Click it, click its sign on the field, or press its number. P pauses, and the pause screen has a gentler pace and a brisker one.
@@ -53,13 +60,6 @@ The stadium's clock gains a minute for each second of play at the regular pace. 
 The proofs are about the rules in site/src/rules, and say nothing of a call that panics or never ends. That none does is only tested, by playing whole meets well, carelessly and at random. The game checks as it runs that indexes are in range, that the runners who are called have safe routes, and that nobody fouls in a race.
 
 It's also proved that no mark on a card is better than what the athlete had in them for that round, that one which is recorded as at a peak is all of that, and that a throw or a jump is timed by the warm-up at its wave. That a run is timed at the gun, that the draw asks nobody for more than full warmth, and that a personal best needs a peak are only tested, as is everything that the page shows. No test listens to the sounds or looks at a printout.
-
-## Open questions
-
-- Should a race that's about to be called show in the "Ground in use" lanes? It shows only from "on your marks", three seconds before the gun, though the lanes look seventeen seconds ahead.
-- Should a reload keep the meet or its results sheet? Only the stars and the mute setting are saved.
-- Should "Warm up" have a key? A keyboard reaches it, and an early "Fetch", only by Tab, while the clock runs.
-- Should the marshal choose who goes next in a round? The button takes whoever is at a peak, or else was ready first.
 
 ## The code
 
