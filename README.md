@@ -9,25 +9,36 @@ It's a web page of HTML and SVG, written in Stet. Stet's pages are experimental,
     stet prove
     stet release        # writes the site to site/dist
 
-## Open questions
-
-- Should a race that's about to be called show in the "Ground in use" lanes? It shows only from "on your marks", three seconds before the gun, though the lanes look seventeen seconds ahead.
-- Should a reload keep the meet or its results sheet? Only the stars and the mute setting are saved.
-- Should "Warm up" have a key? A keyboard reaches it, and an early "Fetch", only by Tab, while the clock runs.
-- Should the marshal choose who goes next in a round? The button takes whoever is at a peak, or else was ready first.
-
 ## How to play
 
 Each station has one button, which does whatever is needed next. Click it, click its sign on the field, or press its number. P pauses, and the pause screen has a gentler pace and a brisker one.
 
 - **Wave athletes in on gold.** Each athlete's lane shows their peak sliding toward a line. Missing it costs 2% to 12% of the mark, and being far off it can cause a foul.
+- **Choose who goes next** in a field event by clicking a name on its card, and click it again to drop the choice. With no choice, the button takes whoever is at a peak, or else was ready first.
 - **Look for sparkles.** Every entry has one attempt in it that's a personal best, but only at a peak.
 - **Send out measurers** after each valid throw or long jump. One who's sent under a throw waits until it's safe.
 - **Hold races.** A race starts itself once it's time and its runners are there. Hold it to let a jumper go first, or to put the gun's green line inside the runners' peaks. The line allows for runners who are walking to the race, but not for one who's still to be fetched.
 - **Fetch** athletes who have two events, and wear two colors. They walk across the infield, and hold up whatever they cross.
-- **Warm up** anyone who's cooling, which takes six seconds, unless they're on their marks. An athlete who's left stone cold for fifteen seconds of their turn withdraws from that event.
+- **Warm up** anyone who's cooling, which takes six seconds, unless they're on their marks. An athlete who's left stone cold for fifteen seconds of their turn withdraws from that event. Once those seconds have begun, their row on that card counts them down in red, until an attempt or a fresh warm-up.
+
+Each station also has the three letters under its number: Q A Z, W S X, E D C, R F V and T G B. The track is the last station, so at Club Night it has R F V.
+
+| Letter | What it does on that card |
+|-|-|
+| Top | Warms up one of those whose Warm up button shows. Those whose turn it is come first, then the one whose peak ended longest ago, then the highest on the card. |
+| Middle | Steps the choice down the card, through those who can be chosen, and drops it after the lowest. On the track it does nothing. |
+| Bottom | Fetches the highest athlete whose Fetch button shows. |
+
+A card that's wide enough to show its number also shows each letter on the Warm up or Fetch button that it would press. Where there's nobody for it, a letter changes nothing. The letters work only while the meet is playing, once for each press, with or without Caps Lock, and not with Ctrl, Alt, Meta or Shift.
+
+On a phone of 390 by 700, every station's button is in view without scrolling. Warm up and Fetch leave the line that marks the present uncovered.
 
 The stadium's clock gains a minute for each second of play at the regular pace. There's a star for losing nobody, one for also finishing on time, and one for three quarters of the personal bests. The browser remembers your stars. Add `?draw=123` to the address to get the athletes of that draw, and compare results with a friend.
+
+## Limits
+
+- A race shows in the "Ground in use" lanes only once it's called to its marks, since until then it can move.
+- A reload keeps only the stars and the mute setting, and not the meet or its results sheet.
 
 ## The rules
 
@@ -41,6 +52,8 @@ The stadium's clock gains a minute for each second of play at the regular pace. 
 
 - Proved: nobody gets more than are allotted, or gets more than one attempt ahead of someone who's still in. No order or tick changes an event's entrants or allotment, removes an attempt, alters its mark, or makes a measured mark unmeasured. A withdrawal stands, and no attempt follows it. A meet can't end while anyone who's still in is short of one.
 - Only tested: the entrants and allotments that a meet starts with, when a mark gets measured, that a meet can always be finished whatever orders were given, and that each timetable can be kept.
+
+**The marshal can choose who goes next in a field event, from those whose turn it is and who are at its bench.** That can be done during another's attempt or its measuring. An event has one choice at most, and its button, sign and number are then about that athlete. If the ground holds them, nobody goes in their place. The choice ends when they're waved in, are fetched away or withdraw from that event, and doesn't come back. It gets nobody past a hold, out of turn or an extra attempt, and changes nobody's warm-up or fifteen seconds.
 
 **An athlete withdraws from an event only after fifteen seconds of being stone cold on their turn in it.** It's their turn when nobody who's still in has had fewer attempts. In a race, the gun also has to be due, and the races before it over. The seconds stop while they're on the move, and start again from nothing with an attempt or a fresh warm-up. An athlete with two events has fifteen seconds for each.
 
