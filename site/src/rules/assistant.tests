@@ -266,3 +266,39 @@ test "under a neglectful marshal, athletes withdraw just when a stopwatch says t
   expect withdrawals > 0
   expect meet.news.count(news => news.what is :withdrawal(_, _)) == withdrawals
 }
+
+// A number that stands for all of a meet's news and when it came, and every attempt on its cards.
+fn fingerprint(meet: Meet) -> Int {
+  var figures = meet.news.map(news => news.time)
+  for _, card in meet.cards {
+    for entry in card.entries {
+      figures.push(if entry.has_withdrawn { 1 } else { 2 })
+      for attempt in entry.attempts { figures.extend([attempt.mark else 0, Int(attempt.timing)]) }
+    }
+  }
+
+  var sum = 0
+  for figure in figures { sum = (sum * 31 + figure) % 1_000_000_007 }
+  sum
+}
+
+// These were recorded before the marshal could choose who goes next.
+test "with no choice made, the same orders give the meet that they always have" {
+  var fingerprints = List<Int>()
+  for programme in Programme.all {
+    for seed in 0..3 {
+      var meet = Meet(programme, seed), rng = random.new(seed)
+      while not meet.is_over() {
+        if rng.below(1 + seed * 4) == 0 { _ = meet.give(any_order(meet, edit rng)) }
+        meet.tick()
+      }
+
+      fingerprints.push(fingerprint(meet))
+    }
+  }
+
+  expect fingerprints == [
+    790913370, 112193632, 173368477, 371153046, 233883698, 391254926, 906533093, 750085694,
+    639272670,
+  ]
+}
