@@ -302,3 +302,65 @@ test "with no choice made, the same orders give the meet that they always have" 
     639272670,
   ]
 }
+
+// Goes by where the athlete is standing, and not by the meet's idea of who's present.
+fn is_at_bench(meet: Meet, event: Event, line: Int) -> Bool {
+  route = meet.ground.routes[:athlete(meet.id_on(event, line))]
+  route.way_ahead(F64(meet.now())) == [stadium.seat(event, line)]
+}
+
+fn can_be_chosen(meet: Meet, field: Field, line: Int) -> Bool {
+  entry = meet.cards.get(:field(field))?.entries.get(line) else return false
+  not entry.has_withdrawn
+    and is_their_turn(meet, :field(field), line, meet.now())
+    and is_at_bench(meet, :field(field), line)
+}
+
+test "under a marshal who chooses at random, the choices are those on a plain notepad" {
+  set_time_limit(120s)
+  programme = each(Programme.club_night, Programme.county, Programme.grand_final)
+  seed = each(0..8)
+  var meet = Meet(programme, seed), rng = random.new(seed), chosen_attempts = 0
+  var notepad = Map<Field, Int>()
+  while not meet.is_over() {
+    expect meet.now() < 9000
+    before = copy meet
+    order: Order = if rng.chance(0.25) {
+      :choose(Field.all[rng.below(Field.all.size)], rng.below(5))
+    } else {
+      any_order(meet, edit rng)
+    }
+
+    is_given = rng.below(1 + seed) == 0
+    is_taken = is_given and meet.give(order)
+    match order {
+      :choose(field, line) if is_given => {
+        expect is_taken == can_be_chosen(before, field, line)
+        expect meet.athletes == before.athletes and meet.cards == before.cards
+        if is_taken and notepad.swap_remove(field) != line { notepad[field] = line }
+      }
+      :wave_in(field) if is_given and notepad.get(field) is some(line) => {
+        expect is_taken == (before.pitches[field] is :open and before.hold_for(field, line) is none)
+        if is_taken {
+          expect meet.pitches[field] is :in_use(went, _) and went == line
+          _ = notepad.swap_remove(field)
+          chosen_attempts += 1
+        }
+      }
+      :fetch(event, line) if is_taken => {
+        notepad.retain(
+          (field, chosen) => meet.id_on(:field(field), chosen) != meet.id_on(event, line)
+        )
+      }
+      else => {}
+    }
+
+    meet.tick()
+    notepad.retain((field, line) => not meet.cards[:field(field)].entries[line].has_withdrawn)
+    expect meet.choices == notepad
+    expect notepad.all((field, line) => can_be_chosen(meet, field, line))
+    expect_nobody_in_danger(meet)
+  }
+
+  expect chosen_attempts > 0
+}

@@ -10,10 +10,11 @@ import ./scorecard { AthleteId, Attempt, Scorecard, is_earned, is_in_round, keep
 import ./stadium
 import ./warm_up { Tick, Timing, cooling_time, second }
 
-part meet/athletes, meet/field_events, meet/races, meet/withdrawal_rules
+part meet/athletes, meet/choices, meet/field_events, meet/races, meet/withdrawal_rules
 
 // An athlete is named by an event and their line on its card.
 pub type Order =
+  | choose(Field, line: Int)
   | wave_in(Field)
   | measure(Field)
   | hold_race
@@ -36,6 +37,7 @@ pub type Meet {
   pub readonly cards: Map<Event, Scorecard>,
   pub readonly ground: Ground,
   pub readonly pitches: Map<Field, Pitch>,
+  pub readonly choices: Map<Field, Int> = Map(),
   pub readonly track: Track = :waiting,
   pub readonly news: List<News> = [],
 }
@@ -52,6 +54,9 @@ pub type Meet {
 
   // A throw or a jump gets onto a card only by way of being waved in.
   claim every method except [give, wave_in] { adds_no_field_attempt(old @cards, @cards) }
+
+  // A choice is the line of someone who's at that event, and whose turn it is.
+  claim every field, line in @choices { is_waiting_to_go(field, line, @cards, @athletes) }
 
   // No order withdraws anybody, or adds to their fifteen seconds. A fresh warm-up restarts those.
   claim every method except [tick, tend_athlete, keep_waiting] {
@@ -150,11 +155,18 @@ pub fn Meet.give(edit self, order: Order) -> Bool {
     else => adds_no_field_attempt(old @cards, @cards)
   }
 
-  // A wave and a warm-up are refused only when the rules say so.
+  claim match order {
+    :choose(field, line) if result => was_chosen(old self, self, field, line)
+    else => keeps_choices(old self, self)
+  }
+
+  // A choice, a wave and a warm-up are refused only when the rules say so.
+  claim if order is :choose(field, line) { result == may_choose(old self, field, line) }
   claim if order is :wave_in(field) { result == may_wave_in(old self, field) }
   claim if order is :rewarm(event, line) { result == may_warm_up(old self, event, line) }
 
   match order {
+    :choose(field, line) => @choose(field, line)
     :wave_in(field) => @wave_in(field)
     :measure(field) => @send_measurer(field)
     :hold_race => @hold_race()
@@ -169,6 +181,7 @@ pub fn Meet.tick(edit self) {
   claim if (old self).is_over() { identical(self, old self) } else { @now() == old @now() + 1 }
   claim counts_fairly(old @athletes, self, @athletes.size)
   claim withdraws_fairly(old @cards, self)
+  claim keeps_choices(old self, self)
 
   if @is_over() { return }
   @ground.tick()

@@ -32,6 +32,7 @@ fn Meet.fetch(edit self, event: Event, line: Int) -> Bool {
   id = @id_on(event, line)
   from = @ground.place_of(:athlete(id))
   _ = @send_when_safe(:athlete(id), tick => moves.walk(from, stadium.seat(event, line), tick))
+  @end_choice_of(id, @athletes[id].venue)
   @athletes[id].venue = event
   true
 }
@@ -105,6 +106,7 @@ fn Meet.keep_waiting(edit self, event: Event, line: Int) {
   waited = @athletes[id].waited_for(event) + 1
   @athletes[id].kept_waiting[event] = waited
   if waited < patience { return }
+  @end_choice_of(id, event)
   @cards[event].withdraw(line)
 
   // If that was a race's last runner, the hold on it mustn't pass to the next race.

@@ -56,9 +56,9 @@ spec fn may_wave_in(meet: Meet, field: Field) -> Bool {
     and meet.hold_for(field, line) is none
 }
 
-// One athlete, who was due and at the bench, is let in. The area is closed to everyone else for the
-// whole of their attempt, which is the only one that's written down. It's timed by their warm-up at
-// the wave, and doesn't count yet.
+// One athlete, who was due and at the bench, is let in, and nobody goes in place of one who's
+// chosen. The area is closed to everyone else for the whole of their attempt, which is the only one
+// that's written down. It's timed by their warm-up at the wave, and doesn't count yet.
 spec fn was_waved_in(before: Meet, after: Meet, field: Field) -> Bool {
   event = Event.field(field)
   some(:in_use(line, trial)) = after.pitches.get(field) else return false
@@ -67,6 +67,9 @@ spec fn was_waved_in(before: Meet, after: Meet, field: Field) -> Bool {
   before.cards.get(event) is some(card)
     and 0 <= line < card.entries.size
     and card.is_due(line)
+    and (if before.choices.get(field) is some(chosen) and may_choose(before, field, chosen) {
+      line == chosen
+    })
     and before.athletes.get(entry.athlete)?.venue == event
     and before.ground.routes.get(athlete) is some(route)
     and route.end_tick() <= before.ground.now
@@ -84,16 +87,19 @@ spec fn was_waved_in(before: Meet, after: Meet, field: Field) -> Bool {
     }
 }
 
-// Who goes next: of those who are due and here, the one whose peak ends first if anyone is at their
-// peak, and otherwise the one who was or will be ready first.
+// Who goes next, of those who are due and here. It's the marshal's choice, or else the one whose
+// peak ends first if anyone is at their peak, and otherwise the one who was or will be ready first.
 pub fn Meet.next_up(self, field: Field) -> Int? {
   spec card = @cards[:field(field)]
   claim (result is none) == every line in 0..card.entries.size {
     not (card.is_due(line) and @is_present(:field(field), line))
   }
 
+  claim if @choices.get(field) is some(line) and @is_present(:field(field), line) { result == line }
+
   event = Event.field(field)
   here = @cards[event].due_lines().filter(line => @is_present(event, line))
+  if @choices.get(field) is some(line) and here.has(line) { return line }
   here.min_by(line => {
     warm_up = @athlete_on(event, line).warm_up
     if warm_up.timing(@now()) == :peak { (0, warm_up.peak_until) } else { (1, warm_up.peak_from) }
@@ -134,6 +140,7 @@ fn Meet.wave_in(edit self, field: Field) -> Bool {
   attempt = @next_attempt(event, line, @now())
   if not @ground.begin(@closure_for(field, line, trial), trial.route) { return false }
 
+  _ = @choices.swap_remove(field)
   if not @cards[event].record(line, attempt) { panic("whoever is next up is due") }
   @begin_recovery(@id_on(event, line), @now())
   @pitches[field] = :in_use(line, trial)
