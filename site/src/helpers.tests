@@ -33,3 +33,6 @@ pub fn finish(tab: BrowserTab) {
 
   panic("the meet didn't end")
 }
+
+// The names that are marked as chosen, on every card.
+pub fn chosen(tab: BrowserTab) -> Text { text_of(tab, ".is-chosen [aria-pressed=true]") }

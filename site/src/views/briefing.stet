@@ -31,6 +31,9 @@ pub view Briefing() {
       <Tip icon={icons.sparkles} title="Don't waste a big one.">
         "A sparkle means that the next attempt is a personal best, if it's taken at a peak."
       </Tip>
+      <Tip icon={icons.pointer} title="Choose who's next.">
+        "Click a thrower's or jumper's name on their turn, and the button waits for them. Click it again to undo that."
+      </Tip>
       <Tip icon={icons.ruler} title="Share the ground.">
         "Measurers and runners hold up whatever they cross. Races start themselves, unless you hold them."
       </Tip>

@@ -11,9 +11,28 @@ li {
 
 .entrant { height: 1.75rem; color: var(--dim) }
 .entrant.is-due { color: var(--chalk) }
-.who { display: grid; line-height: 1.1 }
+.entrant.is-chosen { border-radius: 4px; outline: 1.5px solid var(--event); outline-offset: 1px }
+.who { position: relative; display: grid; line-height: 1.1 }
 .name { display: flex; align-items: center; gap: 0.2rem; font-size: 0.85rem; font-weight: 600 }
 .sparkle { width: 0.85rem; height: 0.85rem; color: var(--gold); fill: var(--gold) }
+
+.chooser {
+  min-height: 0;
+  margin: 0 -2px;
+  padding: 0 2px;
+  border-radius: 3px;
+  background: none;
+  color: inherit;
+  font: inherit;
+  opacity: 1;
+  cursor: default;
+  touch-action: manipulation;
+}
+
+/* A name is small for a finger, so the dots under it take a tap too. */
+.chooser::after { content: ""; position: absolute; inset: -1px 0 }
+.chooser:not([aria-disabled="true"]) { text-decoration: underline dotted var(--dim); cursor: pointer }
+.chooser[aria-pressed="true"] { background: var(--event); color: var(--night); text-decoration: none }
 
 .progress { display: flex; align-items: center; gap: 0.3rem; height: 0.7rem; color: var(--dim); font-size: 0.68rem }
 .dots { display: flex; gap: 2px }

@@ -1,7 +1,7 @@
 // The athletes on a station's card, each with their warm-up.
 import icons { Icon }
 import ../game
-import ../rules/events { Event }
+import ../rules/events { Event, Field }
 import ../words/ordinals { ordinal }
 import ./lanes { GroundLane, GunLane, WarmUpLane }
 
@@ -30,11 +30,20 @@ view Entrant(subject: Event, line: Int) {
   live is_owed = game.meet.cards[subject].is_owed(line)
   live is_due = game.meet.cards[subject].is_due(line)
   live has_big_one = game.meet.cards[subject].is_best_effort_next(line)
+  live is_chosen = game.meet.choice_in(subject) == line
 
-  <li class="entrant" class.is-due={@is_due}>
+  <li class="entrant" class.is-due={@is_due} class.is-chosen={@is_chosen}>
     <div class="who">
       <span class="name">
-        {@athlete.surname}
+        match subject {
+          :field(field) => <Chooser
+            field={field}
+            line={line}
+            surname={@athlete.surname}
+            is_chosen={@is_chosen}
+          />
+          :race(_) => "{@athlete.surname}"
+        }
         if @has_big_one {
           <Icon name={icons.sparkle} class="sparkle" aria-label="has a big one coming"/>
         }
@@ -50,6 +59,21 @@ view Entrant(subject: Event, line: Int) {
       <Standing subject={subject} line={line}/>
     }
   </li>
+}
+
+// Like a station's button, it's never really disabled, so that it keeps the keyboard's focus.
+view Chooser(field: Field, line: Int, surname: Str, is_chosen: Bool) {
+  live can_choose = game.meet.can_choose(field, line)
+
+  <button
+    class="plain chooser"
+    aria-label="Choose {surname} for the {Event.field(field).noun()}"
+    aria-pressed={is_chosen}
+    aria-disabled={not @can_choose}
+    on.click={game.give(:choose(field, line))}
+  >
+    {surname}
+  </button>
 }
 
 // A dot for each allotted attempt, and the best mark so far.

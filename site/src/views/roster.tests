@@ -1,7 +1,7 @@
 // In draw 3 of Club Night, Moreau's first throw is the big one, at 65.28 m, and her peak is from
 // tick 30 to 123. Chen starts at the javelin, and is in the high jump too.
 import test_tabs { BrowserTab, css, wait }
-import ../helpers { call, start, text_of }
+import ../helpers { call, chosen, start, text_of }
 
 with test_tabs
 
@@ -89,4 +89,62 @@ test "the gun goes where it was marked when the race was released" {
   wait(5s)
   expect call(tab, "track").starts_with("The 400 m is on")
   expect span_of(tab, ".outlook .gun") == marked
+}
+
+test "a click on a name chooses who throws next, and the choice ends with the throw" {
+  set_time_limit(120s)
+  tab = start("Grand Final")
+  wait(30s)
+  expect call(tab, "javelin") == "Wave in Chen | Cooling: 46% warm" and chosen(tab) == ""
+  tab.click("Choose Castro for the javelin")
+  expect call(tab, "javelin") == "Wave in Castro | Cooling: 84% warm" and chosen(tab) == "Castro"
+  tab.press("2")
+  expect call(tab, "javelin").starts_with("Castro is throwing") and chosen(tab) == ""
+  expect tab.attribute(css(".at-javelin .entrant:nth-child(2) .dots"), "aria-label")
+    == "0 of 3 taken"
+  wait(6s)
+  tab.press("2")
+  wait(5s)
+  expect text_of(tab, ".at-javelin .entrant:nth-child(3) .best") == "52.07"
+  tab.click("Choose Castro for the javelin")
+  expect chosen(tab) == ""
+}
+
+test "a choice comes before an athlete at a peak, until it's dropped" {
+  set_time_limit(120s)
+  tab = start("Grand Final")
+  wait(30s)
+  tab.click("Choose Castro for the javelin")
+  wait(2s)
+  expect call(tab, "javelin").starts_with("Wave in Castro")
+  expect text_of(tab, ".sign.at-javelin text:not(.key)") == "Cooling"
+  tab.click("Choose Castro for the javelin")
+  expect call(tab, "javelin").starts_with("Wave in Tam | At a peak") and chosen(tab) == ""
+  expect text_of(tab, ".sign.at-javelin text:not(.key)") == "Go!"
+}
+
+test "an athlete is chosen only where she is, and only until she's fetched away" {
+  set_time_limit(120s)
+  tab = start("Grand Final")
+  wait(30s)
+  before = tab.screen()
+  tab.click("Choose Chen for the high jump")
+  expect tab.screen() == before and chosen(tab) == ""
+  tab.click("Choose Chen for the javelin")
+  expect chosen(tab) == "Chen"
+  tab.click("Fetch Chen for the high jump")
+  expect chosen(tab) == "" and call(tab, "javelin") == "Castro is held | Chen is due through"
+}
+
+test "nobody goes in place of a chosen athlete who's held" {
+  set_time_limit(120s)
+  tab = start("Club Night")
+  wait(40s)
+  expect call(tab, "javelin").starts_with("Park is held")
+  tab.click("Choose Banda for the javelin")
+  expect call(tab, "javelin").starts_with("Banda is held")
+  tab.press("2")
+  expect tab.count(css(".at-javelin .is-taken")) == 0
+  wait(3s)
+  expect call(tab, "javelin").starts_with("Wave in Banda")
 }
