@@ -259,6 +259,13 @@ test "under a neglectful marshal, athletes withdraw just when a stopwatch says t
         expect if entry.has_withdrawn { watch.at_most >= 150 } else { watch.at_least < 150 }
         expect watch.at_most - watch.at_least <= 1
         if entry.has_withdrawn { withdrawals += 1 }
+
+        // The countdown is the stopwatch's, in whole seconds.
+        readings = [watch.at_least, watch.at_most].map(ticks => {
+          if 0 < ticks < 150 { some(15 - ticks / 10) } else { none }
+        })
+
+        expect readings.has(meet.seconds_to_withdrawal(event, line))
       }
     }
   }

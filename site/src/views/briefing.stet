@@ -38,7 +38,7 @@ pub view Briefing() {
         "Measurers and runners hold up whatever they cross. Races start themselves, unless you hold them."
       </Tip>
       <Tip icon={icons.footprints} title="Look after people.">
-        "Fetch those who have two events. Warm up those who are cooling, or they'll withdraw."
+        "Fetch those who have two events. Warm up those who are cooling, or they'll withdraw when the red seconds run out."
       </Tip>
     </ul>
     <footer>

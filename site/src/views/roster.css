@@ -43,6 +43,22 @@ i.at-peak { border-color: var(--gold); background: var(--gold) }
 .outlook-of { position: relative }
 .entrant:not(.is-due) :global(.lane), .is-away :global(.lane) { opacity: 0.4 }
 
+/* It ends just short of the line that marks the present, which is 15% of the way along a lane. */
+.countdown {
+  position: absolute;
+  right: calc(85% + 3px);
+  bottom: -2px;
+  padding: 0 2px;
+  border-radius: 3px;
+  background: var(--alarm);
+  color: var(--night);
+  font-size: 0.72rem;
+  font-weight: 700;
+  line-height: 1.05;
+  white-space: nowrap;
+  pointer-events: none;
+}
+
 .errand {
   position: absolute;
   top: -2px;

@@ -53,6 +53,7 @@ view Entrant(subject: Event, line: Int) {
     if @is_owed {
       <div class="outlook-of" class.is-away={@athlete.venue != subject}>
         <WarmUpLane warm_up={@athlete.warm_up} shows_gun={subject is :race(_)}/>
+        <Countdown subject={subject} line={line}/>
         <Errands subject={subject} line={line} surname={@athlete.surname}/>
       </div>
     } else {
@@ -93,6 +94,14 @@ view Progress(subject: Event, line: Int) {
     </span>
     if @best is some(mark) { <span class="best">{subject.figures(mark)}</span> }
   </span>
+}
+
+view Countdown(subject: Event, line: Int) {
+  live seconds = game.meet.seconds_to_withdrawal(subject, line)
+
+  if @seconds is some(seconds) {
+    <span class="countdown" role="timer" aria-label="Withdraws in {seconds} s">"{seconds} s"</span>
+  }
 }
 
 view Errands(subject: Event, line: Int, surname: Str) {

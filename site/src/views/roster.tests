@@ -148,3 +148,41 @@ test "nobody goes in place of a chosen athlete who's held" {
   wait(3s)
   expect call(tab, "javelin").starts_with("Wave in Banda")
 }
+
+// Moreau goes stone cold at 37.3 s, and Holm at 47.9 s.
+test "a row counts down to a withdrawal that a choice has taken off the button" {
+  set_time_limit(120s)
+  tab = start("Club Night")
+  wait(30s)
+  tab.click("Choose Ortiz for the hammer")
+  wait(7s)
+  expect tab.count(css(".countdown")) == 0
+  wait(8s)
+  expect call(tab, "hammer").starts_with("Wave in Ortiz")
+  expect text_of(tab, first_row(".countdown")) == "8 s"
+  expect tab.count(css(".at-hammer .countdown")) == 1
+  wait(7s)
+  expect text_of(tab, first_row(".countdown")) == "1 s"
+  wait(250ms)
+  expect text_of(tab, first_row(".standing")) == "Withdrew"
+  expect tab.count(css(first_row(".countdown"))) == 0 and chosen(tab) == "Ortiz"
+}
+
+test "a countdown goes away with an attempt, or with a fresh warm-up" {
+  set_time_limit(120s)
+  remedy = each(css(".at-hammer .call"), "Warm up Moreau for the hammer")
+  tab = start("Club Night")
+  wait(37500ms)
+  expect text_of(tab, first_row(".countdown")) == "15 s"
+  tab.click(remedy)
+  expect tab.count(css(first_row(".countdown"))) == 0
+}
+
+// The runners go stone cold at 73.3 s, 72.5 s, 74.9 s and 74 s.
+test "a runner who's left cold in a held race has a countdown too" {
+  set_time_limit(120s)
+  tab = start("Club Night")
+  tab.press("4")
+  wait(75s)
+  expect text_of(tab, ".at-track .countdown") == "14 s | 13 s | 15 s | 14 s"
+}

@@ -64,6 +64,18 @@ fn Meet.has_line(self, event: Event, line: Int) -> Bool {
   @cards.get(event) is some(card) and 0 <= line < card.entries.size
 }
 
+// How many seconds, rounded up, the athlete on this line has left before they withdraw from this
+// event. It's none unless their fifteen seconds have begun.
+pub fn Meet.seconds_to_withdrawal(self, event: Event, line: Int) -> Int? {
+  spec counted = @athlete_on(event, line).waited_for(event)
+  claim (result is none) == (counted == 0 or not @cards[event].is_owed(line))
+  claim if result is some(left) { (left - 1) * second < 15 * second - counted <= left * second }
+
+  waited = @athlete_on(event, line).waited_for(event)
+  if waited == 0 or not @cards[event].is_owed(line) { return none }
+  (patience - waited).ceil_div(second)
+}
+
 fn Meet.tend_athlete(edit self, id: AthleteId) {
   claim only_waits(old self, self, id)
   claim every event: Event {
