@@ -1,6 +1,7 @@
 // One Field, Every Event: a game about marshalling a track meet in a stadium that's too small.
 import widgets/shortcuts
 import ./game
+import ./rules/letters { Letter }
 import ./views/arena { Arena }
 import ./views/briefing { Briefing }
 import ./views/cards { Cards }
@@ -9,7 +10,7 @@ import ./views/title { Title }
 import ./views/top_bar { TopBar }
 
 // A station is known by its position among the cards.
-type Shortcut = station(Int) | pause
+type Shortcut = station(Int) | letter(Int, Letter) | pause
 
 live commands = list_commands()
 
@@ -21,6 +22,13 @@ fn list_commands() -> List<shortcuts.Command<Shortcut>> {
 
   for i, event in game.meet.events_in_view() {
     listed.push(shortcuts.Command { id: :station(i), label: event.title(), keys: "{i + 1}" })
+    for letter in Letter.all {
+      listed.push(shortcuts.Command {
+        id: :letter(i, letter),
+        label: event.title(),
+        keys: letter.key(i + 1),
+      })
+    }
   }
 
   listed
@@ -29,6 +37,7 @@ fn list_commands() -> List<shortcuts.Command<Shortcut>> {
 fn run(shortcut: Shortcut) {
   match shortcut {
     :station(i) => game.press(game.meet.events_in_view()[i])
+    :letter(i, letter) => game.press_letter(game.meet.events_in_view()[i], letter)
     :pause => game.pause()
   }
 }

@@ -2,6 +2,7 @@
 import router
 import ./rules/assistant
 import ./rules/events { Event }
+import ./rules/letters { Letter }
 import ./rules/meet { Happening, Meet, Order }
 import ./rules/programme { Programme }
 import ./rules/report
@@ -68,6 +69,10 @@ pub fn give(order: Order) {
 // Does whatever the event's button says.
 pub fn press(event: Event) {
   if prompts.prompt(@meet, event).order is some(order) { give(order) } else { sound.play(:refusal) }
+}
+
+pub fn press_letter(event: Event, letter: Letter) {
+  if letter.order(@meet, event) is some(order) { give(order) }
 }
 
 task keep_time {

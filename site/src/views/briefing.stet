@@ -40,6 +40,9 @@ pub view Briefing() {
       <Tip icon={icons.footprints} title="Look after people.">
         "Fetch those who have two events. Warm up those who are cooling, or they'll withdraw when the red seconds run out."
       </Tip>
+      <Tip icon={icons.keyboard} title="Use the letters under a number.">
+        "For station 1, Q warms up, A steps the choice down and Z fetches. Then come W S X, E D C, R F V and T G B."
+      </Tip>
     </ul>
     <footer>
       <div class="segmented" role="group" aria-label="Pace">
