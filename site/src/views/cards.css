@@ -85,13 +85,13 @@ kbd {
   }
 
   .station:nth-of-type(5) > :global(ul) { grid-row: span 2 }
-  kbd { display: none }
+  .station :global(kbd) { display: none }
   .call { grid-template-columns: minmax(0, 1fr) }
 }
 
-/* A narrow card gives up its key's number, to make room for the words. */
+/* A narrow card gives up its number and its letters, to make room for the words. */
 @container (max-width: 13rem) {
-  kbd { display: none }
+  .station :global(kbd) { display: none }
   .call { grid-template-columns: minmax(0, 1fr); padding: 0 0.4rem; line-height: 1.1 }
   .call strong { font-size: 0.9rem }
   .call small { white-space: normal }

@@ -37,6 +37,6 @@ view Card(subject: Event, number: Int) {
       <strong>{@prompt.label}</strong>
       <small>{@prompt.note}</small>
     </button>
-    <Roster subject={subject}/>
+    <Roster subject={subject} number={number}/>
   </section>
 }

@@ -64,21 +64,38 @@ i.at-peak { border-color: var(--gold); background: var(--gold) }
   top: -2px;
   bottom: -2px;
   min-height: 0;
-  padding: 0;
+  padding: 0 1px;
   border: 1px solid var(--dim);
   border-radius: 6px;
   background: var(--panel);
   color: var(--chalk);
-  font-size: 0.72rem;
+  font-size: 0.68rem;
   font-weight: 600;
+  line-height: 1;
   text-align: center;
-  white-space: nowrap;
+  white-space: normal;
   cursor: pointer;
 }
 
+.errand:not([hidden]) { display: flex; align-items: center; justify-content: center; gap: 2px }
 .errand:hover { background: var(--chalk); color: var(--night) }
-.errand.warm { right: 0; width: min(3.7rem, 56%) }
-.errand.fetch { right: min(3.85rem, 58%); width: min(2.7rem, 42%) }
+
+/* However narrow the lane is, the two together stop short of the present. */
+.errand.warm { right: 0; width: min(4.4rem, 44%) }
+.errand.fetch { right: min(4.5rem, 45%); width: min(3.3rem, 37%) }
+
+kbd {
+  min-width: 0;
+  padding: 1px;
+  border: 0;
+  border-radius: 2px;
+  background: var(--dim);
+  box-shadow: none;
+  color: var(--night);
+  font-size: 0.68rem;
+  font-weight: 700;
+  line-height: 1;
+}
 
 .standing { font-size: 0.75rem }
 .has-withdrawn { color: var(--alarm) }

@@ -2,10 +2,12 @@
 import icons { Icon }
 import ../game
 import ../rules/events { Event, Field }
+import ../rules/letters { Letter }
+import ../rules/meet { Order }
 import ../words/ordinals { ordinal }
 import ./lanes { GroundLane, GunLane, WarmUpLane }
 
-pub view Roster(subject: Event) {
+pub view Roster(subject: Event, number: Int) {
   live size = game.meet.cards[subject].entries.size
 
   <ul>
@@ -21,11 +23,13 @@ pub view Roster(subject: Event) {
         }
       }
     </li>
-    for line in 0..@size { <Entrant subject={subject} line={line}/> }
+    for line in 0..@size {
+      <Entrant subject={subject} number={number} line={line}/>
+    }
   </ul>
 }
 
-view Entrant(subject: Event, line: Int) {
+view Entrant(subject: Event, number: Int, line: Int) {
   live athlete = game.meet.athlete_on(subject, line)
   live is_owed = game.meet.cards[subject].is_owed(line)
   live is_due = game.meet.cards[subject].is_due(line)
@@ -54,7 +58,7 @@ view Entrant(subject: Event, line: Int) {
       <div class="outlook-of" class.is-away={@athlete.venue != subject}>
         <WarmUpLane warm_up={@athlete.warm_up} shows_gun={subject is :race(_)}/>
         <Countdown subject={subject} line={line}/>
-        <Errands subject={subject} line={line} surname={@athlete.surname}/>
+        <Errands subject={subject} number={number} line={line} surname={@athlete.surname}/>
       </div>
     } else {
       <Standing subject={subject} line={line}/>
@@ -104,7 +108,7 @@ view Countdown(subject: Event, line: Int) {
   }
 }
 
-view Errands(subject: Event, line: Int, surname: Str) {
+view Errands(subject: Event, number: Int, line: Int, surname: Str) {
   live can_rewarm = game.meet.can_rewarm(subject, line)
   live can_fetch = game.meet.can_fetch(subject, line)
 
@@ -115,6 +119,7 @@ view Errands(subject: Event, line: Int, surname: Str) {
     aria-label="Warm up {surname} for the {subject.noun()}"
     on.click={game.give(:rewarm(subject, line))}
   >
+    <KeyHint letter={Letter.top} subject={subject} number={number} order={:rewarm(subject, line)}/>
     "Warm up"
   </button>
   <button
@@ -123,8 +128,23 @@ view Errands(subject: Event, line: Int, surname: Str) {
     aria-label="Fetch {surname} for the {subject.noun()}"
     on.click={game.give(:fetch(subject, line))}
   >
+    <KeyHint
+      letter={Letter.bottom}
+      subject={subject}
+      number={number}
+      order={:fetch(subject, line)}
+    />
     "Fetch"
   </button>
+}
+
+// The station's letter, if pressing it would give this order.
+view KeyHint(letter: Letter, subject: Event, number: Int, order: Order) {
+  live is_next = letter.order(game.meet, subject) == order
+
+  if @is_next {
+    <kbd aria-hidden="true">{letter.key(number).upper_ascii()}</kbd>
+  }
 }
 
 view Standing(subject: Event, line: Int) {

@@ -186,3 +186,43 @@ test "a runner who's left cold in a held race has a countdown too" {
   wait(75s)
   expect text_of(tab, ".at-track .countdown") == "14 s | 13 s | 15 s | 14 s"
 }
+
+// The letter that one kind of button shows on each row of a card of four.
+fn letters_on(tab: BrowserTab, station: Str, errand: Str) -> List<Text> {
+  [2, 3, 4, 5].map(row => text_of(tab, ".at-{station} .entrant:nth-child({row}) .{errand} kbd"))
+}
+
+test "a letter shows on the button that it would press, and moves on when it's pressed" {
+  set_time_limit(120s)
+  tab = start("Grand Final")
+  wait(30s)
+  expect letters_on(tab, "high_jump", "fetch") == ["", "", "", "C"]
+  expect letters_on(tab, "track", "fetch") == ["", "", "", "B"]
+  expect letters_on(tab, "javelin", "warm") == ["W", "", "", ""]
+  tab.press("w")
+  expect letters_on(tab, "javelin", "warm") == ["", "W", "", ""]
+  tab.press("w")
+  expect letters_on(tab, "javelin", "warm") == ["", "", "", ""]
+}
+
+test "at any width the letters show just where the numbers do, and the present isn't covered" {
+  set_time_limit(120s)
+  tab = start("Grand Final")
+  wait(30s)
+  for (width, has_keys) in [
+    (360, false), (390, false), (496, false), (961, false), (1180, true), (1920, true),
+  ] {
+    tab.resize(width, 700)
+    expect tab.is_visible(css(".at-high_jump .call kbd")) == has_keys
+    expect tab.is_visible(css(".at-high_jump .warm kbd")) == has_keys
+    expect tab.is_visible(css(".at-high_jump .fetch kbd")) == has_keys
+    expect tab.is_visible("Fetch Chen for the high jump")
+    expect tab.is_visible("Warm up Chen for the high jump")
+
+    // The line is four pixels wide with its outline.
+    lane = tab.bounding_box(css(".at-high_jump .entrant:last-child .lane"))
+    for button in tab.bounding_boxes(css(".at-high_jump .entrant:last-child .errand")) {
+      expect button.x >= lane.x + 0.15 * lane.width + 2.0
+    }
+  }
+}
