@@ -28,3 +28,8 @@ main.in-finished {
     min-height: 100dvh;
   }
 }
+
+/* On a short phone, the cards get the room that they need, and the stadium has the rest. */
+@media (max-width: 31rem) and (max-height: 52rem) {
+  main:not(.in-title) { grid-template-rows: auto minmax(9rem, 1fr) minmax(0, max-content) }
+}

@@ -1,6 +1,6 @@
 // In draw 3 of Club Night, the hammer opens with Moreau, who peaks from 3 s to 12.3 s, and the
 // javelin with Chen, who peaks from 7 s and is in the high jump too. The 400 m is due at 40 s.
-import test_tabs { BrowserTab, css, open_tab, wait }
+import test_tabs { BoundingBox, BrowserTab, css, open_tab, wait }
 import ./helpers { call, chosen, start, text_of }
 
 with test_tabs
@@ -129,6 +129,35 @@ test "the largest meet fits a phone, with every station's button on the screen" 
     and not tab.overflows_horizontally(css(".cards"))
   button = tab.bounding_box(css(".at-track .call"))
   expect button.y + button.height <= 844.0
+}
+
+fn is_on_short_phone(box: BoundingBox) -> Bool {
+  box.x >= 0.0 and box.y >= 0.0 and box.x + box.width <= 390.0 and box.y + box.height <= 700.0
+}
+
+test "on a short phone, every meet's buttons and rows are in view, under a stadium of fair size" {
+  set_time_limit(120s)
+  (meet, stations) = each(("Club Night", 4), ("County Championships", 5), ("Grand Final", 5))
+  tab = start(meet)
+  tab.resize(390, 700)
+  wait(30s)
+  buttons = tab.bounding_boxes(css(".call"))
+  expect buttons.size == stations and buttons.all(is_on_short_phone)
+  expect tab.bounding_boxes(css(".entrant")).all(is_on_short_phone)
+  stadium = tab.bounding_box(css(".stadium"))
+  expect stadium.width == 390.0 and stadium.height >= 160.0
+}
+
+test "the briefing explains choosing and the letters, and fits a short phone" {
+  tab = start("Grand Final")
+  tab.resize(390, 700)
+  tab.click("Pause")
+  for words in ["Choose who's next.", "Q warms up, A chooses and Z fetches", "R F V and T G B"] {
+    expect tab.has_text(css(".briefing"), words)
+  }
+
+  expect is_on_short_phone(tab.bounding_box(css(".briefing")))
+  expect is_on_short_phone(tab.bounding_box("Resume"))
 }
 
 test "Escape resumes a paused meet, and leaves a briefing" {

@@ -18,7 +18,7 @@ aside::after {
 }
 
 /* Where there's no room for it, the marks on the field do its job, and it's only read aloud. */
-@container (max-aspect-ratio: 2.2) {
+@container (max-aspect-ratio: 2.2) or (width <= 31rem) {
   aside { clip-path: inset(50%) }
 }
 

@@ -7,7 +7,7 @@
 
 .stadium { position: absolute; inset: 0 }
 
-@container (min-aspect-ratio: 2.2) {
+@container (min-aspect-ratio: 2.2) and (width > 31rem) {
   .stadium.beside-screen { right: 15.75rem }
 }
 

@@ -29,6 +29,8 @@ footer { display: flex; flex-wrap: wrap; gap: 0.5rem; justify-content: end }
 .segmented { margin-inline-end: auto }
 
 @media (max-width: 31rem) {
+  .briefing { margin-top: 0.75rem }
+  ul { gap: 0.75rem }
   .segmented { flex-basis: 100% }
   .segmented button { flex: 1 }
 }

@@ -38,10 +38,10 @@ pub view Briefing() {
         "Measurers and runners hold up whatever they cross. Races start themselves, unless you hold them."
       </Tip>
       <Tip icon={icons.footprints} title="Look after people.">
-        "Fetch those who have two events. Warm up those who are cooling, or they'll withdraw when the red seconds run out."
+        "Fetch those who have two events. Warm up those who are cooling, or they'll withdraw after a red countdown."
       </Tip>
-      <Tip icon={icons.keyboard} title="Use the letters under a number.">
-        "For station 1, Q warms up, A steps the choice down and Z fetches. Then come W S X, E D C, R F V and T G B."
+      <Tip icon={icons.keyboard} title="Use the keys.">
+        "Under the 1, Q warms up, A chooses and Z fetches. The other stations have W S X, E D C, R F V and T G B."
       </Tip>
     </ul>
     <footer>

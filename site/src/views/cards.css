@@ -89,6 +89,23 @@ kbd {
   .call { grid-template-columns: minmax(0, 1fr) }
 }
 
+/* Five cards have to be packed tightly to fit on a short phone. */
+@media (max-width: 31rem) and (max-height: 52rem) {
+  .cards:has(.station:nth-of-type(5)) {
+    --row-height: 1.5rem;
+    --row-gap: 1px;
+    --name-size: 0.78rem;
+    gap: 0.2rem;
+    padding-block: 0.2rem;
+
+    .station { row-gap: 0.1rem; padding-block: 0.1rem }
+    header, h2 { line-height: 1 }
+    h2 { font-size: 0.9rem }
+    .call { height: 2.75rem }
+    .call small { line-height: 1.05 }
+  }
+}
+
 /* A narrow card gives up its number and its letters, to make room for the words. */
 @container (max-width: 13rem) {
   .station :global(kbd) { display: none }

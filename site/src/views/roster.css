@@ -1,4 +1,4 @@
-ul { display: grid; gap: 2px; margin: 0; padding: 0; list-style: none }
+ul { display: grid; gap: var(--row-gap, 2px); margin: 0; padding: 0; list-style: none }
 
 li {
   display: grid;
@@ -9,11 +9,11 @@ li {
 
 .outlook small { color: var(--dim); font-size: 0.65rem; line-height: 1.2; white-space: nowrap }
 
-.entrant { height: 1.75rem; color: var(--dim) }
+.entrant { height: var(--row-height, 1.75rem); color: var(--dim) }
 .entrant.is-due { color: var(--chalk) }
 .entrant.is-chosen { border-radius: 4px; outline: 1.5px solid var(--event); outline-offset: 1px }
 .who { position: relative; display: grid; line-height: 1.1 }
-.name { display: flex; align-items: center; gap: 0.2rem; font-size: 0.85rem; font-weight: 600 }
+.name { display: flex; align-items: center; gap: 0.2rem; font-size: var(--name-size, 0.85rem); font-weight: 600 }
 .sparkle { width: 0.85rem; height: 0.85rem; color: var(--gold); fill: var(--gold) }
 
 .chooser {
@@ -30,7 +30,7 @@ li {
 }
 
 /* A name is small for a finger, so the dots under it take a tap too. */
-.chooser::after { content: ""; position: absolute; inset: -1px 0 }
+.chooser::after { content: ""; position: absolute; inset: 0 }
 .chooser:not([aria-disabled="true"]) { text-decoration: underline dotted var(--dim); cursor: pointer }
 .chooser[aria-pressed="true"] { background: var(--event); color: var(--night); text-decoration: none }
 
@@ -41,7 +41,7 @@ i.is-taken { background: var(--dim) }
 i.at-peak { border-color: var(--gold); background: var(--gold) }
 
 .outlook-of { position: relative }
-.entrant:not(.is-due) :global(.lane), .is-away :global(.lane) { opacity: 0.4 }
+.entrant:not(.is-due) :not(.is-away) > :global(.lane), .is-away :global(.lane g) { opacity: 0.4 }
 
 /* It ends just short of the line that marks the present, which is 15% of the way along a lane. */
 .countdown {
