@@ -248,6 +248,7 @@ test "the letters do nothing in a pause, or with Ctrl, Alt or Meta" {
   }
 
   expect (peaks(tab, "javelin"), call(tab, "javelin")) == before and chosen(tab) == ""
+  expect steps(tab, "s", 1) == ["Chen"]
 }
 
 test "a letter that's held down counts once" {

@@ -26,9 +26,24 @@ pub fn Letter.order(self, meet: Meet, event: Event) -> Order? {
 
 // Those whose turn it is come first, then the one whose peak ended longest ago, then the highest.
 fn line_to_warm_up(meet: Meet, event: Event) -> Int? {
+  claim if result is some(line) { meet.can_rewarm(event, line) }
+  claim every line in 0..meet.cards[event].entries.size {
+    if meet.can_rewarm(event, line) {
+      result is some(first) and is_no_less_urgent(meet, event, first, line)
+    }
+  }
+
   lines(meet, event).filter(line => meet.can_rewarm(event, line)).min_by(line => {
     (not meet.cards[event].is_due(line), meet.athlete_on(event, line).warm_up.peak_until, line)
   })
+}
+
+spec fn is_no_less_urgent(meet: Meet, event: Event, line: Int, other: Int) -> Bool {
+  card = meet.cards[event]
+  if card.is_due(line) != card.is_due(other) { return card.is_due(line) }
+  ended = meet.athlete_on(event, line).warm_up.peak_until
+  other_ended = meet.athlete_on(event, other).warm_up.peak_until
+  ended < other_ended or (ended == other_ended and line <= other)
 }
 
 // The next one down the card. After the lowest it's the chosen athlete again, which drops them.

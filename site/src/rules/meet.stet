@@ -58,6 +58,11 @@ pub type Meet {
   // A choice is the line of someone who's at that event, and whose turn it is.
   claim every field, line in @choices { is_waiting_to_go(field, line, @cards, @athletes) }
 
+  // Apart from the orders that `give` accounts for, only a withdrawal alters a choice.
+  claim every method except [give, choose, wave_in, fetch, drop_choice_in] {
+    keeps_choices(old @choices, self)
+  }
+
   // No order withdraws anybody, or adds to their fifteen seconds. A fresh warm-up restarts those.
   claim every method except [tick, tend_athlete, keep_waiting] {
     withdraws_nobody(old @cards, @cards) and adds_no_wait(old @athletes, @athletes)
@@ -157,7 +162,9 @@ pub fn Meet.give(edit self, order: Order) -> Bool {
 
   claim match order {
     :choose(field, line) if result => was_chosen(old self, self, field, line)
-    else => keeps_choices(old self, self)
+    :wave_in(field) if result => ends_choice_in(old self, self, field)
+    :fetch(event, line) if result => ends_choice_of(old self, self, (old self).id_on(event, line))
+    else => @choices == old @choices
   }
 
   // A choice, a wave and a warm-up are refused only when the rules say so.
@@ -181,13 +188,13 @@ pub fn Meet.tick(edit self) {
   claim if (old self).is_over() { identical(self, old self) } else { @now() == old @now() + 1 }
   claim counts_fairly(old @athletes, self, @athletes.size)
   claim withdraws_fairly(old @cards, self)
-  claim keeps_choices(old self, self)
 
   if @is_over() { return }
   @ground.tick()
   for field in fields(@programme) {
     invariant keeps_cards(old @cards, @cards)
     invariant withdraws_nobody(old @cards, @cards) and adds_no_wait(old @athletes, @athletes)
+    invariant keeps_choices(old @choices, self)
 
     @tend_pitch(field)
   }
@@ -196,6 +203,7 @@ pub fn Meet.tick(edit self) {
   for id in 0..@athletes.size {
     invariant keeps_cards(old @cards, @cards)
     invariant counts_fairly(old @athletes, self, id) and withdraws_fairly(old @cards, self)
+    invariant keeps_choices(old @choices, self)
 
     @tend_athlete(id)
   }
@@ -205,6 +213,7 @@ pub fn Meet.tick(edit self) {
 fn Meet.next_attempt(self, event: Event, line: Int, time: Tick) -> Attempt {
   spec entrant = @cards[event].entries[line]
   claim is_earned(event, entrant.efforts, entrant.attempts.size, result)
+  claim not result.is_official and result.timing == @athletes[entrant.athlete].warm_up.timing(time)
 
   entry = @cards[event].entries[line]
   warm_up = @athletes[entry.athlete].warm_up

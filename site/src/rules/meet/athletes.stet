@@ -32,7 +32,11 @@ fn Meet.fetch(edit self, event: Event, line: Int) -> Bool {
   id = @id_on(event, line)
   from = @ground.place_of(:athlete(id))
   _ = @send_when_safe(:athlete(id), tick => moves.walk(from, stadium.seat(event, line), tick))
-  @end_choice_of(id, @athletes[id].venue)
+  leaving = @athletes[id].venue
+  if @choice_in(leaving) is some(chosen) and @id_on(leaving, chosen) == id {
+    @drop_choice_in(leaving)
+  }
+
   @athletes[id].venue = event
   true
 }
@@ -118,7 +122,7 @@ fn Meet.keep_waiting(edit self, event: Event, line: Int) {
   waited = @athletes[id].waited_for(event) + 1
   @athletes[id].kept_waiting[event] = waited
   if waited < patience { return }
-  @end_choice_of(id, event)
+  if @choice_in(event) == line { @drop_choice_in(event) }
   @cards[event].withdraw(line)
 
   // If that was a race's last runner, the hold on it mustn't pass to the next race.

@@ -30,24 +30,27 @@ spec fn was_chosen(before: Meet, after: Meet, field: Field, line: Int) -> Bool {
     and identical(after, Meet { ..before, choices: after.choices })
 }
 
-// No choice is made, and each lasts just until its athlete has an attempt, leaves or withdraws.
-spec fn keeps_choices(before: Meet, after: Meet) -> Bool {
-  every field: Field {
-    after.choices.get(field)
-      == if before.choices.get(field) is some(line) and has_stayed(before, after, field, line) {
-        some(line)
-      } else {
-        none
-      }
+// No choice is made, and one ends only if its athlete has withdrawn from that event.
+spec fn keeps_choices(before: Map<Field, Int>, after: Meet) -> Bool {
+  (every field, line in after.choices { before.get(field) == line })
+    and every field, line in before {
+      after.choices.has(field) or has_withdrawn(after.cards, :field(field), line)
+    }
+}
+
+// This event is left with no choice, and the others keep theirs.
+spec fn ends_choice_in(before: Meet, after: Meet, field: Field) -> Bool {
+  every it: Field {
+    after.choices.get(it) == if it == field { none } else { before.choices.get(it) }
   }
 }
 
-spec fn has_stayed(before: Meet, after: Meet, field: Field, line: Int) -> Bool {
-  event = Event.field(field)
-  entry = after.cards.get(event)?.entries.get(line) else return false
-  entry.attempts.size == attempts_on(before.cards, event, line)
-    and after.athletes.get(entry.athlete)?.venue == event
-    and not entry.has_withdrawn
+// This athlete is no longer chosen anywhere, and everyone else who was still is.
+spec fn ends_choice_of(before: Meet, after: Meet, id: AthleteId) -> Bool {
+  every field: Field {
+    is_theirs = before.choices.get(field) is some(line) and before.id_on(:field(field), line) == id
+    after.choices.get(field) == if is_theirs { none } else { before.choices.get(field) }
+  }
 }
 
 // The line of the athlete who's chosen. A race never has one.
@@ -64,15 +67,14 @@ pub fn Meet.can_choose(self, field: Field, line: Int) -> Bool {
 
 // Choosing the athlete who's already chosen drops the choice.
 fn Meet.choose(edit self, field: Field, line: Int) -> Bool {
+  claim result == may_choose(old self, field, line)
+  claim if result { was_chosen(old self, self, field, line) } else { identical(self, old self) }
+
   if not @has_line(:field(field), line) or not @can_choose(field, line) { return false }
   if @choices.get(field) == line { _ = @choices.swap_remove(field) } else { @choices[field] = line }
   true
 }
 
-// Drops an event's choice, if it's this athlete.
-fn Meet.end_choice_of(edit self, id: AthleteId, event: Event) {
-  :field(field) = event else return
-  if @choices.get(field) is some(line) and @id_on(event, line) == id {
-    _ = @choices.swap_remove(field)
-  }
+fn Meet.drop_choice_in(edit self, event: Event) {
+  if event is :field(field) { _ = @choices.swap_remove(field) }
 }

@@ -128,6 +128,7 @@ fn Meet.closure_for(self, field: Field, line: Int, trial: Trial) -> Closure {
 fn Meet.wave_in(edit self, field: Field) -> Bool {
   claim if result { was_waved_in(old self, self, field) } else { identical(self, old self) }
   claim result == may_wave_in(old self, field)
+  claim if result { ends_choice_in(old self, self, field) }
 
   if @pitches.get(field) is not some(:open) { return false }
   event = Event.field(field)
@@ -140,7 +141,7 @@ fn Meet.wave_in(edit self, field: Field) -> Bool {
   attempt = @next_attempt(event, line, @now())
   if not @ground.begin(@closure_for(field, line, trial), trial.route) { return false }
 
-  _ = @choices.swap_remove(field)
+  @drop_choice_in(event)
   if not @cards[event].record(line, attempt) { panic("whoever is next up is due") }
   @begin_recovery(@id_on(event, line), @now())
   @pitches[field] = :in_use(line, trial)
