@@ -251,6 +251,13 @@ test "the letters do nothing in a pause, or with Ctrl, Alt or Meta" {
   expect steps(tab, "s", 1) == ["Chen"]
 }
 
+// A tab can't turn Caps Lock on, so this is the event that a browser would send.
+test "Caps Lock makes no difference to a letter" {
+  var listener = shortcuts.Listener()
+  listed = [shortcuts.Command { id: Letter.top, label: "Warm up", keys: Letter.top.key(2) }]
+  expect listener.press(KeyEvent { key: "W", code: "KeyW" }, listed) == Letter.top
+}
+
 test "a letter that's held down counts once" {
   tab = start("Club Night")
   tab.key_down("a")
