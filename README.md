@@ -31,7 +31,7 @@ Each station also has the three letters under its number: Q A Z, W S X, E D C, R
 
 A card that's wide enough to show its number also shows each letter on the Warm up or Fetch button that it would press. Where there's nobody for it, a letter changes nothing. The letters work only while the meet is playing, once for each press, with or without Caps Lock, and not with Ctrl, Alt, Meta or Shift.
 
-On a phone of 390 by 700, every station's button is in view without scrolling. Warm up and Fetch leave the line that marks the present uncovered.
+On a phone of 390 by 700, every station's button and every athlete's row is in view without scrolling. The stadium is drawn smaller to make room, so go by the cards there and not by the signs. Warm up and Fetch leave the line that marks the present uncovered.
 
 The stadium's clock gains a minute for each second of play at the regular pace. There's a star for losing nobody, one for also finishing on time, and one for three quarters of the personal bests. The browser remembers your stars. Add `?draw=123` to the address to get the athletes of that draw, and compare results with a friend.
 
@@ -45,8 +45,8 @@ The stadium's clock gains a minute for each second of play at the regular pace. 
 **An attempt is held while anyone is in its danger area or due to run through it.** "Due" means that they're on a route which enters the area before the attempt would be over. So a high jump can fit between two laps of a race, and runners count from the moment that they're called to their marks.
 
 - Proved: from the moment that an athlete is waved in until after their throw or jump lands, everyone else is outside its area at every tick, which is a tenth of a second. No order or tick sends someone into it, opens it early, cuts the attempt short or loses track of anyone. Two attempts are never under way on shared ground, and nobody starts one whose own route would cross another. The ground holds an attempt for no other reason.
-- Proved: a throw or a jump gets onto a card only by a wave, which lets in one athlete who's due and at the bench. At an open pitch with such an athlete, a wave is refused only if the ground holds it. An order that's refused changes nothing.
-- Only tested: the geometry that says whether a person is in an area, which areas overlap, that an attempt's planned times and landing are right, which of the due athletes goes first, that everyone is on the ground to begin with, that nobody jumps from one place to another, and that the drawing agrees.
+- Proved: a throw or a jump gets onto a card only by a wave, which lets in one athlete who's due and at the bench. At an open pitch with such an athlete, a wave is refused only if the ground holds whoever is next up. An order that's refused changes nothing.
+- Only tested: the geometry that says whether a person is in an area, which areas overlap, that an attempt's planned times and landing are right, which of the due athletes goes first when nobody is chosen, that everyone is on the ground to begin with, that nobody jumps from one place to another, and that the drawing agrees.
 
 **Every athlete gets exactly the allotted attempts, unless they withdraw.** A foul uses one up. A round can be taken in any order, and a race is a single attempt.
 
@@ -55,9 +55,12 @@ The stadium's clock gains a minute for each second of play at the regular pace. 
 
 **The marshal can choose who goes next in a field event, from those whose turn it is and who are at its bench.** That can be done during another's attempt or its measuring. An event has one choice at most, and its button, sign and number are then about that athlete. If the ground holds them, nobody goes in their place. The choice ends when they're waved in, are fetched away or withdraw from that event, and doesn't come back. It gets nobody past a hold, out of turn or an extra attempt, and changes nobody's warm-up or fifteen seconds.
 
+- Proved: an order to choose is taken just when it's that athlete's turn and they're at rest at that event. It makes them the choice, or drops them if they were, and changes nothing else in the meet. No other order or tick makes a choice, and one ends in no other way than by that event's wave, their being fetched, or their withdrawal from that event, each of which does end it. While the chosen athlete is at the bench, a wave lets in them or nobody. All that's proved above about holds and attempts is true whatever is chosen.
+- Only tested: that a chosen athlete stays at the bench until the choice ends, that the button and the sign say so, and that with no choice the same orders give the same meet as they did before there was choosing.
+
 **An athlete withdraws from an event only after fifteen seconds of being stone cold on their turn in it.** It's their turn when nobody who's still in has had fewer attempts. In a race, the gun also has to be due, and the races before it over. The seconds stop while they're on the move, and start again from nothing with an attempt or a fresh warm-up. An athlete with two events has fifteen seconds for each.
 
-- Proved: no order withdraws anyone, and a tick does so only once fifteen seconds have been counted for that athlete in that event. The count starts at nothing, and goes back to nothing with each new warm-up. It gains at most a tick at a time, and only while they're stone cold and standing still, the round has come to them, and in a race the gun is due.
+- Proved: no order withdraws anyone, and a tick does so only once fifteen seconds have been counted for that athlete in that event. The count starts at nothing, and goes back to nothing with each new warm-up. It gains at most a tick at a time, and only while they're stone cold and standing still, the round has come to them, and in a race the gun is due. The figure for a row's countdown is what's left of that count, rounded up, and there is one just when the count has begun and they have an attempt to come.
 - Only tested: that a runner's seconds wait for the races before theirs, that an attempt brings a new warm-up and the clock otherwise leaves it alone, and that the count does run, so that an athlete who's left that long does withdraw.
 
 **The race that's drawn is the one on the sheet.** A run is planned at "on your marks" and timed at the gun.
@@ -72,13 +75,15 @@ The stadium's clock gains a minute for each second of play at the regular pace. 
 
 The proofs are about the rules in site/src/rules, and say nothing of a call that panics or never ends. That none does is only tested, by playing whole meets well, carelessly and at random. The game checks as it runs that indexes are in range, that the runners who are called have safe routes, and that nobody fouls in a race.
 
+Of the letters, it's proved that the top one picks its athlete in the order given above. Whom the other two pick, and which keys they are, is only tested.
+
 It's also proved that no mark on a card is better than what the athlete had in them for that round, that one which is recorded as at a peak is all of that, and that a throw or a jump is timed by the warm-up at its wave. That a run is timed at the gun, that the draw asks nobody for more than full warmth, and that a personal best needs a peak are only tested, as is everything that the page shows. No test listens to the sounds or looks at a printout.
 
 ## The code
 
 It's all in site/src.
 
-- rules/ has no vars or views. ground.stet keeps the first rule, scorecard.stet the second and ranking.stet the third. meet.stet puts them together, with the claims that every order and tick has to keep, and assistant.stet plays the meet behind the title. The two files that end in _rules.stet hold only what the claims mean.
+- rules/ has no vars or views. ground.stet keeps the first rule, scorecard.stet the second and ranking.stet the third. meet.stet puts them together, with the claims that every order and tick has to keep, letters.stet says whom each letter is for, and assistant.stet plays the meet behind the title. The two files that end in _rules.stet hold only what the claims mean.
 - words/ turns a meet into prompts, commentary and verdicts.
 - game.stet has the page's state and its clock, and views/ draws it.
 
