@@ -33,7 +33,26 @@ A card that's wide enough to show its number also shows each letter on the Warm 
 
 On a phone of 390 by 700, every station's button and every athlete's row is in view without scrolling. The stadium is drawn smaller to make room, so go by the cards there and not by the signs. Warm up and Fetch leave the line that marks the present uncovered.
 
-The stadium's clock gains a minute for each second of play at the regular pace. There's a star for losing nobody, one for also finishing on time, and one for three quarters of the personal bests. The browser remembers your stars. Add `?draw=123` to the address to get the athletes of that draw, and compare results with a friend.
+The stadium's clock gains a minute for each second of play at the regular pace. There's a star for losing nobody, one for also finishing on time, and one for three quarters of the personal bests. The browser remembers your stars for each meet in each weather, and those saved before there was weather are Fair's. Add `?draw=123` to the address to get the athletes of that draw, and compare results with a friend.
+
+## The weather
+
+The briefing offers Fair, Windy (gusts) and Stormy (gusts and a storm). It starts at Fair, unless the address names another, as in `?draw=3&weather=stormy`. The weather is fixed once the meet starts, and the sheet names it. "Same athletes again" keeps it, and going on to the next meet doesn't.
+
+Below, d is the last digit of the draw's number. A gust or a storm includes the moment that it begins, and not the moment that it ends.
+
+**Gusts** last 5 s. The first begins at 5 + d seconds, and another every 17 + d. They show in the javelin's and the long jump's lanes.
+
+- A javelin that's waved in during a gust loses 2% of the mark that it would have had, and a long jump gains 2%, rounded down to a centimetre. A foul stays a foul, and other events are unaffected.
+- Such a long jump is wind-aided, and is written like "6.47w". It counts for places and ties. It's never a personal best, and doesn't cancel one made in calm. Where an athlete's best was made both in calm and in a gust, it's written without the w.
+- In a gust those two buttons still wave, but are never gold, and say how long the gust has left. One that's held says why it's held.
+- The sheet blames the gust for a best effort that was at a peak but in a gust, and otherwise blames the timing. "Would have won" assumes peaks and calm.
+
+**The storm** begins at 40 + 3d seconds, lasts 15 s, and puts closing time back by 15 minutes. It shows in every card's lanes and on the timetable.
+
+- Until it has passed, a throw or a jump is held unless it would be over before the storm begins, and a race isn't called unless every runner would finish before then. A finish is rounded up to a tenth of a second. The buttons name the lightning, and the gun's green line allows for it.
+- A measurer who's sent or an athlete who's fetched during the storm sets off when it ends. Anyone already sent carries on. Choosing, Warm up, and holding or releasing a race work as usual.
+- Warm-ups wear off as usual, but nobody's fifteen seconds run during the storm. Nor do a runner's for their race, at any moment when the storm would keep it from being called, even if it's held or a runner is missing too. They then go on from where they stopped.
 
 ## Limits
 
@@ -68,7 +87,7 @@ The stadium's clock gains a minute for each second of play at the regular pace. 
 - Proved: no runner who's at the race and still in it gets a new warm-up from the call until the tick before the gun. For anyone else who has an attempt to come and is past their peak, an order to warm up is never refused.
 - Only tested: that the order brings a peak in six seconds, that nobody is fetched from their marks, that the gun goes at its green line, and that each runner crosses the line at their time.
 
-**Rankings use the best valid mark, with ties settled by the next best.** Any further mark beats having none. Athletes whom nothing separates share a place, and one who withdraws keeps the marks that they've made. The high jump is ranked in this way too, and not by countback.
+**Rankings use the best valid mark, with ties settled by the next best.** Any further mark beats having none. Athletes whom nothing separates share a place, and one who withdraws keeps the marks that they've made. The high jump is ranked in this way too, and not by countback. Where athletes with the same best have different places, the sheet says that the next best settled it.
 
 - Proved: each athlete is placed behind just those who beat them, going by the measured, valid marks on the card, from the best down, with the lower time the better. So whoever has the better best mark has the better place. The sheet has as many rows as the event has entrants, in order of place, and every entrant has one with their own name, place, attempts, best mark and withdrawal.
 - Only tested: that no two entrants share a name, the sheet's words about best efforts and who would have won, the stars, and the drawing of those rows.
