@@ -310,6 +310,31 @@ test "with no choice made, the same orders give the meet that they always have" 
   ]
 }
 
+// These were recorded before there was weather.
+test "in fair weather, the same orders give the meet that they always have" {
+  var fingerprints = List<Int>()
+  for programme in Programme.all {
+    for seed in [3, 10, 19] {
+      var meet = Meet(programme, seed), rng = random.new(seed)
+      while not meet.is_over() {
+        if rng.chance(0.05) {
+          _ = meet.give(:choose(Field.all[rng.below(4)], rng.below(4)))
+        }
+
+        if rng.chance(0.05) { _ = meet.give(any_order(meet, edit rng)) }
+        play_tick(edit meet, ticks_between_orders: 5 + seed)
+      }
+
+      fingerprints.push(fingerprint(meet))
+    }
+  }
+
+  expect fingerprints == [
+    696284516, 641657534, 225461122, 962070927, 247647995, 715740302, 562353457, 867778099,
+    804074137,
+  ]
+}
+
 // Goes by where the athlete is standing, and not by the meet's idea of who's present.
 fn is_at_bench(meet: Meet, event: Event, line: Int) -> Bool {
   route = meet.ground.routes[:athlete(meet.id_on(event, line))]
