@@ -2,10 +2,7 @@
 import ./events { Field }
 import ./ground { Ground, is_exposed }
 import ./stadium { share_ground }
-import ./warm_up { Tick }
-
-// From one tick up to, but not including, another.
-pub data Spell { key from: Tick, until: Tick }
+import ./warm_up { Spell, Tick }
 
 // The spells in the next `length` ticks when someone is in the danger area, or an attempt is using
 // some of it.

@@ -5,6 +5,9 @@ import ./events { Event, Mark }
 pub type Tick = Int
 pub const second = 10
 
+// From one tick up to, but not including, another.
+pub data Spell { key from: Tick, until: Tick }
+
 // How long it takes to go from the end of a peak to stone cold.
 pub const cooling_time = 25 * second
 

@@ -1,0 +1,80 @@
+// When the gusts and the storm come. That's all settled by the draw, so it can be planned around.
+import ./warm_up { Spell, Tick, second }
+
+pub table Weather | title: Str | has_gusts: Bool | has_storm: Bool {
+  fair            | "Fair"     | false           | false
+  windy           | "Windy"    | true            | false
+  stormy          | "Stormy"   | true            | true
+}
+
+pub const gust_length = 5 * second
+pub const storm_length = 15 * second
+
+type Digit = Int where 0 <= it <= 9
+
+// One meet's weather. The digit is the last of the draw's number.
+pub type Sky { pub readonly weather: Weather, pub readonly digit: Digit }
+
+pub fn Sky.new(weather: Weather, seed: Int) -> Sky {
+  claim result.weather == weather and result.digit == (if seed < 0 { -seed } else { seed }) % 10
+
+  Sky { weather, digit: (seed % 10).abs() }
+}
+
+pub fn Sky.first_gust(self) -> Tick { (5 + @digit) * second }
+
+// The time from the beginning of one gust to that of the next.
+pub fn Sky.gust_period(self) -> Tick { (17 + @digit) * second }
+
+// The gust that's blowing, or else the next one.
+pub fn Sky.next_gust(self, now: Tick) -> Spell? {
+  if not @weather.has_gusts { return none }
+  passed = max(0, (now - @first_gust() - gust_length).floor_div(@gust_period()) + 1)
+  from = @first_gust() + passed * @gust_period()
+  Spell { from, until: from + gust_length }
+}
+
+// How much is left of the gust that's blowing, if one is.
+pub fn Sky.gust_left(self, now: Tick) -> Tick? {
+  claim (result is not none) == is_in_gust(self, now)
+  claim if result is some(left) { 0 < left <= 5 * second and not is_in_gust(self, now + left) }
+
+  gust = try @next_gust(now)
+  if now < gust.from { none } else { gust.until - now }
+}
+
+pub spec fn is_in_gust(sky: Sky, time: Int) -> Bool {
+  since_first = time - (5 + sky.digit) * second
+  sky.weather != :fair
+    and since_first >= 0
+    and since_first % ((17 + sky.digit) * second) < 5 * second
+}
+
+pub fn Sky.storm(self) -> Spell? {
+  if not @weather.has_storm { return none }
+  from = (40 + 3 * @digit) * second
+  Spell { from, until: from + storm_length }
+}
+
+// Whether the storm is on at any time from one tick up to and including another.
+pub fn Sky.has_storm_during(self, first: Tick, last: Tick) -> Bool {
+  claim if first <= last { result == not is_clear_of_storm(self, first, last) }
+
+  @storm() is some(storm) and first < storm.until and last >= storm.from
+}
+
+pub fn Sky.has_storm_at(self, now: Tick) -> Bool {
+  claim result == is_in_storm(self, now)
+
+  @has_storm_during(now, now)
+}
+
+pub spec fn is_in_storm(sky: Sky, time: Int) -> Bool {
+  sky.weather == :stormy and 0 <= time - (40 + 3 * sky.digit) * second < 15 * second
+}
+
+// Something is over before the storm begins, or doesn't begin until it has passed.
+pub spec fn is_clear_of_storm(sky: Sky, first: Int, last: Int) -> Bool {
+  begins = (40 + 3 * sky.digit) * second
+  sky.weather != :stormy or last < begins or first >= begins + 15 * second
+}
