@@ -9,6 +9,7 @@ import ./route { Route }
 import ./scorecard { AthleteId, Attempt, Scorecard, is_earned, is_in_round, keeps_card }
 import ./stadium
 import ./warm_up { Tick, Timing, cooling_time, second }
+import ./weather { Sky, Weather, is_in_gust }
 
 part meet/athletes, meet/choices, meet/field_events, meet/races, meet/withdrawal_rules
 
@@ -33,6 +34,7 @@ pub data News { time: Tick, what: Happening }
 pub type Meet {
   pub readonly programme: Programme,
   pub readonly seed: Int,
+  pub readonly sky: Sky,
   pub readonly athletes: List<Athlete>,
   pub readonly cards: Map<Event, Scorecard>,
   pub readonly ground: Ground,
@@ -71,6 +73,9 @@ pub type Meet {
   // A run is planned at "on your marks" and timed at the gun, and both go by the runner's warm-up.
   claim every pub method { keeps_runners_as_they_were(old self, self) }
 
+  // The weather is fixed.
+  claim every method { @sky == old @sky }
+
   // Only a tick moves the clock.
   claim every method except [tick] { @ground.now == old @ground.now }
 
@@ -79,7 +84,8 @@ spec fn keeps_cards(before: Map<Event, Scorecard>, after: Map<Event, Scorecard>)
     and every event, _ in after { before.has(event) }
 }
 
-pub fn Meet.new(programme: Programme, seed: Int) -> Meet {
+pub fn Meet.new(programme: Programme, seed: Int, weather: Weather = :fair) -> Meet {
+  claim result.sky == Sky(weather, seed)
   claim every athlete in result.athletes { athlete.kept_waiting.is_empty() }
 
   lineup = draw.lineup(programme, seed)
@@ -95,6 +101,7 @@ pub fn Meet.new(programme: Programme, seed: Int) -> Meet {
   Meet {
     programme,
     seed,
+    sky: Sky(weather, seed),
     athletes: lineup.athletes,
     cards: Map.of(lineup.cards, card => (card.event, card)),
     ground: Ground(routes),
@@ -214,11 +221,19 @@ fn Meet.next_attempt(self, event: Event, line: Int, time: Tick) -> Attempt {
   spec entrant = @cards[event].entries[line]
   claim is_earned(event, entrant.efforts, entrant.attempts.size, result)
   claim not result.is_official and result.timing == @athletes[entrant.athlete].warm_up.timing(time)
+  claim is_wind_of(@sky, event, time, result)
 
   entry = @cards[event].entries[line]
   warm_up = @athletes[entry.athlete].warm_up
   mark = entry.efforts[entry.attempts.size].mark(event, warm_up.warmth(time))
-  Attempt { mark, timing: warm_up.timing(time) }
+  wind = @sky.wind_for(event, time)
+  Attempt { mark: mark.map(it => wind.carry(it)), timing: warm_up.timing(time), wind }
+}
+
+// A gust is against a javelin and behind a long jumper. Anything else is made in calm.
+spec fn is_wind_of(sky: Sky, event: Event, time: Tick, attempt: Attempt) -> Bool {
+  (attempt.wind == :against) == (event == :field(:javelin) and is_in_gust(sky, time))
+    and (attempt.wind == :behind) == (event == :field(:long_jump) and is_in_gust(sky, time))
 }
 
 // An attempt takes it out of an athlete, who starts to warm up for the next.

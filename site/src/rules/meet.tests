@@ -434,3 +434,77 @@ test "nobody can be chosen who isn't on the card" {
   expect not meet.give(:choose(:long_jump, 0))
   expect not meet.give(:choose(:hammer, -1)) and not meet.give(:choose(:hammer, 3))
 }
+
+// Draw 3 has gusts from 8 to 13 s, 28 to 33 s and so on, and its storm is from 49 to 64 s.
+fn draw_3_at(programme: Programme, weather: Weather, time: Tick) -> Meet {
+  var meet = Meet(programme, 3, weather: weather)
+  meet.wait(time)
+  meet
+}
+
+// Lets an attempt end, and has it measured.
+fn Meet.see_measured(edit self, field: Field) {
+  while @pitches[field] is not :open {
+    _ = @give(:measure(field))
+    @tick()
+  }
+}
+
+test "a javelin that's waved in on a gust's last tick loses 2%, and on the next it doesn't" {
+  (time, mark, is_record) = each((329, 5670, false), (330, 5785, true))
+  var meet = draw_3_at(:grand_final, :windy, time)
+  expect meet.give(:wave_in(:javelin))
+  meet.see_measured(:javelin)
+  expect meet.athlete_on(javelin, 2).surname == "Tam" and meet.cards[javelin].best_mark(2) == mark
+  expect meet.cards[javelin].has_personal_best(2) == is_record
+}
+
+test "a gust gives a long jumper the lead, and costs her a personal best" {
+  (time, mark, place, is_aided) = each((320, 647, 1, true), (330, 635, 2, false))
+  var meet = draw_3_at(:grand_final, :windy, 230)
+  expect meet.give(:rewarm(long_jump, 0))
+  meet.wait_until(250)
+  expect meet.give(:wave_in(:long_jump))
+  meet.wait_until(280)
+  expect meet.give(:measure(:long_jump))
+  meet.wait_until(time)
+  expect meet.give(:wave_in(:long_jump))
+  meet.see_measured(:long_jump)
+
+  // Diallo was waved in before the gust, and it makes no difference that she was measured in it.
+  card = meet.cards[long_jump]
+  expect card.best_mark(1) == 639 and not card.is_best_wind_aided(1)
+  expect card.entries[0].personal_best == 629 and card.best_mark(0) == mark
+  expect card.places()[0] == place and card.is_best_wind_aided(0) == is_aided
+  expect card.has_personal_best(0) == not is_aided
+}
+
+test "the same orders in Windy differ from Fair by a gust's 2%, and by nothing else" {
+  seed = each(0..10)
+  var fair = Meet(:grand_final, seed), windy = Meet(:grand_final, seed, weather: :windy)
+  var gusted = 0
+  while not fair.is_over() and fair.now() < 900 {
+    is_gusting = (fair.now() + 120) % (170 + 10 * seed) < 50 and fair.now() >= 50 + 10 * seed
+    field = Field.all[fair.now() / 7 % 4]
+
+    // Each wave is tried on copies, since another landing would give the measurer another walk.
+    var (calm, blown) = (copy fair, copy windy)
+    if calm.give(:wave_in(field)) and blown.give(:wave_in(field)) {
+      :in_use(line, _) = calm.pitches[field] else panic("nobody was waved in")
+      expected = calm.cards[:field(field)].entries[line].attempts[0].mark.map(mark => match field {
+        :javelin if is_gusting => mark - mark * 2 / 100
+        :long_jump if is_gusting => mark + mark * 2 / 100
+        else => mark
+      })
+
+      expect blown.cards[:field(field)].entries[line].attempts[0].mark == expected
+      if is_gusting { gusted += 1 }
+    }
+
+    fair.tick()
+    windy.tick()
+    expect windy.cards == fair.cards and windy.news == fair.news
+  }
+
+  expect gusted > 0
+}

@@ -2,6 +2,7 @@
 import ./events { Event, Mark }
 import ./ranking
 import ./warm_up { Effort, Timing }
+import ./weather { Wind, in_wind, wind_of_a_gust }
 
 part scorecard/placing_rules
 
@@ -9,7 +10,7 @@ part scorecard/placing_rules
 pub type AthleteId = Int
 
 // The mark is none for a foul. It doesn't count until it's official, which is once it's measured.
-pub data Attempt { mark: Mark?, timing: Timing, is_official: Bool = false }
+pub data Attempt { mark: Mark?, timing: Timing, wind: Wind = :calm, is_official: Bool = false }
 
 // An entry has an effort for each attempt that it's allotted, of which one is its best.
 pub data Entry {
@@ -44,16 +45,16 @@ pub type Scorecard {
   // What's on the card stands.
   claim every method { keeps_card(old self, self) }
 
-// An attempt at a peak gets all of that round's effort, and no other attempt gets more.
+// An attempt at a peak gets all of that round's effort, and no other attempt gets more. Only a gust
+// alters what that effort is worth.
 pub spec fn is_earned(event: Event, efforts: [Effort], round: Int, attempt: Attempt) -> Bool {
   effort = efforts.get(round) else return true
-  if attempt.timing == :peak and effort.warmth_needed <= 100 {
-    return attempt.mark == effort.potential
-  }
-
+  if attempt.wind != :calm and attempt.wind != wind_of_a_gust(event) { return false }
+  potential = effort.potential else return attempt.mark is none
+  full = in_wind(attempt.wind, potential)
+  if attempt.timing == :peak and effort.warmth_needed <= 100 { return attempt.mark == full }
   mark = attempt.mark else return true
-  potential = effort.potential else return false
-  potential < 0 or if event is :race(_) { mark >= potential } else { mark <= potential }
+  potential < 0 or if event is :race(_) { mark >= full } else { mark <= full }
 }
 
 // The event, its allotment and its entrants never change.
@@ -81,6 +82,7 @@ spec fn keeps_entry(before: Entry, after: Entry) -> Bool {
 spec fn keeps_attempt(before: Attempt, after: Attempt) -> Bool {
   after.mark == before.mark
     and after.timing == before.timing
+    and after.wind == before.wind
     and if before.is_official { after.is_official }
 }
 
@@ -203,15 +205,30 @@ pub fn Scorecard.best_mark(self, line: Int) -> Mark? {
   if @event is :race(_) { marks.min() } else { marks.max() }
 }
 
-pub fn Scorecard.is_personal_best(self, line: Int, mark: Mark) -> Bool {
-  @event.merit(mark) > @event.merit(@entries[line].personal_best)
+pub fn Attempt.is_wind_aided(self) -> Bool { @wind == :behind }
+
+// A best mark that was also made in calm isn't wind-aided.
+pub fn Scorecard.is_best_wind_aided(self, line: Int) -> Bool {
+  best = @best_mark(line) else return false
+  @entries[line].attempts.all(attempt => attempt.valid_mark() != best or attempt.is_wind_aided())
+}
+
+pub fn Scorecard.is_personal_best(self, line: Int, attempt: Attempt) -> Bool {
+  claim result == is_record(@event, @entries[line], attempt)
+
+  mark = attempt.valid_mark() else return false
+  not attempt.is_wind_aided() and @event.merit(mark) > @event.merit(@entries[line].personal_best)
 }
 
 pub fn Scorecard.has_personal_best(self, line: Int) -> Bool {
-  @best_mark(line) is some(mark) and @is_personal_best(line, mark)
+  claim result == has_record(@event, @entries[line])
+
+  @entries[line].attempts.any(attempt => @is_personal_best(line, attempt))
 }
 
 pub fn Scorecard.personal_bests(self) -> Int {
+  claim result == @entries.count(entry => has_record(@event, entry))
+
   var count = 0
   for line in 0..@entries.size {
     if @has_personal_best(line) { count += 1 }

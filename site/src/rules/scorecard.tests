@@ -86,3 +86,28 @@ test "a tie is settled by the next best mark, but only once that's measured" {
   card.make_official(1)
   expect card.places() == [2, 1]
 }
+
+fn jump_in(edit card: Scorecard, line: Int, mark: Mark, wind: Wind) {
+  expect card.record(line, Attempt { mark, timing: :peak, wind })
+  card.make_official(line)
+}
+
+test "a wind-aided jump counts for places and ties, but is no personal best" {
+  var card = card_for(long_jump, 2, 2)
+  jump_in(edit card, 0, 620, :behind)
+  jump_in(edit card, 1, 610, :calm)
+  expect card.places() == [1, 2] and card.is_best_wind_aided(0) and not card.is_best_wind_aided(1)
+  expect not card.has_personal_best(0) and card.personal_bests() == 1
+  jump_in(edit card, 0, 590, :calm)
+  jump_in(edit card, 1, 620, :behind)
+  expect card.places() == [2, 1] and card.is_best_wind_aided(1)
+  expect not card.has_personal_best(0) and card.has_personal_best(1)
+}
+
+test "a best mark that was made in calm as well isn't wind-aided" {
+  (first, then) = each((Wind.calm, Wind.behind), (Wind.behind, Wind.calm))
+  var card = card_for(long_jump, 1, 2)
+  jump_in(edit card, 0, 620, first)
+  jump_in(edit card, 0, 620, then)
+  expect not card.is_best_wind_aided(0) and card.has_personal_best(0)
+}

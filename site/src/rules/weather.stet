@@ -1,4 +1,5 @@
 // When the gusts and the storm come. That's all settled by the draw, so it can be planned around.
+import ./events { Event, Mark }
 import ./warm_up { Spell, Tick, second }
 
 pub table Weather | title: Str | has_gusts: Bool | has_storm: Bool {
@@ -48,6 +49,39 @@ pub spec fn is_in_gust(sky: Sky, time: Int) -> Bool {
   sky.weather != :fair
     and since_first >= 0
     and since_first % ((17 + sky.digit) * second) < 5 * second
+}
+
+// What an attempt was made in. It's calm for an event that gusts don't affect.
+pub type Wind = calm | against | behind
+
+pub table wind_of_a_gust(event: Event) -> Wind {
+  :field(:javelin)   => :against
+  :field(:long_jump) => :behind
+  else               => :calm
+}
+
+pub fn Sky.wind_for(self, event: Event, now: Tick) -> Wind {
+  claim (result == :against) == (event == :field(:javelin) and is_in_gust(self, now))
+  claim (result == :behind) == (event == :field(:long_jump) and is_in_gust(self, now))
+
+  if @gust_left(now) is none { :calm } else { wind_of_a_gust(event) }
+}
+
+// What becomes of a mark in this wind.
+pub fn Wind.carry(self, mark: Mark) -> Mark {
+  claim result == in_wind(self, mark)
+
+  match self {
+    :calm => mark
+    :against => mark - mark / 50
+    :behind => mark + mark / 50
+  }
+}
+
+// A gust is worth 2% of the mark, rounded down to a centimetre.
+pub spec fn in_wind(wind: Wind, mark: Int) -> Int {
+  if wind == :calm { return mark }
+  if wind == :behind { mark + mark * 2 / 100 } else { mark - mark * 2 / 100 }
 }
 
 pub fn Sky.storm(self) -> Spell? {

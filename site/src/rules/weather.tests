@@ -32,3 +32,8 @@ test "the gusts are those of a list that's counted out" {
     }
   }
 }
+
+test "a gust's 2% is rounded down to a centimetre, whichever way it blows" {
+  expect [5785, 5799, 5800].map(mark => Wind.against.carry(mark)) == [5670, 5684, 5684]
+  expect [635, 649, 650].map(mark => Wind.behind.carry(mark)) == [647, 661, 663]
+}

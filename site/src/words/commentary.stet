@@ -38,7 +38,7 @@ fn on_attempt(meet: Meet, event: Event, line: Int, round: Int) -> Remark {
   }
 
   headline = event.with_unit(mark)
-  if meet.cards[event].is_personal_best(line, mark) {
+  if meet.cards[event].is_personal_best(line, attempt) {
     return Remark {
       event,
       tone: :triumph,

@@ -58,7 +58,7 @@ spec fn may_wave_in(meet: Meet, field: Field) -> Bool {
 
 // One athlete, who was due and at the bench, is let in, and nobody goes in place of one who's
 // chosen. The area is closed to everyone else for the whole of their attempt, which is the only one
-// that's written down. It's timed by their warm-up at the wave, and doesn't count yet.
+// that's written down. It has the warm-up and the wind of the wave, and doesn't count yet.
 spec fn was_waved_in(before: Meet, after: Meet, field: Field) -> Bool {
   event = Event.field(field)
   some(:in_use(line, trial)) = after.pitches.get(field) else return false
@@ -79,6 +79,7 @@ spec fn was_waved_in(before: Meet, after: Meet, field: Field) -> Bool {
     and entry.attempts.last() is some(attempt)
     and not attempt.is_official
     and attempt.timing == before.athletes[entry.athlete].warm_up.timing(before.ground.now)
+    and is_wind_of(before.sky, event, before.ground.now, attempt)
     and every other_event, other_card in before.cards {
       every other_line, other in other_card.entries {
         attempts_on(after.cards, other_event, other_line)

@@ -30,6 +30,17 @@ pub spec fn is_best_of(event: Event, attempts: [Attempt], best: Mark?) -> Bool {
     }
 }
 
+// A personal best is a mark that counts, beats the athlete's old one, and had no gust behind it.
+pub spec fn is_record(event: Event, entry: Entry, attempt: Attempt) -> Bool {
+  to_beat = if event is :race(_) { -entry.personal_best } else { entry.personal_best }
+  attempt.wind != :behind and score(event, attempt) is some(scored) and scored > to_beat
+}
+
+// Nothing else that the athlete does cancels one.
+pub spec fn has_record(event: Event, entry: Entry) -> Bool {
+  any attempt in entry.attempts { is_record(event, entry, attempt) }
+}
+
 // Nobody is placed level with or behind an athlete whose every mark they've beaten.
 pub proof fn a_better_best_is_placed_higher(card: Scorecard, line: Int, rival: Int, best: Attempt) {
   require 0 <= line < card.entries.size and 0 <= rival < card.entries.size
