@@ -142,7 +142,7 @@ test "however a marshal meddles with a race, the run that's drawn is the time on
     for event, card in copy meet.cards {
       for line in 0..card.entries.size {
         if event == :race(start.race) { _ = meet.give(:fetch(event, line)) }
-        if meet.track is :on_marks(_) {
+        if meet.track is :on_marks(_, _) {
           _ = meet.give(:fetch(event, line))
           _ = meet.give(:rewarm(event, line))
         } else if rng.chance(0.005) {

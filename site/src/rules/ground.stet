@@ -12,8 +12,8 @@ pub type Person = athlete(AthleteId) | official(Field)
 // An attempt closes its danger area to everyone but the athlete, up to and including `until`.
 pub data Closure { field: Field, athlete: Person, until: Tick }
 
-// Why an attempt has to wait.
-pub type Hold = attempt_at(Field) | inside(Person) | due_through(Person)
+// Why an attempt has to wait. Lightning is the meet's reason, and the others are the ground's.
+pub type Hold = attempt_at(Field) | inside(Person) | due_through(Person) | lightning
 
 pub type Ground {
   pub readonly now: Tick = 0,

@@ -1,7 +1,7 @@
 // A meet in progress. The marshal gives orders, and the clock does the rest.
 import ./athlete { Athlete, rewarming_time }
 import ./draw
-import ./events { Event, Field, Race }
+import ./events { Event, Field, Mark, Race }
 import ./ground { Closure, Ground, Hold, Person, keeps_ground }
 import ./moves { Trial }
 import ./programme { Programme, Start, fields, starts }
@@ -9,7 +9,7 @@ import ./route { Route }
 import ./scorecard { AthleteId, Attempt, Scorecard, is_earned, is_in_round, keeps_card }
 import ./stadium
 import ./warm_up { Tick, Timing, cooling_time, second }
-import ./weather { Sky, Weather, is_in_gust }
+import ./weather { Sky, Weather, is_clear_of_storm, is_in_gust, is_in_storm, storm_length }
 
 part meet/athletes, meet/choices, meet/field_events, meet/races, meet/withdrawal_rules
 
@@ -76,12 +76,31 @@ pub type Meet {
   // The weather is fixed.
   claim every method { @sky == old @sky }
 
+  // Until the storm has passed, whatever has been waved in or called is over before it begins.
+  claim every _, pitch in @pitches {
+    if pitch is :in_use(_, trial) { is_clear_of_storm(@sky, @ground.now, trial.ends) }
+  }
+
+  claim if @track is :on_marks(_, ends) | :running(_, ends) {
+    is_clear_of_storm(@sky, @ground.now, ends)
+  }
+
   // Only a tick moves the clock.
   claim every method except [tick] { @ground.now == old @ground.now }
 
 spec fn keeps_cards(before: Map<Event, Scorecard>, after: Map<Event, Scorecard>) -> Bool {
   (every event, card in before { after.has(event) and keeps_card(card, after[event]) })
     and every event, _ in after { before.has(event) }
+}
+
+// The harm that the storm's hold is there to prevent.
+pub proof fn nothing_is_under_way_in_the_storm(meet: Meet) {
+  require is_in_storm(meet.sky, meet.now())
+  claim every _, pitch in meet.pitches {
+    if pitch is :in_use(_, trial) { trial.lands < meet.now() and trial.ends < meet.now() }
+  }
+
+  claim if meet.track is :on_marks(_, ends) | :running(_, ends) { ends < meet.now() }
 }
 
 pub fn Meet.new(programme: Programme, seed: Int, weather: Weather = :fair) -> Meet {
@@ -111,8 +130,15 @@ pub fn Meet.new(programme: Programme, seed: Int, weather: Weather = :fair) -> Me
 
 pub fn Meet.now(self) -> Tick { @ground.now }
 
+// Closing time is put back by as long as a storm lasts.
+pub fn Meet.closes(self) -> Tick {
+  @programme.closes + if @sky.weather.has_storm { storm_length } else { 0 }
+}
+
 // How far the stadium's clock is past closing time. It's negative until then.
-pub fn Meet.minutes_late(self) -> Int { @now() / second - @programme.closes / second }
+pub fn Meet.minutes_late(self) -> Int { @now() / second - @closes() / second }
+
+pub fn Meet.is_suspended(self) -> Bool { @sky.has_storm_at(@now()) }
 
 // What's on at each station: the field events, and the race that's next or else was last.
 pub fn Meet.events_in_view(self) -> List<Event> {
@@ -196,6 +222,11 @@ pub fn Meet.tick(edit self) {
   claim counts_fairly(old @athletes, self, @athletes.size)
   claim withdraws_fairly(old @cards, self)
 
+  // In the storm nobody withdraws, and nobody's fifteen seconds run.
+  claim if is_in_storm(@sky, @now()) {
+    withdraws_nobody(old @cards, @cards) and adds_no_wait(old @athletes, @athletes)
+  }
+
   if @is_over() { return }
   @ground.tick()
   for field in fields(@programme) {
@@ -207,6 +238,7 @@ pub fn Meet.tick(edit self) {
   }
 
   @tend_track()
+  if @is_suspended() { return }
   for id in 0..@athletes.size {
     invariant keeps_cards(old @cards, @cards)
     invariant counts_fairly(old @athletes, self, id) and withdraws_fairly(old @cards, self)
@@ -248,10 +280,12 @@ fn Meet.announce_if_finished(edit self, event: Event) {
   if @cards[event].is_complete() { @announce(:finish(event)) }
 }
 
-// Sends someone off as soon as it's safe, and returns when that is. Every closure ends, so it's
-// soon.
+// Sends someone off as soon as it's safe, and returns when that is. The storm and every closure
+// end, so it's soon.
 fn Meet.send_when_safe(edit self, person: Person, route_from: fn(Tick) -> Route) -> Tick {
-  var sets_off = @now()
+  claim result >= @sky.after_any_storm(@now())
+
+  var sets_off = @sky.after_any_storm(@now())
   while not @ground.send(person, route_from(sets_off)) { sets_off += 1 }
   sets_off
 }

@@ -89,7 +89,7 @@ const half_mile = Event.race(:two_laps)
 test "a race goes off on time by itself, and its times count once everyone is home" {
   var meet = county_meet()
   meet.wait(30 * second - 1)
-  expect meet.track == :on_marks(30 * second)
+  expect meet.track is :on_marks(300, _)
   meet.wait(20 * second)
   expect meet.track is :running(300, _)
     and meet.cards[half_mile].places() == [none, none, none, none]
@@ -205,7 +205,7 @@ test "a runner on their marks can't warm up again, until the race is held" {
   meet.wait(45 * second)
   expect meet.can_rewarm(half_mile, 0) and meet.give(:release_race)
   meet.tick()
-  expect meet.track is :on_marks(_) and not meet.give(:rewarm(half_mile, 0))
+  expect meet.track is :on_marks(_, _) and not meet.give(:rewarm(half_mile, 0))
 
   // That's no reason for anybody else not to.
   expect meet.give(:rewarm(hammer, 0))
@@ -221,7 +221,7 @@ test "a runner on their marks can't warm up for their other event either" {
   meet.wait_until(95 * second - countdown - 1)
   expect meet.can_rewarm(long_jump, 0)
   meet.tick()
-  expect meet.track is :on_marks(_)
+  expect meet.track is :on_marks(_, _)
   expect not meet.give(:rewarm(long_jump, 0)) and not meet.give(:fetch(long_jump, 0))
 }
 
@@ -358,7 +358,7 @@ test "one who has withdrawn from a race can warm up while the others are on thei
   _ = meet.wait_for_withdrawal(quarter_mile, 3)
   expect meet.can_rewarm(long_jump, 0) and meet.give(:release_race)
   meet.tick()
-  expect meet.track is :on_marks(_)
+  expect meet.track is :on_marks(_, _)
   expect meet.give(:rewarm(long_jump, 0))
 }
 
@@ -507,4 +507,96 @@ test "the same orders in Windy differ from Fair by a gust's 2%, and by nothing e
   }
 
   expect gusted > 0
+}
+
+test "a throw that would be over before the storm goes, and its measurer waits for the end" {
+  var meet = draw_3_at(:club_night, :stormy, 449)
+  expect meet.give(:choose(:hammer, 2)) and meet.give(:wave_in(:hammer))
+  meet.wait_until(500)
+  expect meet.give(:measure(:hammer))
+  meet.wait_until(640)
+  expect meet.ground.place_of(:official(:hammer)) == stadium.post(:hammer)
+  meet.tick()
+  expect meet.ground.place_of(:official(:hammer)) != stadium.post(:hammer)
+  meet.wait_until(658)
+  expect meet.cards[hammer].best_mark(2) is none
+  meet.tick()
+  expect meet.cards[hammer].best_mark(2) == 6080
+}
+
+test "a throw that wouldn't is held until the storm has passed, and stays chosen" {
+  var meet = draw_3_at(:club_night, :stormy, 450)
+  expect meet.give(:choose(:hammer, 2))
+  while meet.now() < 640 {
+    expect meet.hold_for(:hammer, 2) == :lightning and not meet.give(:wave_in(:hammer))
+    meet.tick()
+  }
+
+  expect meet.choice_in(hammer) == 2 and meet.give(:wave_in(:hammer))
+}
+
+test "a measurer or an athlete who's sent just before the storm carries on" {
+  var meet = draw_3_at(:club_night, :stormy, 400)
+  expect meet.give(:choose(:hammer, 2)) and meet.give(:wave_in(:hammer))
+  meet.wait_until(489)
+  expect meet.give(:measure(:hammer)) and meet.give(:fetch(high_jump, 2))
+  meet.wait_until(560)
+  expect meet.cards[hammer].best_mark(2) is not none and meet.is_present(high_jump, 2)
+}
+
+test "an athlete who's fetched in the storm sets off when it ends, and other orders work" {
+  var meet = draw_3_at(:club_night, :stormy, 490)
+  chen = Person.athlete(meet.id_on(javelin, 0))
+  expect meet.give(:fetch(high_jump, 2))
+  expect meet.give(:choose(:hammer, 1)) and meet.give(:rewarm(hammer, 1))
+  expect meet.give(:hold_race) and meet.give(:release_race)
+  meet.wait_until(550)
+  expect meet.timing_of(meet.id_on(hammer, 1)) == :peak
+  meet.wait_until(640)
+  expect meet.timing_of(meet.id_on(hammer, 1)) == :cooling
+  expect meet.ground.place_of(chen) == stadium.seat(javelin, 0)
+  meet.tick()
+  expect meet.ground.place_of(chen) != stadium.seat(javelin, 0)
+}
+
+test "the storm puts off a race, a withdrawal and closing time" {
+  var meet = draw_3_at(:club_night, :stormy, 0)
+  expect meet.closes() == 105 * second
+  while meet.now() < 640 {
+    expect meet.track == :waiting and meet.expected_gun() == 670
+    if meet.now() >= 490 { expect meet.seconds_to_withdrawal(hammer, 0) == 4 }
+    meet.tick()
+  }
+
+  meet.wait_until(670)
+  expect meet.track is :running(670, _) and meet.wait_for_withdrawal(hammer, 0) == 672
+  var fair = draw_3_at(:club_night, :fair, 0)
+  expect fair.wait_for_withdrawal(hammer, 0) == 522
+}
+
+fn Meet.guns(self) -> List<Tick> {
+  @news.filter(news => news.what is :gun(_)).map(news => news.time)
+}
+
+test "a race whose last runner is fetched in time is over before the storm" {
+  var meet = draw_3_at(:grand_final, :stormy, 290)
+  expect meet.give(:fetch(quarter_mile, 3)) and meet.expected_gun() == 361
+  meet.wait_until(486)
+  expect meet.track == :running(361, 487)
+  meet.tick()
+  expect meet.cards[quarter_mile].is_complete()
+}
+
+test "a race whose last runner is fetched a second later waits, and so does the next" {
+  var meet = draw_3_at(:grand_final, :stormy, 300)
+  expect meet.give(:fetch(quarter_mile, 3)) and meet.expected_gun() == 670
+  meet.wait_until(900)
+  expect meet.guns() == [670, 833]
+}
+
+test "a runner's seconds stop for a race that the storm keeps back, but not for her other event" {
+  meet = draw_3_at(:grand_final, :stormy, 485)
+  expect meet.seconds_to_withdrawal(long_jump, 0) == 14
+  expect meet.seconds_to_withdrawal(quarter_mile, 3) is none
+  expect draw_3_at(:grand_final, :windy, 485).seconds_to_withdrawal(quarter_mile, 3) == 14
 }

@@ -92,7 +92,7 @@ pub fn Sky.storm(self) -> Spell? {
 
 // Whether the storm is on at any time from one tick up to and including another.
 pub fn Sky.has_storm_during(self, first: Tick, last: Tick) -> Bool {
-  claim if first <= last { result == not is_clear_of_storm(self, first, last) }
+  claim result == not is_clear_of_storm(self, first, last)
 
   @storm() is some(storm) and first < storm.until and last >= storm.from
 }
@@ -101,6 +101,13 @@ pub fn Sky.has_storm_at(self, now: Tick) -> Bool {
   claim result == is_in_storm(self, now)
 
   @has_storm_during(now, now)
+}
+
+// When someone who's sent now can set off.
+pub fn Sky.after_any_storm(self, now: Tick) -> Tick {
+  claim result == if is_in_storm(self, now) { (40 + 3 * @digit + 15) * second } else { now }
+
+  if @storm() is some(storm) and @has_storm_at(now) { storm.until } else { now }
 }
 
 pub spec fn is_in_storm(sky: Sky, time: Int) -> Bool {

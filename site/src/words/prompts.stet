@@ -103,9 +103,14 @@ fn held_prompt(meet: Meet, athlete: Str, hold: Hold) -> Prompt {
     :attempt_at(field) => ("The {Event.field(field).noun()} has the ground", none)
     :inside(person) => ("{name_of(meet, person)} is in the way", person)
     :due_through(person) => ("{name_of(meet, person)} is due through", person)
+    :lightning => ("Lightning: play resumes in {seconds(until_the_storm_ends(meet))}", none)
   }
 
   Prompt { mood: :held, label: "{athlete} is held", note, in_the_way }
+}
+
+fn until_the_storm_ends(meet: Meet) -> Tick {
+  (meet.sky.storm() else panic("lightning comes of a storm")).until - meet.now()
 }
 
 // For an event that can't go on until one of these athletes is there.
@@ -134,7 +139,7 @@ fn race_prompt(meet: Meet, race: Race) -> Prompt {
 
       Prompt { mood: :held, label: "Release the {noun}", note, order: :release_race }
     }
-    :on_marks(gun) => Prompt {
+    :on_marks(gun, _) => Prompt {
       mood: :ready,
       label: "Hold the {noun}",
       note: "On their marks: gun in {seconds(gun - meet.now())}",

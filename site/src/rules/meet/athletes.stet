@@ -52,7 +52,7 @@ pub fn Meet.can_rewarm(self, event: Event, line: Int) -> Bool {
 // One who has withdrawn from a race may still be at its bench, but isn't called with the others.
 fn Meet.is_on_marks(self, id: AthleteId) -> Bool {
   :race(race) = @athletes[id].venue else return false
-  @track is :on_marks(_)
+  @track is :on_marks(_, _)
     and @current_start()?.race == race
     and @cards[:race(race)].entries.any(entry => entry.athlete == id and not entry.has_withdrawn)
 }
@@ -131,7 +131,8 @@ fn Meet.keep_waiting(edit self, event: Event, line: Int) {
   @announce_if_finished(event)
 }
 
-// The events in which it's this athlete's turn, each with their line on its card.
+// The events in which it's this athlete's turn, each with their line on its card. A race doesn't
+// count while the storm would keep it from being called.
 fn Meet.turns_of(self, id: AthleteId) -> List<(Event, Int)> {
   claim every (event, line) in result { is_turn(self, id, event, line) }
   claim every later in 0..result.size {
@@ -141,7 +142,10 @@ fn Meet.turns_of(self, id: AthleteId) -> List<(Event, Int)> {
   var turns = List<(Event, Int)>()
   for event, card in @cards {
     line = card.line_of(id) else continue
-    if event is :race(race) and not @is_upon_us(race, within: 0) { continue }
+    if event is :race(race) {
+      if not @is_upon_us(race, within: 0) or @is_stormbound(race, @now()) { continue }
+    }
+
     if card.is_due(line) { turns.push((event, line)) }
   }
 

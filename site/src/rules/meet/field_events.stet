@@ -49,7 +49,7 @@ spec fn attempts_on(cards: Map<Event, Scorecard>, event: Event, line: Int) -> In
   cards.get(event)?.entries.get(line)?.attempts.size else 0
 }
 
-// An athlete who's next up at an open pitch is held by nothing but the ground.
+// An athlete who's next up at an open pitch is held by nothing but the storm and the ground.
 spec fn may_wave_in(meet: Meet, field: Field) -> Bool {
   meet.pitches.get(field) is some(:open)
     and meet.next_up(field) is some(line)
@@ -107,9 +107,17 @@ pub fn Meet.next_up(self, field: Field) -> Int? {
   })
 }
 
-// Why the athlete on this line can't be waved in, if the ground isn't clear.
+// Why the athlete on this line can't be waved in, if the sky or the ground isn't clear.
 pub fn Meet.hold_for(self, field: Field, line: Int) -> Hold? {
+  spec planned = @plan_trial(field, line)
+  claim if is_clear_of_storm(@sky, @now(), planned.ends) {
+    result == @ground.hold_for(@closure_for(field, line, planned), planned.route)
+  } else {
+    result == :lightning
+  }
+
   trial = @plan_trial(field, line)
+  if @sky.has_storm_during(@now(), trial.ends) { return :lightning }
   @ground.hold_for(@closure_for(field, line, trial), trial.route)
 }
 
@@ -140,6 +148,7 @@ fn Meet.wave_in(edit self, field: Field) -> Bool {
 
   trial = @plan_trial(field, line)
   attempt = @next_attempt(event, line, @now())
+  if @sky.has_storm_during(@now(), trial.ends) { return false }
   if not @ground.begin(@closure_for(field, line, trial), trial.route) { return false }
 
   @drop_choice_in(event)
