@@ -6,6 +6,7 @@ import ./meet { Pitch }
 import ./moves
 import ./programme { Programme, starts }
 import ./stadium
+import ./weather { Weather }
 
 test "every timetable can be kept, with nobody lost and most best efforts made" {
   programme = each(Programme.club_night, Programme.county, Programme.grand_final)
@@ -72,7 +73,8 @@ test "a marshal who gives orders at random harms nobody, and the meet can still 
   set_time_limit(120s)
   programme = each(Programme.club_night, Programme.county, Programme.grand_final)
   seed = each(0..12)
-  var meet = Meet(programme, seed), rng = random.new(seed)
+  var meet = Meet(programme, seed, weather: each(Weather.fair, Weather.stormy))
+  var rng = random.new(seed)
   while not meet.is_over() {
     expect meet.now() < 6000
     before = places(meet)
@@ -88,6 +90,7 @@ test "a marshal who gives orders at random harms nobody, and the meet can still 
     expect_nobody_in_a_runners_way(meet)
     expect_runs_to_match_times(meet)
     expect_marks_to_be_measured(meet, pitches)
+    expect_no_play_in_the_storm(meet)
 
     // Nobody gets anywhere without crossing the ground in between.
     for person, place in places(meet) { expect (place - before[person]).length() < 30.0 }
@@ -98,6 +101,55 @@ test "a marshal who gives orders at random harms nobody, and the meet can still 
     for entry in card.entries {
       expect entry.has_withdrawn == (entry.attempts.size != allotted)
     }
+  }
+}
+
+// The storm's first tick, going by the rules as they're written. The draw's number is positive.
+fn storm_begins(meet: Meet) -> Int { 400 + 30 * (meet.seed % 10) }
+
+fn is_storming(meet: Meet) -> Bool {
+  meet.sky.weather == :stormy and 0 <= meet.now() - storm_begins(meet) < 150
+}
+
+fn expect_no_play_in_the_storm(meet: Meet) {
+  if not is_storming(meet) { return }
+  expect meet.track is :waiting | :held and meet.ground.closures.is_empty()
+  expect meet.pitches.all((_, pitch) => pitch is not :in_use(_, _))
+  expect meet.news.all(news => news.time < storm_begins(meet) or news.what is not :withdrawal(_, _))
+}
+
+// Whether a race that was called now would run into the storm, going by what its runners have in
+// them.
+fn would_race_meet_the_storm(meet: Meet, event: Event) -> Bool {
+  :race(race) = event else return false
+  if meet.sky.weather != :stormy or meet.now() >= storm_begins(meet) + 150 { return false }
+  gun = meet.now() + 30
+  meet.cards[event].entries.any(entry => {
+    warmth = meet.athletes[entry.athlete].warm_up.warmth(gun)
+    time = entry.efforts[0].mark(event, warmth) else panic("no time")
+    finish = F64(gun) + moves.running_time(race, time)
+    not entry.has_withdrawn and finish > F64(storm_begins(meet) - 1)
+  })
+}
+
+test "however late a race is let go, it's called just when it would be over before the storm" {
+  set_time_limit(120s)
+  seed = each(0..20)
+  programme = each(Programme.club_night, Programme.county, Programme.grand_final)
+  start = starts(programme)[0]
+  event = Event.race(start.race)
+  var meet = Meet(programme, seed, weather: :stormy)
+  expect meet.give(:hold_race)
+  while meet.now() < storm_begins(meet) + 160 and not meet.cards[event].is_complete() {
+    _ = meet.give(:fetch(event, 3))
+    if meet.now() >= start.time - 31 and meet.missing_runners(start.race).is_empty() {
+      var released = copy meet
+      expect released.give(:release_race)
+      released.tick()
+      expect (released.track is :on_marks(_, _)) == not would_race_meet_the_storm(released, event)
+    }
+
+    meet.tick()
   }
 }
 
@@ -120,11 +172,12 @@ fn expect_marks_to_be_measured(meet: Meet, pitches_before: Map<Field, Pitch>) {
 
 // At the moment that stands for each runner's time on the card, they're on the finish line.
 fn expect_runs_to_match_times(meet: Meet) {
-  :running(gun, _) = meet.track else return
+  :running(gun, ends) = meet.track else return
   race = meet.current_start()?.race else panic("a race is being run")
   for lane, entry in meet.cards[:race(race)].entries {
     if entry.has_withdrawn { continue }
     finish = F64(gun) + moves.running_time(race, entry.attempts[0].mark else panic("no time"))
+    expect finish <= F64(ends)
     if finish < F64(meet.now()) { continue }
     place = meet.ground.routes[:athlete(entry.athlete)].place_at(finish)
     expect (place - stadium.track_point(lane, 0.0)).length() < 0.01
@@ -133,7 +186,8 @@ fn expect_runs_to_match_times(meet: Meet) {
 
 test "however a marshal meddles with a race, the run that's drawn is the time on the sheet" {
   seed = each(0..12)
-  var meet = Meet(:grand_final, seed), rng = random.new(seed), guns = 0
+  var meet = Meet(:grand_final, seed, weather: each(Weather.fair, Weather.stormy))
+  var rng = random.new(seed), guns = 0
   while meet.current_start() is some(start) {
     expect meet.now() < 6000
 
@@ -154,6 +208,7 @@ test "however a marshal meddles with a race, the run that's drawn is the time on
     meet.tick()
     if meet.track is :running(gun, _) and gun == meet.now() { guns += 1 }
     expect_runs_to_match_times(meet)
+    expect_no_play_in_the_storm(meet)
   }
 
   expect guns == 3
@@ -171,8 +226,9 @@ fn gun_if_left_alone(meet: Meet) -> Int {
 
 test "the gun goes when it's expected, once every runner is at the race or on the way" {
   set_time_limit(120s)
-  seed = each(0..8)
-  var meet = Meet(:grand_final, seed), rng = random.new(seed), forecasts = 0
+  seed = each(0..10)
+  var meet = Meet(:grand_final, seed, weather: each(Weather.fair, Weather.stormy))
+  var rng = random.new(seed), forecasts = 0
   while meet.current_start() is some(start) {
     expect meet.now() < 6000
     event = Event.race(start.race)
@@ -219,7 +275,8 @@ test "under a neglectful marshal, athletes withdraw just when a stopwatch says t
   set_time_limit(120s)
   programme = each(Programme.club_night, Programme.county, Programme.grand_final)
   seed = each(0..12)
-  var meet = Meet(programme, seed), rng = random.new(seed), withdrawals = 0
+  var meet = Meet(programme, seed, weather: each(Weather.fair, Weather.stormy))
+  var rng = random.new(seed), withdrawals = 0
   var watches = Map<(Event, Int), Stopwatch>()
   while not meet.is_over() {
     expect meet.now() < 9000
@@ -251,7 +308,9 @@ test "under a neglectful marshal, athletes withdraw just when a stopwatch says t
 
         if meet.now() < warm_up.peak_until + 250 {
           watch = Stopwatch {}
-        } else if meet.ground.is_at_rest(:athlete(entry.athlete)) {
+        } else if meet.ground.is_at_rest(:athlete(entry.athlete))
+            and not is_storming(meet)
+            and not would_race_meet_the_storm(meet, event) {
           if is_their_turn(ordered, event, line, meet.now()) { watch.at_least += 1 }
           if is_their_turn(meet, event, line, meet.now()) { watch.at_most += 1 }
         }
