@@ -25,13 +25,15 @@ pub fn advice(meet: Meet) -> Order? {
   race_advice(meet)
 }
 
-// A best effort has to wait for a peak. Any other attempt goes as soon as the athlete is nearly
-// there.
+// A best effort has to wait for a peak, and for calm. Any other attempt goes as soon as the athlete
+// is nearly there.
 fn is_worth_waving_in(meet: Meet, field: Field) -> Bool {
   if meet.pitches[field] is not :open { return false }
   line = meet.next_up(field) else return false
   warmth = meet.athlete_on(:field(field), line).warm_up.warmth(meet.now())
-  wanted = if meet.cards[:field(field)].is_best_effort_next(line) { 100 } else { 60 }
+  is_best_effort = meet.cards[:field(field)].is_best_effort_next(line)
+  if is_best_effort and meet.sky.wind_for(:field(field), meet.now()) != :calm { return false }
+  wanted = if is_best_effort { 100 } else { 60 }
   warmth >= wanted and meet.hold_for(field, line) is none
 }
 
@@ -49,6 +51,11 @@ fn is_worth_fetching(meet: Meet, event: Event, line: Int) -> Bool {
 fn is_worth_rewarming(meet: Meet, event: Event, line: Int) -> Bool {
   if not meet.can_rewarm(event, line) { return false }
   warmth = meet.athlete_on(event, line).warm_up.warmth(meet.now())
+
+  // A peak would be wasted on a gun that the storm has put a long way off.
+  if event is :race(_) and meet.is_gun_put_off() and meet.expected_gun() is some(gun) {
+    return meet.is_present(event, line) and gun - meet.now() <= 12 * second
+  }
 
   // Once a race is overdue, chasing every runner's peak could put it off for ever.
   if event is :race(_) {

@@ -1,6 +1,7 @@
 import ./assistant
 import ./events { Field }
 import ./programme { Programme, fields }
+import ./weather { Weather }
 
 const hammer = Event.field(:hammer)
 
@@ -126,4 +127,22 @@ test "the sheet credits just the best efforts that came at a peak, and names who
   thanked = best_efforts_made(meet).map(((event, row)) => (event, row.name))
   expect Set.of(thanked) == credited and thanked.size == credited.size
   expect review(meet).best_efforts == credited.size
+}
+
+fn stars_earned(take meet: Meet, ticks_between_orders: Int) -> Int {
+  while not meet.is_over() {
+    expect meet.now() < 6000
+    assistant.play_tick(edit meet, ticks_between_orders: ticks_between_orders)
+  }
+
+  review(meet).stars()
+}
+
+// The assistant doesn't plan ahead, so in some draws it's only on time at a quicker pace.
+test "three stars can be earned in each meet in each weather, whatever the draw's last digit" {
+  set_time_limit(120s)
+  programme = each(Programme.club_night, Programme.county, Programme.grand_final)
+  weather = each(Weather.fair, Weather.windy, Weather.stormy)
+  meet = Meet(programme, each(0..20), weather: weather)
+  expect [7, 6, 5, 4, 3].any(pace => stars_earned(meet, pace) == 3)
 }
