@@ -6,6 +6,7 @@ import ./rules/letters { Letter }
 import ./rules/meet { Happening, Meet, Order }
 import ./rules/programme { Programme }
 import ./rules/report
+import ./rules/weather { Weather }
 import ./saved
 import ./sound { Cue }
 import ./words/commentary
@@ -38,15 +39,21 @@ pub fn show_title() {
   @phase = :title
 }
 
-// An address that ends in "?draw=123" gives everyone who opens it the same athletes.
+// An address that ends in "?draw=123" gives everyone who opens it the same athletes, and one with
+// "weather=stormy" starts the briefing at that weather.
 pub fn choose(programme: Programme) {
-  prepare(programme, router.query("draw")?.to_int() else random_seed())
+  weather = Weather.from_name(router.query("weather") else "") else Weather.fair
+  prepare(programme, router.query("draw")?.to_int() else random_seed(), weather)
 }
 
-pub fn run_again() { prepare(@meet.programme, @meet.seed) }
+pub fn run_again() { prepare(@meet.programme, @meet.seed, @meet.sky.weather) }
 
-fn prepare(programme: Programme, seed: Int) {
-  @meet = Meet(programme, seed)
+pub fn set_weather(weather: Weather) {
+  if @phase == :briefing { prepare(@meet.programme, @meet.seed, weather) }
+}
+
+fn prepare(programme: Programme, seed: Int, weather: Weather) {
+  @meet = Meet(programme, seed, weather: weather)
   @between_ticks = 0.0
   @phase = :briefing
 }
@@ -88,7 +95,7 @@ task keep_time {
     last_frame = now
   }
 
-  saved.record_stars(@meet.programme, report.review(@meet).stars())
+  saved.record_stars(@meet.programme, @meet.sky.weather, report.review(@meet).stars())
 
   // This leaves time to see the last mark.
   await sleep(1500ms)

@@ -25,12 +25,31 @@ li { display: flex; gap: 0.7rem; margin: 0 }
 p { margin: 0; color: var(--dim); line-height: 1.4 }
 strong { color: var(--chalk) }
 
+/* There's room for the longest outlook, so that picking another doesn't move the buttons. */
+.weather { display: flex; align-items: start; gap: 1rem; margin-top: 0.75rem; padding-bottom: 0.75rem; border-bottom: 1px solid var(--panel-edge) }
+.weather p { flex: 1; min-height: 4lh; color: var(--chalk) }
+
 footer { display: flex; flex-wrap: wrap; gap: 0.5rem; justify-content: end }
 .segmented { margin-inline-end: auto }
 
 @media (max-width: 31rem) {
   .briefing { margin-top: 0.75rem }
   ul { gap: 0.75rem }
+  .weather { flex-wrap: wrap; gap: 0.4rem }
   .segmented { flex-basis: 100% }
   .segmented button { flex: 1 }
+}
+
+/* With the weather to pick, it has to be packed tightly to fit on a phone. */
+@media (max-width: 31rem) {
+  .briefing:has(.weather) {
+    padding: 0.75rem;
+    font-size: 0.8rem;
+
+    h2 { font-size: 1.05rem }
+    ul { gap: 0.5rem; margin: 0.5rem 0 0.6rem }
+    p { line-height: 1.3 }
+    .weather { margin-top: 0.5rem; padding-bottom: 0.5rem }
+    .weather p { min-height: 5lh }
+  }
 }

@@ -4,6 +4,8 @@ import widgets/dialog
 import widgets/shortcuts
 import ../game { Pace }
 import ../rules/programme { time_of_day }
+import ../rules/weather { Weather }
+import ../words/outlook { outlook }
 
 pub view Briefing() {
   live is_paused = game.phase == :paused
@@ -21,9 +23,10 @@ pub view Briefing() {
       if @is_paused {
         "Paused"
       } else {
-        "{@programme.title}: finish by {time_of_day(@programme.closes)}"
+        "{@programme.title}: finish by {time_of_day(game.meet.closes())}"
       }
     </h2>
+    if not @is_paused { <WeatherPicker/> }
     <ul>
       <Tip icon={icons.flag} title="Go on gold.">
         "Wave each athlete in as their gold bar crosses the line. Click the event's button, or press its number."
@@ -60,6 +63,22 @@ pub view Briefing() {
       </button>
     </footer>
   </dialog.AlertDialog>
+}
+
+view WeatherPicker() {
+  <div class="weather">
+    <div class="segmented" role="group" aria-label="Weather">
+      for weather in Weather.all {
+        <button
+          aria-pressed={weather == game.meet.sky.weather}
+          on.click={game.set_weather(weather)}
+        >
+          {weather.title}
+        </button>
+      }
+    </div>
+    <p aria-live="polite">{outlook(game.meet.sky)}</p>
+  </div>
 }
 
 view Tip(icon: Drawing, title: Str, children: view()) {

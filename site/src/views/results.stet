@@ -14,7 +14,7 @@ pub view Results() {
     // The focus doesn't go to a button, where a last press of a key would dismiss the results.
     <header tabindex="-1" autofocus>
       <hgroup>
-        <p>"{game.meet.programme.title} · draw {game.meet.seed}"</p>
+        <p>"{game.meet.programme.title} · draw {game.meet.seed} · {game.meet.sky.weather.title}"</p>
         <h1>{verdicts.headline(@review.stars())}</h1>
       </hgroup>
       <Buttons/>

@@ -1,6 +1,9 @@
 // The marks here are worked out from what the athletes of draw 3 have in them.
-import test_tabs { BrowserTab, css, wait }
+import test_tabs { BrowserTab, css, open_tab, wait }
 import ../helpers { finish, start, text_of }
+import ../rules/assistant
+import ../rules/meet { Meet }
+import ../rules/weather { Weather }
 
 with test_tabs
 
@@ -77,4 +80,61 @@ test "a marshal who does nothing but hold the race loses everyone, and is told s
   // A worse run doesn't take away the stars of a better one.
   tab.click("Back")
   expect tab.attribute(css("#stars-club_night"), "aria-label") == "2 of 3 stars"
+}
+
+// Club Night's stars on the title screen, in each weather.
+fn club_night_stars(tab: BrowserTab) -> List<Text> {
+  [1, 2, 3].map(column => {
+    place = "#record-club_night > :nth-child({column})"
+    stars = tab.attribute(css("{place} .stars"), "aria-label") else panic("no stars")
+    expect stars.starts_with("{tab.count(css("{place} .is-earned"))} of")
+    "{text_of(tab, "{place} small")} {stars}"
+  })
+}
+
+test "stars that were saved before there was weather are Fair's" {
+  tab = open_tab("/")
+  tab.store(:local, "one-field-every-event", `{"stars": {"club_night": 2}}`)
+  tab.reload()
+  expect club_night_stars(tab) == ["Fair 2 of 3 stars", "Windy 0 of 3 stars", "Stormy 0 of 3 stars"]
+}
+
+// Gives the assistant's orders for draw 3 by way of the page's buttons, twice a second.
+fn play_as_the_assistant(tab: BrowserTab, weather: Weather) {
+  var meet = Meet(:club_night, 3, weather: weather)
+  while not meet.is_over() {
+    if assistant.advice(meet) is some(order) {
+      expect meet.give(order)
+      tab.click(match order {
+        :wave_in(field) | :measure(field) => css(".at-{field.name} .call")
+        :hold_race | :release_race => css(".at-track .call")
+        :fetch(event, line) => "Fetch {meet.athlete_on(event, line).surname} for the {event.noun()}"
+        :rewarm(event, line) =>
+          "Warm up {meet.athlete_on(event, line).surname} for the {event.noun()}"
+        :choose(_, _) => panic("the assistant doesn't choose")
+      })
+    }
+
+    wait(500ms)
+    for _ in 0..5 { meet.tick() }
+  }
+
+  wait(2s)
+}
+
+test "three stars in Stormy leave Fair's as they were, and the same athletes get the same weather" {
+  set_time_limit(240s)
+  tab = start("Club Night", weather: "Stormy")
+  tab.store(:local, "one-field-every-event", `{"stars": {"club_night": 2}, "is_muted": true}`)
+  play_as_the_assistant(tab, :stormy)
+  expect text_of(tab, "hgroup *") == "Club Night · draw 3 · Stormy | A day to remember"
+  expect text_of(tab, ".goals li:nth-child(2) strong") == "Every attempt in by 15:45"
+
+  tab.click("Same athletes again")
+  expect text_of(tab, ".weather [aria-pressed=true]") == "Stormy"
+  tab.click("Back")
+  stars: List<Text> = ["Fair 2 of 3 stars", "Windy 0 of 3 stars", "Stormy 3 of 3 stars"]
+  expect club_night_stars(tab) == stars
+  tab.reload()
+  expect club_night_stars(tab) == stars
 }

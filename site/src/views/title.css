@@ -24,10 +24,10 @@ p strong { color: var(--chalk) }
 nav { display: grid; gap: 0.6rem; margin-top: 0.75rem }
 
 .meet {
-  display: flex;
-  align-items: center;
-  gap: 0.5rem;
-  padding: 0.8rem 0.8rem 0.8rem 1rem;
+  display: grid;
+  justify-content: stretch;
+  gap: 0;
+  padding: 0.5rem 1rem;
   border: 1px solid var(--panel-edge);
   border-radius: var(--radius);
   background: var(--panel);
@@ -36,10 +36,11 @@ nav { display: grid; gap: 0.6rem; margin-top: 0.75rem }
 }
 
 .meet:hover { border-color: var(--gold) }
-.meet > span:first-child { display: grid; flex: 1 }
 .meet strong { font-size: 1.1rem }
 .meet small { color: var(--dim); font-size: 0.8rem }
-.stars { display: flex; gap: 2px; font-size: 1.1rem }
+.record { display: flex; flex-wrap: wrap; justify-content: space-between; gap: 0 0.5rem; margin-top: 0.15rem }
+.record > span { display: flex; align-items: center; gap: 0.3rem }
+.stars { display: flex; gap: 1px; font-size: 1rem }
 .meet.is-suggested { --star: var(--night); background: var(--gold); color: var(--night) }
 .meet.is-suggested small { color: inherit }
 
@@ -47,4 +48,12 @@ nav { display: grid; gap: 0.6rem; margin-top: 0.75rem }
   .title { order: 1; justify-content: start; gap: 0.7rem; padding: 1.25rem }
   h1 { font-size: 2.1rem }
   p { font-size: 0.95rem }
+}
+
+@media (max-width: 31rem) and (max-height: 52rem) {
+  .title { gap: 0.4rem; padding-block: 0.75rem }
+  h1 { margin: 0; font-size: 1.8rem }
+  p { font-size: 0.9rem; line-height: 1.3 }
+  nav { gap: 0.4rem; margin-top: 0.25rem }
+  .meet { padding-block: 0.35rem }
 }

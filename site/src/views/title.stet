@@ -3,10 +3,14 @@ import ../saved
 import ./stars { Star }
 import ../game
 import ../rules/programme { Programme, doubles, fields, starts }
+import ../rules/weather { Weather }
 
-// The first meet that hasn't earned a star, or else the hardest.
-live suggested =
-  Programme.all.first_where(it => saved.best_stars(it) == 0) else Programme.grand_final
+// The first meet that hasn't earned a star in any weather, or else the hardest.
+live suggested = Programme.all.first_where(has_no_stars) else Programme.grand_final
+
+fn has_no_stars(programme: Programme) -> Bool {
+  Weather.all.all(weather => saved.best_stars(programme, weather) == 0)
+}
 
 pub view Title() {
   <section class="title">
@@ -25,23 +29,36 @@ pub view Title() {
 }
 
 view MeetButton(programme: Programme) {
-  live stars = saved.best_stars(programme)
   live events = fields(programme).size + starts(programme).size
   live double_entries = doubles(programme).size.with_noun("double entry", "double entries")
 
   <button
     class="plain meet"
     class.is-suggested={programme == @suggested}
-    aria-describedby="stars-{programme.name}"
+    aria-describedby="record-{programme.name}"
     aria-label={programme.title}
     on.click={game.choose(programme)}
   >
-    <span>
-      <strong>{programme.title}</strong>
-      <small>"{@events} events · {programme.attempts} rounds · {@double_entries}"</small>
-    </span>
-    <span class="stars" id="stars-{programme.name}" role="img" aria-label="{@stars} of 3 stars">
-      for i in 0..3 { <Star is_earned={i < @stars}/> }
+    <strong>{programme.title}</strong>
+    <small>"{@events} events · {programme.attempts} rounds · {@double_entries}"</small>
+    <span class="record" id="record-{programme.name}">
+      for weather in Weather.all { <StarsIn programme={programme} weather={weather}/> }
     </span>
   </button>
+}
+
+view StarsIn(programme: Programme, weather: Weather) {
+  live stars = saved.best_stars(programme, weather)
+
+  <span>
+    <small>{weather.title}</small>
+    <span
+      class="stars"
+      id="stars-{saved.stars_key(programme, weather)}"
+      role="img"
+      aria-label="{@stars} of 3 stars"
+    >
+      for i in 0..3 { <Star is_earned={i < @stars}/> }
+    </span>
+  </span>
 }

@@ -41,7 +41,7 @@ view TimeOfDay() {
 }
 
 fn percent_of_the_day(time: Tick) -> F64 {
-  min(100.0, 100.0 * F64(time) / F64(game.meet.programme.closes)).round_to(1)
+  min(100.0, 100.0 * F64(time) / F64(game.meet.closes())).round_to(1)
 }
 
 view Timetable() {
@@ -57,6 +57,6 @@ view Timetable() {
         "{Event.race(start.race).title()} " <time>{time_of_day(start.time)}</time>
       </li>
     }
-    <li class="close" style.left="100%">"Close " <time>{time_of_day(@programme.closes)}</time></li>
+    <li class="close" style.left="100%">"Close " <time>{time_of_day(game.meet.closes())}</time></li>
   </ol>
 }

@@ -15,7 +15,7 @@ pub table headline(stars: Int) -> Str {
 pub fn goal_title(goal: Goal, meet: Meet, review: Review) -> Text {
   match goal {
     :nobody_lost => "Nobody withdraws"
-    :on_schedule => "Every attempt in by {time_of_day(meet.programme.closes)}"
+    :on_schedule => "Every attempt in by {time_of_day(meet.closes())}"
     :best_efforts => "At least {review.best_efforts_wanted()} personal bests"
   }
 }
