@@ -12,6 +12,7 @@
   --gold: #ffcb3d;
   --alarm: #ff6257;
   --ice: #8fd0ff;
+  --gust: #cfc6ff;
   --radius: 10px;
   --font-heading: "Avenir Next Condensed", "Bahnschrift", "Roboto Condensed", "Arial Narrow", var(--font-sans);
 }
@@ -33,5 +34,6 @@ body {
 .is-measure, .is-fetch { --mood-fill: var(--chalk); --mood-edge: var(--chalk); --mood-text: var(--night) }
 .is-ready, .is-warming { --mood-fill: #243252; --mood-edge: #566890; --mood-text: var(--chalk) }
 .is-cooling { --mood-fill: #1c4569; --mood-edge: var(--ice); --mood-text: #e0f2ff }
+.is-gusty { --mood-fill: #3b3566; --mood-edge: var(--gust); --mood-text: #ece8ff }
 .is-held { --mood-fill: #4a1c24; --mood-edge: var(--alarm); --mood-text: #ffd9d5 }
 .is-busy, .is-done { --mood-fill: var(--night); --mood-edge: var(--panel-edge); --mood-text: var(--dim) }

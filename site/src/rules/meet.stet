@@ -140,6 +140,11 @@ pub fn Meet.minutes_late(self) -> Int { @now() / second - @closes() / second }
 
 pub fn Meet.is_suspended(self) -> Bool { @sky.has_storm_at(@now()) }
 
+// Whether someone has been sent during the storm, and is waiting for it to end.
+pub fn Meet.is_sheltering(self, person: Person) -> Bool {
+  @is_suspended() and @ground.routes[person].start_time() > F64(@now())
+}
+
 // What's on at each station: the field events, and the race that's next or else was last.
 pub fn Meet.events_in_view(self) -> List<Event> {
   start = @current_start() else starts(@programme).last() else panic("every meet has a race")

@@ -14,6 +14,7 @@ pub fn Route.new(place: Point, now: Tick) -> Route {
 }
 
 pub fn Route.destination(self) -> Point { @stops[@stops.size - 1].place }
+pub fn Route.start_time(self) -> F64 { @stops[0].time }
 pub fn Route.end_time(self) -> F64 { @stops[@stops.size - 1].time }
 pub fn Route.end_tick(self) -> Tick { @end_time().ceil().to_int_clamped() }
 

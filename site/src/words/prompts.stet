@@ -3,7 +3,8 @@
 import ../rules/events { Event, Field, Race }
 import ../rules/ground { Hold, Person }
 import ../rules/meet { Meet, Order }
-import ../rules/warm_up { Tick, second }
+import ../rules/warm_up { Tick, Timing, second }
+import ../rules/weather { is_in_gust }
 
 // The word is for the station's sign on the field.
 pub table Mood | word: Str {
@@ -11,6 +12,7 @@ pub table Mood | word: Str {
   ready        | "Ready"
   warming      | "Warming up"
   cooling      | "Cooling"
+  gusty        | "Gust"
   measure      | "Measure"
   fetch        | "Fetch"
   held         | "Held"
@@ -28,6 +30,11 @@ pub data Prompt {
 }
 
 pub fn prompt(meet: Meet, event: Event) -> Prompt {
+  // In a gust, the javelin's and the long jump's buttons are never gold.
+  claim if event is :field(:javelin | :long_jump) and is_in_gust(meet.sky, meet.now()) {
+    result.mood != :go
+  }
+
   if meet.cards[event].is_complete() { return finished(meet, event) }
   match event {
     :field(field) => field_prompt(meet, field)
@@ -75,7 +82,11 @@ fn field_prompt(meet: Meet, field: Field) -> Prompt {
     :measuring(_, _, _) => Prompt {
       mood: :busy,
       label: "Measuring…",
-      note: "The tape is going out",
+      note: if meet.is_sheltering(:official(field)) {
+        all_clear(meet)
+      } else {
+        "The tape is going out"
+      },
     }
   }
 }
@@ -88,7 +99,9 @@ fn next_up_prompt(meet: Meet, field: Field) -> Prompt {
   }
 
   warm_up = meet.athlete_on(event, line).warm_up
-  (mood, note): (Mood, Text) = match warm_up.timing(meet.now()) {
+  timing = warm_up.timing(meet.now())
+  (mood, note): (Mood, Text) = match timing {
+    _ if meet.sky.wind_for(event, meet.now()) != :calm => (:gusty, gust_note(meet, timing))
     :early => (:warming, "Too soon: peaks in {seconds(warm_up.peak_from - meet.now())}")
     :peak => (:go, "At a peak for {seconds(warm_up.peak_until - meet.now())} more")
     :cooling => (:cooling, "Cooling: {warm_up.warmth(meet.now())}% warm")
@@ -98,26 +111,46 @@ fn next_up_prompt(meet: Meet, field: Field) -> Prompt {
   Prompt { mood, label: "Wave in {surname(meet, event, line)}", note, order: :wave_in(field) }
 }
 
+fn gust_note(meet: Meet, timing: Timing) -> Text {
+  left = meet.sky.gust_left(meet.now()) else panic("wind comes of a gust")
+  "Gust has {seconds(left)} left. {in_brief(timing)}"
+}
+
+table in_brief(timing: Timing) -> Str {
+  :early   => "Too soon"
+  :peak    => "At a peak"
+  :cooling => "Cooling"
+  :cold    => "Stone cold"
+}
+
 fn held_prompt(meet: Meet, athlete: Str, hold: Hold) -> Prompt {
   (note, in_the_way): (Text, Person?) = match hold {
     :attempt_at(field) => ("The {Event.field(field).noun()} has the ground", none)
     :inside(person) => ("{name_of(meet, person)} is in the way", person)
     :due_through(person) => ("{name_of(meet, person)} is due through", person)
-    :lightning => ("Lightning: play resumes in {seconds(until_the_storm_ends(meet))}", none)
+    :lightning => (all_clear(meet), none)
   }
 
   Prompt { mood: :held, label: "{athlete} is held", note, in_the_way }
 }
 
-fn until_the_storm_ends(meet: Meet) -> Tick {
-  (meet.sky.storm() else panic("lightning comes of a storm")).until - meet.now()
+fn all_clear(meet: Meet) -> Text {
+  storm = meet.sky.storm() else panic("lightning comes of a storm")
+  "Lightning: all clear in {seconds(storm.until - meet.now())}"
 }
 
 // For an event that can't go on until one of these athletes is there.
 fn absent_prompt(meet: Meet, event: Event, lines: [Int]) -> Prompt {
   line = lines.first_where(it => meet.can_fetch(event, it)) else lines[0]
   athlete = meet.athlete_on(event, line)
-  note = if athlete.venue == event { "On the way" } else { "Away at the {athlete.venue.noun()}" }
+  note = if meet.is_sheltering(:athlete(meet.id_on(event, line))) {
+    all_clear(meet)
+  } else if athlete.venue == event {
+    "On the way"
+  } else {
+    "Away at the {athlete.venue.noun()}"
+  }
+
   if meet.can_fetch(event, line) {
     Prompt { mood: :fetch, label: "Fetch {athlete.surname}", note, order: :fetch(event, line) }
   } else {
@@ -131,7 +164,9 @@ fn race_prompt(meet: Meet, race: Race) -> Prompt {
     :waiting => waiting_prompt(meet, race)
     :held => {
       is_whole = meet.missing_runners(race).is_empty()
-      note = if is_whole {
+      note = if meet.is_gun_put_off() {
+        "Held by you, and for lightning"
+      } else if is_whole {
         "You're holding the runners"
       } else {
         "Held, and a runner isn't back yet"
@@ -157,9 +192,18 @@ fn waiting_prompt(meet: Meet, race: Race) -> Prompt {
   event = Event.race(race)
   to_go = (meet.current_start() else panic("this race is still to come")).time - meet.now()
   missing = meet.missing_runners(race)
-  if not missing.is_empty() and to_go <= 15 * second { return absent_prompt(meet, event, missing) }
+  if not missing.is_empty() and to_go <= 15 * second {
+    absent = absent_prompt(meet, event, missing)
+    return if meet.is_gun_put_off() {
+      Prompt { ..absent, note: "Lightning holds the race" }
+    } else {
+      absent
+    }
+  }
+
   gun = meet.expected_gun() else panic("this race is still to come")
-  note = "Gun in {seconds(gun - meet.now())}"
+  note =
+    "{if meet.is_gun_put_off() { "Lightning: gun" } else { "Gun" }} in {seconds(gun - meet.now())}"
   Prompt { mood: :ready, label: "Hold the {event.noun()}", note, order: :hold_race }
 }
 

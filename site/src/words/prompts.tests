@@ -1,5 +1,6 @@
 import ../rules/assistant
 import ../rules/programme { Programme }
+import ../rules/weather { Weather }
 
 const hammer = Event.field(:hammer)
 const javelin = Event.field(:javelin)
@@ -41,7 +42,8 @@ test "a race counts down, and then asks for a runner who's missing" {
 }
 
 test "whatever order a prompt offers is accepted, and a held attempt is refused" {
-  var meet = Meet(each(Programme.club_night, Programme.grand_final), each(0..2))
+  weather = each(Weather.fair, Weather.stormy)
+  var meet = Meet(each(Programme.club_night, Programme.grand_final), each(0..2), weather: weather)
   while not meet.is_over() {
     for event in meet.events_in_view() {
       var trial = copy meet
@@ -54,4 +56,54 @@ test "whatever order a prompt offers is accepted, and a held attempt is refused"
 
     assistant.play_tick(edit meet)
   }
+}
+
+test "in a gust the javelin and the long jump still wave, but aren't gold" {
+  var meet = Meet(:grand_final, 3, weather: :windy)
+  wait(edit meet, 320)
+  expect says(meet, javelin) == "Wave in Tam | Gust has 1 s left. At a peak"
+  expect prompt(meet, javelin).mood == :gusty and prompt(meet, javelin).order == :wave_in(:javelin)
+  expect says(meet, :field(:long_jump)) == "Wave in Diallo | Gust has 1 s left. At a peak"
+  expect prompt(meet, hammer).mood == :go
+  wait(edit meet, 9)
+  expect says(meet, javelin) == "Wave in Tam | Gust has 1 s left. At a peak"
+  wait(edit meet, 1)
+  expect prompt(meet, javelin).mood == :go
+}
+
+test "the buttons name the lightning, for as long as it's what holds them" {
+  race = Event.race(:one_lap)
+  var meet = Meet(:club_night, 3, weather: :stormy)
+  wait(edit meet, 449)
+  expect says(meet, race) == "Hold the 400 m | Lightning: gun in 23 s"
+  expect meet.give(:choose(:hammer, 2)) and prompt(meet, hammer).label == "Wave in Ortiz"
+  wait(edit meet, 1)
+  expect says(meet, hammer) == "Ortiz is held | Lightning: all clear in 19 s"
+  wait(edit meet, 189)
+  expect says(meet, hammer) == "Ortiz is held | Lightning: all clear in 1 s"
+  wait(edit meet, 1)
+  expect prompt(meet, hammer).label == "Wave in Ortiz"
+  expect says(meet, race) == "Hold the 400 m | On their marks: gun in 3 s"
+}
+
+test "a race names the lightning when it's held or short of a runner too" {
+  race = Event.race(:one_lap)
+  var meet = Meet(:grand_final, 3, weather: :stormy)
+  wait(edit meet, 290)
+  expect says(meet, race) == "Fetch Moreau | Away at the long jump"
+  wait(edit meet, 110)
+  expect says(meet, race) == "Fetch Moreau | Lightning holds the race"
+  expect meet.give(:hold_race)
+  expect says(meet, race) == "Release the 400 m | Held by you, and for lightning"
+}
+
+test "a measurer is said to wait for the lightning only if they were sent in the storm" {
+  (sent, note) = each((489, "The tape is going out"), (490, "Lightning: all clear in 14 s"))
+  var meet = Meet(:club_night, 3, weather: :stormy)
+  wait(edit meet, 400)
+  expect meet.give(:choose(:hammer, 2)) and meet.give(:wave_in(:hammer))
+  wait(edit meet, sent - 400)
+  expect meet.give(:measure(:hammer))
+  wait(edit meet, 500 - sent)
+  expect says(meet, hammer) == "Measuring… | {note}"
 }
