@@ -58,19 +58,20 @@ pub fn Event.improved(self, mark: Mark, gain: Int) -> Mark {
   if self is :race(_) { mark - gain } else { mark + gain }
 }
 
-// A mark as a results sheet has it, such as "61.04" or "2:03.50".
-pub fn Event.figures(self, mark: Mark) -> Text {
+// A mark as a results sheet has it, such as "61.04", "6.47w" or "2:03.50".
+pub fn Event.figures(self, mark: Mark, is_wind_aided: Bool = false) -> Text {
   hundredths = (mark % 100).zero_pad(2)
   if self is :race(_) and mark >= 6000 {
     return "{mark / 6000}:{(mark / 100 % 60).zero_pad(2)}.{hundredths}"
   }
 
-  "{mark / 100}.{hundredths}"
+  "{mark / 100}.{hundredths}{if is_wind_aided { "w" } else { "" }}"
 }
 
-// A mark as it's announced, such as "61.04 m" or "52.10 s".
-pub fn Event.with_unit(self, mark: Mark) -> Text {
+// A mark as it's announced, such as "61.04 m", "6.47w" or "52.10 s".
+pub fn Event.with_unit(self, mark: Mark, is_wind_aided: Bool = false) -> Text {
   match self {
+    :field(_) if is_wind_aided => @figures(mark, is_wind_aided: true)
     :field(_) => "{@figures(mark)} m"
     :race(_) if mark < 6000 => "{@figures(mark)} s"
     :race(_) => @figures(mark)
@@ -78,6 +79,7 @@ pub fn Event.with_unit(self, mark: Mark) -> Text {
 }
 
 expect Event.field(:hammer).with_unit(6104) == "61.04 m"
+expect Event.field(:long_jump).with_unit(647, is_wind_aided: true) == "6.47w"
 expect Event.race(:one_lap).with_unit(5999) == "59.99 s"
 expect Event.race(:one_lap).with_unit(6000) == "1:00.00"
 expect Event.race(:two_laps).with_unit(12_350) == "2:03.50"

@@ -1,17 +1,19 @@
 // What goes on the results sheet: the standings, and what the marshal's timing had to do with them.
 import ./events { Event, Mark }
 import ./meet { Meet }
-import ./scorecard { Attempt, Entry, Scorecard, is_best_of, place_earned }
+import ./scorecard { Attempt, Entry, Scorecard, has_record, is_best_of, place_earned }
 import ./warm_up { Timing }
+import ./weather { Wind }
 
-// What became of the best effort that an athlete had in them.
-pub type Fate = made | mistimed(Timing) | never_taken
+// What became of the best effort that an athlete had in them. A gust is blamed only at a peak.
+pub type Fate = made | mistimed(Timing) | gusted(Wind) | never_taken
 
 pub data Result {
   name: Text,
   place: Int?,
   attempts: List<Attempt>,
   best: Mark?,
+  is_best_wind_aided: Bool,
   has_withdrawn: Bool,
   previous_best: Mark,
   best_effort: Mark,
@@ -48,6 +50,7 @@ pub fn standings(meet: Meet, event: Event) -> List<Result> {
       place,
       attempts: entry.attempts,
       best: card.best_mark(line),
+      is_best_wind_aided: card.is_best_wind_aided(line),
       has_withdrawn: entry.has_withdrawn,
       previous_best: entry.personal_best,
       best_effort: entry.efforts[entry.best_round].potential else panic("a best effort is no foul"),
@@ -61,6 +64,7 @@ pub fn standings(meet: Meet, event: Event) -> List<Result> {
 }
 
 // The row has this entrant's name, with the place, the marks and the withdrawal that are theirs.
+// It credits them with no personal best that they didn't make.
 spec fn is_row_of(row: Result, meet: Meet, event: Event, entry: Entry) -> Bool {
   card = meet.cards.get(event) else return false
   athlete = meet.athletes.get(entry.athlete) else return false
@@ -70,12 +74,14 @@ spec fn is_row_of(row: Result, meet: Meet, event: Event, entry: Entry) -> Bool {
     and is_best_of(card.event, entry.attempts, row.best)
     and row.has_withdrawn == entry.has_withdrawn
     and row.previous_best == entry.personal_best
+    and if row.fate == :made { has_record(card.event, entry) }
 }
 
 fn fate_of(card: Scorecard, line: Int) -> Fate {
   entry = card.entries[line]
   attempt = entry.attempts.get(entry.best_round) else return :never_taken
-  if card.has_personal_best(line) { :made } else { :mistimed(attempt.timing) }
+  if card.has_personal_best(line) { return :made }
+  if attempt.timing == :peak { :gusted(attempt.wind) } else { :mistimed(attempt.timing) }
 }
 
 pub fn best_efforts_made(meet: Meet) -> List<(Event, Result)> {

@@ -53,7 +53,7 @@ test "the sheet has each entrant once, in the place that their own marks earn" {
   seed = each(0..6)
 
   // The slower assistants let athletes foul and withdraw.
-  var meet = Meet(programme, seed)
+  var meet = Meet(programme, seed, weather: each(Weather.fair, Weather.stormy))
   while not meet.is_over() {
     assistant.play_tick(edit meet, ticks_between_orders: 7 + seed * 20)
   }
@@ -80,13 +80,14 @@ fn perfect_series(entry: Entry, event: Event) -> List<Int> {
   if event is :race(_) { marks.map(time => -time) } else { marks.reversed() }
 }
 
-test "the sheet credits just the best efforts that came at a peak, and names who lost a win" {
+test "the sheet credits just the best efforts that came at a peak in calm, and names who lost a win" {
   programme = each(Programme.club_night, Programme.county, Programme.grand_final)
   seed = each(0..8)
 
   // Partway through, the assistant gives up everything but measuring, which the meet would wait
   // for. So some withdraw with their best effort made.
-  var meet = Meet(programme, seed), credited = Set<(Event, Text)>()
+  var meet = Meet(programme, seed, weather: each(Weather.fair, Weather.windy))
+  var credited = Set<(Event, Text)>()
   while not meet.is_over() {
     expect meet.now() < 6000
     if meet.now() < 300 + seed * 200 {
@@ -111,7 +112,10 @@ test "the sheet credits just the best efforts that came at a peak, and names who
 
       fate: Fate = match entry.attempts.get(row.best_round)?.timing {
         none => :never_taken
-        some(:peak) => :made
+        some(:peak) => match entry.attempts[row.best_round].wind {
+          :calm => :made
+          wind => :gusted(wind)
+        }
         some(timing) => :mistimed(timing)
       }
 

@@ -73,7 +73,10 @@ view Cell(subject: Event, row: Result, field: Str) {
         {row.name}
         if row.has_withdrawn { <small class="withdrew">" withdrew"</small> }
       }
-      "best" => <strong>{row.best.map(mark => subject.figures(mark)) else "No mark"}</strong>
+      "best" => {
+        best = row.best.map(mark => subject.figures(mark, is_wind_aided: row.is_best_wind_aided))
+        <strong>{best else "No mark"}</strong>
+      }
       else => <span class.is-made={row.fate == :made}>{verdicts.verdict(subject, row)}</span>
     }
   }
@@ -82,9 +85,10 @@ view Cell(subject: Event, row: Result, field: Str) {
 view AttemptCell(subject: Event, attempt: Attempt?) {
   if attempt is some(taken) {
     <span class="mark" class.at-peak={taken.timing == :peak}>
-      {taken.mark.map(mark => subject.figures(mark)) else "X"}
+      {taken.mark.map(mark => subject.figures(mark, is_wind_aided: taken.is_wind_aided())) else "X"}
     </span>
     if taken.timing != :peak { <small>" {tag(taken.timing)}"</small> }
+    if taken.wind == :against and taken.mark is not none { <small>" gust"</small> }
   } else {
     <span class="mark">"–"</span>
   }

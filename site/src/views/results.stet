@@ -28,6 +28,9 @@ pub view Results() {
       for event in game.meet.cards.keys() key event { <EventResults subject={event}/> }
       <p class="legend">
         "Shaded marks were made at a peak, and the others say how they were timed. X is a foul, and a dash is an attempt that wasn't taken. The best valid mark wins, and a tie goes to the next best."
+        if game.meet.sky.weather.has_gusts {
+          " A w marks a wind-aided jump, which counts for places but is no personal best. Perfect timing means at a peak and in calm."
+        }
       </p>
     </article>
   </div>

@@ -1,5 +1,5 @@
 // The marks here are worked out from what the athletes of draw 3 have in them.
-import test_tabs { BrowserTab, css, open_tab, wait }
+import test_tabs { BrowserTab, becomes_true, css, open_tab, wait }
 import ../helpers { finish, start, text_of }
 import ../rules/assistant
 import ../rules/meet { Meet }
@@ -137,4 +137,28 @@ test "three stars in Stormy leave Fair's as they were, and the same athletes get
   expect club_night_stars(tab) == stars
   tab.reload()
   expect club_night_stars(tab) == stars
+}
+
+// Novak peaks from 37 s, and again 30 s after her jump. There's a gust from 68 s to 73 s.
+test "a longer, wind-aided jump is an athlete's best, and leaves her personal best standing" {
+  set_time_limit(240s)
+  tab = start("County Championships", weather: "Windy")
+
+  // The long jump is waved in and measured at these times, and nothing else is done.
+  var now = 0
+  for time in [14, 18, 25, 29, 38, 42, 69, 73] {
+    wait(1s * (time - now))
+    now = time
+    if time == 69 { tab.click("Choose Novak for the long jump") }
+    tab.press("4")
+  }
+
+  expect becomes_true(120s, () => tab.count(css(".results")) > 0)
+  expect text_of(tab, "hgroup p") == "County Championships · draw 3 · Windy"
+  expect rows_of(tab, "Long jump")[0]
+    == "1 | Greta Novak withdrew | 6.38 | 6.39w | – | 6.39w | Personal best in round 1, beating 6.30 m"
+  thanked = tab.texts(css(".thanks li"))
+  expect thanked.has("Greta Novak long jump, 6.38 m")
+  expect text_of(tab, ".goals li:last-child > span:last-child") == "{thanked.size} of a possible 20"
+  expect tab.has_text(css(".legend"), "A w marks a wind-aided jump")
 }

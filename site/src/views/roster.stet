@@ -86,6 +86,7 @@ view Progress(subject: Event, line: Int) {
   live attempts = game.meet.cards[subject].entries[line].attempts
   live allotted = game.meet.cards[subject].allotted
   live best = game.meet.cards[subject].best_mark(line)
+  live is_wind_aided = game.meet.cards[subject].is_best_wind_aided(line)
 
   <span class="progress">
     <span class="dots" role="img" aria-label="{@attempts.size} of {@allotted} taken">
@@ -96,7 +97,7 @@ view Progress(subject: Event, line: Int) {
         ></i>
       }
     </span>
-    if @best is some(mark) { <span class="best">{subject.figures(mark)}</span> }
+    if @best is some(mark) { <span class="best">{subject.figures(mark, is_wind_aided: @is_wind_aided)}</span> }
   </span>
 }
 

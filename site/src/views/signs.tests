@@ -1,6 +1,6 @@
 // In draw 3 of Club Night, Moreau has 65.28 m in her for her first throw, and peaks at tick 30.
 import test_tabs { css, wait }
-import ../helpers { start, text_of }
+import ../helpers { call, start, text_of }
 
 with test_tabs
 
@@ -40,4 +40,35 @@ test "a race is announced with its winner and its personal bests" {
     == "Won by Tam with 51.83 s. 3 personal bests! | They're off!"
   expect text_of(tab, ".at-track .standing")
     == "Done, in 1st place | Done, in 2nd place | Done, in 4th place | Done, in 3rd place"
+}
+
+// Draw 3 has a gust from 28 s to 33 s.
+test "a javelin that's thrown into a gust isn't on gold, and is announced as such" {
+  set_time_limit(120s)
+  tab = start("Grand Final", weather: "Windy")
+  wait(32s)
+  expect call(tab, "javelin") == "Wave in Tam | Gust has 1 s left. At a peak"
+  expect text_of(tab, ".sign.at-javelin text:not(.key)") == "Gust"
+  expect tab.count(css(".at-hammer .is-go")) == 1 and tab.count(css(".at-javelin .is-go")) == 0
+  tab.press("2")
+  wait(6s)
+  tab.press("2")
+  wait(3s)
+  expect text_of(tab, "aside .at-javelin p") == "Esme Tam, 56.70 m, into a gust."
+}
+
+test "a wind-aided jump has its w on the field, the screen and the card, and is no personal best" {
+  set_time_limit(120s)
+  tab = start("Grand Final", weather: "Windy")
+  wait(23s)
+  tab.click("Warm up Moreau for the long jump")
+  for pause in [2s, 3s, 4s, 3s] {
+    wait(pause)
+    tab.press("4")
+  }
+
+  wait(2s)
+  expect text_of(tab, ".headline") == "6.47w"
+  expect text_of(tab, "aside .at-long_jump p").starts_with("Vera Moreau, 6.47w, wind-aided. | ")
+  expect text_of(tab, ".at-long_jump .best") == "6.47w | 6.39"
 }

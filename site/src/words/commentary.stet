@@ -1,7 +1,9 @@
 // What the announcer says about each piece of news.
 import ../rules/events { Event }
 import ../rules/meet { Happening, Meet }
+import ../rules/scorecard { is_record }
 import ../rules/warm_up { Timing }
+import ../rules/weather { Wind }
 import ./prompts { outcome }
 import ./verdicts
 
@@ -28,6 +30,10 @@ pub fn remark(meet: Meet, happening: Happening) -> Remark {
 }
 
 fn on_attempt(meet: Meet, event: Event, line: Int, round: Int) -> Remark {
+  // The announcer hails every personal best, and nothing else.
+  spec entry = meet.cards[event].entries[line]
+  claim (result.tone == :triumph) == is_record(event, entry, entry.attempts[round])
+
   name = meet.athlete_on(event, line).name()
   attempt = meet.cards[event].entries[line].attempts[round]
   mark = attempt.mark else return Remark {
@@ -37,7 +43,7 @@ fn on_attempt(meet: Meet, event: Event, line: Int, round: Int) -> Remark {
     sentence: "{name} fouls{excuse(attempt.timing)}.",
   }
 
-  headline = event.with_unit(mark)
+  headline = event.with_unit(mark, is_wind_aided: attempt.is_wind_aided())
   if meet.cards[event].is_personal_best(line, attempt) {
     return Remark {
       event,
@@ -47,8 +53,15 @@ fn on_attempt(meet: Meet, event: Event, line: Int, round: Int) -> Remark {
     }
   }
 
-  tone: Tone = if attempt.timing == :peak { :plain } else { :poor }
-  Remark { event, tone, headline, sentence: "{name}, {headline}{excuse(attempt.timing)}." }
+  tone: Tone = if attempt.timing == :peak and attempt.wind != :against { :plain } else { :poor }
+  sentence = "{name}, {headline}{wind_words(attempt.wind)}{excuse(attempt.timing)}."
+  Remark { event, tone, headline, sentence }
+}
+
+table wind_words(wind: Wind) -> Str {
+  :calm    => ""
+  :against => ", into a gust"
+  :behind  => ", wind-aided"
 }
 
 fn excuse(timing: Timing) -> Text {

@@ -107,3 +107,16 @@ test "a measurer is said to wait for the lightning only if they were sent in the
   wait(edit meet, 500 - sent)
   expect says(meet, hammer) == "Measuring… | {note}"
 }
+
+test "a win with a wind-aided jump is written as one" {
+  long_jump = Event.field(:long_jump)
+  var meet = Meet(:grand_final, 3, weather: :windy)
+  wait(edit meet, 320)
+  expect meet.give(:wave_in(:long_jump))
+  while not meet.cards[long_jump].is_complete() {
+    _ = meet.give(:measure(:long_jump))
+    meet.tick()
+  }
+
+  expect says(meet, long_jump) == "Finished | Won by Diallo with 6.51w"
+}

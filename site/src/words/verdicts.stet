@@ -42,6 +42,10 @@ pub fn verdict(event: Event, row: Result) -> Text {
   match row.fate {
     :made => "Personal best{round}, beating {event.with_unit(row.previous_best)}"
     :mistimed(timing) => "Could have had {effort}{round}, but was {state(timing)}"
+
+    // A wind-aided jump went further than this, so the sentence has to say what was lost.
+    :gusted(:behind) => "Could have had a personal best of {effort}{round}, but for the gust"
+    :gusted(_) => "Could have had {effort}{round}, but for the gust"
     :never_taken => "Withdrew with {effort} still to come"
   }
 }

@@ -1,3 +1,5 @@
+import ../rules/report
+
 fn review_with(minutes_late: Int, withdrawals: Int) -> Review {
   Review { entries: 13, best_efforts: 5, withdrawals, minutes_late }
 }
@@ -7,4 +9,41 @@ test "the sheet says how the finish compared with the timetable" {
   expect punctuality(review_with(0, 0)) == "on the dot"
   expect punctuality(review_with(-2, 0)) == "2 min early"
   expect punctuality(review_with(-2, 1)) == "with attempts untaken"
+}
+
+// What the sheet says of Tam, who's at a peak from 31 s, if she throws at this tick.
+fn verdict_on_tam(time: Int) -> Text {
+  javelin = Event.field(:javelin)
+  var meet = Meet(:grand_final, 3, weather: :windy)
+  while meet.now() < time { meet.tick() }
+  expect meet.give(:choose(:javelin, 2)) and meet.give(:wave_in(:javelin))
+  while not meet.cards[javelin].is_complete() {
+    _ = meet.give(:measure(:javelin))
+    meet.tick()
+  }
+
+  verdict(javelin, report.standings(meet, javelin)[0])
+}
+
+test "the sheet blames a gust only for a best effort that was at a peak" {
+  expect verdict_on_tam(300) == "Could have had 57.85 m in round 1, but was rushed"
+  expect verdict_on_tam(329) == "Could have had 57.85 m in round 1, but for the gust"
+  expect verdict_on_tam(330).starts_with("Personal best in round 1")
+}
+
+test "a wind-aided best effort is a personal best that was lost" {
+  long_jump = Event.field(:long_jump)
+  var meet = Meet(:grand_final, 3, weather: :windy)
+  while not meet.cards[long_jump].is_complete() {
+    if meet.now() == 230 { expect meet.give(:rewarm(long_jump, 0)) }
+    if meet.now() == 320 {
+      expect meet.give(:choose(:long_jump, 0)) and meet.give(:wave_in(:long_jump))
+    }
+
+    _ = meet.give(:measure(:long_jump))
+    meet.tick()
+  }
+
+  expect verdict(long_jump, report.standings(meet, long_jump)[0])
+    == "Could have had a personal best of 6.35 m in round 1, but for the gust"
 }
