@@ -13,6 +13,7 @@
   --alarm: #ff6257;
   --ice: #8fd0ff;
   --gust: #cfc6ff;
+  --storm: #6d3fd1;
   --radius: 10px;
   --font-heading: "Avenir Next Condensed", "Bahnschrift", "Roboto Condensed", "Arial Narrow", var(--font-sans);
 }

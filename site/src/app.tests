@@ -333,3 +333,14 @@ test "the title's stars, and the briefing in any weather, fit a short phone with
     }
   }
 }
+
+test "the storm is drawn to scale on the timetable, on a phone as well" {
+  tab = start("Club Night", weather: "Stormy")
+  expect text_of(tab, ".timetable li") == "400 m 14:40 | Storm 14:49–15:04 | Close 15:45"
+  for width in [1280, 390] {
+    tab.resize(width, 700)
+    (day, storm) = (tab.bounding_box(css(".timetable")), tab.bounding_box(css(".timetable .storm")))
+    expect day.width > 300.0 and (storm.x - day.x).is_near(day.width * 49.0 / 105.0, 1.0)
+    expect storm.width.is_near(day.width * 15.0 / 105.0, 1.0)
+  }
+}

@@ -28,11 +28,21 @@ pub fn Sky.first_gust(self) -> Tick { (5 + @digit) * second }
 pub fn Sky.gust_period(self) -> Tick { (17 + @digit) * second }
 
 // The gust that's blowing, or else the next one.
-pub fn Sky.next_gust(self, now: Tick) -> Spell? {
+fn Sky.next_gust(self, now: Tick) -> Spell? {
   if not @weather.has_gusts { return none }
   passed = max(0, (now - @first_gust() - gust_length).floor_div(@gust_period()) + 1)
   from = @first_gust() + passed * @gust_period()
   Spell { from, until: from + gust_length }
+}
+
+// The gusts that blow at any time from one tick up to and including another.
+pub fn Sky.gusts_during(self, first: Tick, last: Tick) -> List<Spell> {
+  var gusts = List<Spell>()
+  while @next_gust(gusts.last()?.until else first) is some(gust) and gust.from <= last {
+    gusts.push(gust)
+  }
+
+  gusts
 }
 
 // How much is left of the gust that's blowing, if one is.

@@ -37,3 +37,9 @@ test "a gust's 2% is rounded down to a centimetre, whichever way it blows" {
   expect [5785, 5799, 5800].map(mark => Wind.against.carry(mark)) == [5670, 5684, 5684]
   expect [635, 649, 650].map(mark => Wind.behind.carry(mark)) == [647, 661, 663]
 }
+
+test "the gusts of a stretch of time include those that it only touches" {
+  expect Sky(:windy, 3).gusts_during(129, 480).map(gust => gust.from) == [80, 280, 480]
+  expect Sky(:windy, 3).gusts_during(130, 479).map(gust => gust.from) == [280]
+  expect Sky(:fair, 3).gusts_during(0, 9000) == []
+}

@@ -15,3 +15,7 @@
 .cold { fill: var(--ice); opacity: 0.75 }
 .taken { fill: var(--alarm) }
 .gun { fill: #19c95c }
+.gust-shade { fill: #27224a; opacity: 0.55 }
+.gust-streak { fill: none; stroke: var(--gust); stroke-width: 0.7 }
+.storm-shade { fill: var(--storm); opacity: 0.62 }
+.storm-bolt { fill: var(--chalk); opacity: 0.6 }

@@ -19,7 +19,7 @@ pub view Roster(subject: Event, number: Int) {
         }
         :race(_) => {
           <small>"The gun"</small>
-          <GunLane/>
+          <GunLane subject={subject}/>
         }
       }
     </li>
@@ -56,7 +56,7 @@ view Entrant(subject: Event, number: Int, line: Int) {
     </div>
     if @is_owed {
       <div class="outlook-of" class.is-away={@athlete.venue != subject}>
-        <WarmUpLane warm_up={@athlete.warm_up} shows_gun={subject is :race(_)}/>
+        <WarmUpLane subject={subject} warm_up={@athlete.warm_up}/>
         <Countdown subject={subject} line={line}/>
         <Errands subject={subject} number={number} line={line} surname={@athlete.surname}/>
       </div>
@@ -97,7 +97,9 @@ view Progress(subject: Event, line: Int) {
         ></i>
       }
     </span>
-    if @best is some(mark) { <span class="best">{subject.figures(mark, is_wind_aided: @is_wind_aided)}</span> }
+    if @best is some(mark) {
+      <span class="best">{subject.figures(mark, is_wind_aided: @is_wind_aided)}</span>
+    }
   </span>
 }
 

@@ -226,3 +226,27 @@ test "at any width the letters show just where the numbers do, and the present i
     }
   }
 }
+
+// How many of each card's lanes show this, of the five that each card has in the Grand Final.
+fn lanes_with(tab: BrowserTab, band: Str) -> List<Int> {
+  ["hammer", "javelin", "high_jump", "long_jump", "track"].map(station => {
+    tab.count(css(".at-{station} .lane:has({band})"))
+  })
+}
+
+test "gusts show in the javelin's and the long jump's lanes, and the storm in every card's" {
+  (weather, gusty, stormy) = each(("Fair", 0, 0), ("Windy", 5, 0), ("Stormy", 5, 5))
+  tab = start("Grand Final", weather: weather)
+  expect lanes_with(tab, ".gust") == [0, gusty, 0, gusty, 0]
+  expect lanes_with(tab, ".storm") == List.filled(5, stormy)
+}
+
+test "the lanes show a gust, the storm and the gun that it puts off at their times" {
+  tab = start("Club Night", weather: "Stormy")
+  expect span_of(tab, ".at-javelin .outlook .gust") == ("80", "50")
+  expect span_of(tab, first_row(".storm")) == ("490", "150")
+  expect span_of(tab, ".outlook .gun") == ("668", "4")
+  wait(12s)
+  expect span_of(tab, ".at-javelin .outlook .gust:first-child") == ("80", "50")
+  expect span_of(tab, ".at-javelin .outlook .gust:nth-child(2)") == ("280", "50")
+}

@@ -40,10 +40,20 @@ li {
 li.close { border-color: var(--alarm) }
 time { color: var(--dim) }
 
+/* The storm is a stretch of the bar. Its words go below, clear of the races'. */
+.timetable:has(.storm) { margin-top: 0.2rem }
+li.storm { top: -1px; bottom: -1px; padding: 0; border: 1px solid var(--gust); border-radius: 2px; background: #6d3fd1bb; translate: none }
+.storm span { position: absolute; top: 100%; left: 50%; color: var(--gust); line-height: 1.3; translate: -50% }
+
 @media (max-width: 60rem) {
   header { gap: 0.5rem; padding-block: 0.1rem }
   h1, .timetable { display: none }
   .clock { flex: 1; min-width: 0 }
   .clock strong { font-size: 1.25rem }
   .to-come { min-width: 0 }
+
+  /* There's no room for the timetable, but a storm still shows on a bare strip of it. */
+  header { position: relative }
+  .timetable:has(.storm) { display: block; position: absolute; inset: auto 0 0; height: 3px }
+  li:not(.storm), .storm span { display: none }
 }

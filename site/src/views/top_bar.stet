@@ -46,6 +46,7 @@ fn percent_of_the_day(time: Tick) -> F64 {
 
 view Timetable() {
   live programme = game.meet.programme
+  live storm = game.meet.sky.storm()
 
   <ol
     class="timetable"
@@ -55,6 +56,15 @@ view Timetable() {
     for start in starts(@programme) key start.race {
       <li style.left="{percent_of_the_day(start.time)}%">
         "{Event.race(start.race).title()} " <time>{time_of_day(start.time)}</time>
+      </li>
+    }
+    if @storm is some(storm) {
+      <li
+        class="storm"
+        style.left="{percent_of_the_day(storm.from)}%"
+        style.right="{(100.0 - percent_of_the_day(storm.until)).round_to(1)}%"
+      >
+        <span>"Storm " <time>"{time_of_day(storm.from)}–{time_of_day(storm.until)}"</time></span>
       </li>
     }
     <li class="close" style.left="100%">"Close " <time>{time_of_day(game.meet.closes())}</time></li>
