@@ -29,6 +29,7 @@ body {
 .at-high_jump { --event: #ff8fc2 }
 .at-long_jump { --event: #58e6c4 }
 .at-track { --event: #f4f1e8 }
+.at-weather { --event: var(--gust) }
 
 /* A station's mood colors both its button and its sign on the field. */
 .is-go { --mood-fill: var(--gold); --mood-edge: var(--gold); --mood-text: var(--night) }

@@ -344,3 +344,22 @@ test "the storm is drawn to scale on the timetable, on a phone as well" {
     expect storm.width.is_near(day.width * 15.0 / 105.0, 1.0)
   }
 }
+
+test "on a short phone, the buttons' words about a gust and the storm are all in view" {
+  set_time_limit(120s)
+  tab = start("Grand Final", weather: "Stormy")
+  tab.resize(390, 700)
+  for pause in [30s, 20s] {
+    wait(pause)
+    expect tab.bounding_boxes(css(".call, .entrant")).all(is_on_short_phone)
+    buttons = tab.bounding_boxes(css(".call"))
+    for i, note in tab.bounding_boxes(css(".call small")) {
+      expect note.y + note.height <= buttons[i].y + buttons[i].height
+    }
+
+    expect not tab.overflows_horizontally(css("html"))
+    for station in ["javelin", "track"] {
+      expect not tab.overflows_horizontally(css(".at-{station} .call small"))
+    }
+  }
+}

@@ -28,6 +28,8 @@ pub type Happening =
   | withdrawal(Event, line: Int)
   | gun(Race)
   | finish(Event)
+  | suspension
+  | resumption
 
 pub data News { time: Tick, what: Happening }
 
@@ -243,6 +245,7 @@ pub fn Meet.tick(edit self) {
   }
 
   @tend_track()
+  @announce_storm()
   if @is_suspended() { return }
   for id in 0..@athletes.size {
     invariant keeps_cards(old @cards, @cards)
@@ -280,6 +283,12 @@ fn Meet.begin_recovery(edit self, id: AthleteId, from: Tick) {
 }
 
 fn Meet.announce(edit self, what: Happening) { @news.push(News { time: @now(), what }) }
+
+fn Meet.announce_storm(edit self) {
+  storm = @sky.storm() else return
+  if @now() == storm.from { @announce(:suspension) }
+  if @now() == storm.until { @announce(:resumption) }
+}
 
 fn Meet.announce_if_finished(edit self, event: Event) {
   if @cards[event].is_complete() { @announce(:finish(event)) }

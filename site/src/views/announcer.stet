@@ -27,9 +27,10 @@ pub view Announcer() {
 
 view Announcement(news: News) {
   live remark = commentary.remark(game.meet, news.what)
+  live source = @remark.event.map(event => station_of(event).name) else "weather"
 
-  <li class="at-{station_of(@remark.event).name} {@remark.tone.name}-tone">
-    <small>"{@remark.event.title()} " <time>{time_of_day(news.time)}</time></small>
+  <li class="at-{@source} {@remark.tone.name}-tone">
+    <small>"{@remark.event?.title() else "Weather"} " <time>{time_of_day(news.time)}</time></small>
     <p>{@remark.sentence}</p>
   </li>
 }

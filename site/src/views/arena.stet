@@ -5,6 +5,7 @@ import ./attempts { Attempts, DangerAreas, WaysAhead }
 import ./people { People }
 import ./scenery { Scenery }
 import ./signs { Headlines, Signs }
+import ./sky { Flags, Storm }
 import ./svg
 
 pub view Arena() {
@@ -14,7 +15,9 @@ pub view Arena() {
     // The scenery is a drawing of its own, so that the browser needn't paint it for each frame.
     <div class="stadium" class.beside-screen={@is_players}>
       <Scenery/>
+      <Storm/>
       <svg viewBox={svg.stadium_view_box} role="img" aria-label="The stadium, seen from above">
+        <Flags/>
         <DangerAreas/>
         <WaysAhead/>
         if @is_players { <Signs/> }

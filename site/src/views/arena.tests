@@ -1,6 +1,6 @@
 // These read the drawing back, and judge it by what it shows.
 import test_tabs { BrowserTab, css, open_tab, wait }
-import ../helpers { start }
+import ../helpers { start, text_of }
 import ../rules/geometry { Area, Point, point }
 
 with test_tabs
@@ -53,4 +53,39 @@ test "a hammer lies as far from the circle as its mark says" {
   wait(4s)
   distance = (place_of(tab, ".landing") - point(257.0, 171.0)).length()
   expect distance.is_near(352.5, 0.2)
+}
+
+test "the flags stream in a gust, and hang limp otherwise" {
+  weather = each("Fair", "Windy")
+  tab = start("Club Night", weather: weather)
+  wait(7500ms)
+  expect tab.count(css(".flag")) == 4 and tab.count(css(".is-streaming")) == 0
+  wait(500ms)
+  expect tab.count(css(".is-streaming")) == if weather == "Windy" { 4 } else { 0 }
+  wait(5s)
+  expect tab.count(css(".is-streaming")) == 0
+}
+
+test "the storm brings gloom and rain, and the announcer says when play stops and resumes" {
+  set_time_limit(120s)
+  tab = start("Club Night", weather: "Stormy")
+  wait(48500ms)
+  expect tab.count(css(".gloom.is-on .rain")) == 0 and tab.count(css("aside .at-weather")) == 0
+  wait(500ms)
+  expect tab.count(css(".gloom.is-on .rain")) == 1
+  expect text_of(tab, ".headline") == "Lightning! Play stops"
+
+  // The signs are drawn after the gloom, and so on top of it.
+  expect text_of(tab, ".gloom ~ svg .sign text:not(.key)") == "Held | Held | Held | Hold race"
+  wait(14500ms)
+  expect tab.count(css(".gloom.is-on .rain")) == 1
+  expect text_of(tab, ".at-hammer .entrant:nth-child(2) .countdown") == "4 s"
+  wait(500ms)
+  expect tab.count(css(".gloom.is-on, .rain")) == 0 and text_of(tab, ".headline") == "Play resumes"
+  expect tab.texts(css("aside .at-weather > *")) == [
+    "Weather 15:04",
+    "The storm has passed, and play resumes.",
+    "Weather 14:49",
+    "Lightning! Play stops until the storm has passed.",
+  ]
 }

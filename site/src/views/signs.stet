@@ -19,12 +19,14 @@ table sign_place(station: Station) -> Point {
   :track     => point(868.0, 508.0)
 }
 
-table headline_place(station: Station) -> Point {
-  :hammer    => point(600.0, 330.0)
-  :javelin   => point(455.0, 270.0)
-  :high_jump => point(130.0, 310.0)
-  :long_jump => point(545.0, 412.0)
-  :track     => point(640.0, 515.0)
+// News of the weather belongs to no station.
+table headline_place(station: Station?) -> Point {
+  some(:hammer)    => point(600.0, 330.0)
+  some(:javelin)   => point(455.0, 270.0)
+  some(:high_jump) => point(130.0, 310.0)
+  some(:long_jump) => point(545.0, 412.0)
+  some(:track)     => point(640.0, 515.0)
+  none             => point(500.0, 100.0)
 }
 
 pub view Signs() {
@@ -84,7 +86,9 @@ view Headline(news: News) {
   if news.what is not :finish(:field(_)) {
     <text
       class="headline {@remark.tone.name}-tone"
-      transform={svg.moved_to(headline_place(station_of(@remark.event)) - point(0.0, 24.0 * @age))}
+      transform={svg.moved_to(
+        headline_place(@remark.event.map(station_of)) - point(0.0, 24.0 * @age)
+      )}
       opacity={(4.0 - 4.0 * @age).clamp(0.0, 1.0)}
     >
       {@remark.headline}

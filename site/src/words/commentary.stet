@@ -9,8 +9,8 @@ import ./verdicts
 
 pub type Tone = triumph | plain | poor
 
-// The headline is short enough to float over the field.
-pub data Remark { event: Event, tone: Tone, headline: Text, sentence: Text }
+// The headline is short enough to float over the field. News of the weather has no event.
+pub data Remark { event: Event?, tone: Tone, headline: Text, sentence: Text }
 
 pub fn remark(meet: Meet, happening: Happening) -> Remark {
   match happening {
@@ -20,12 +20,24 @@ pub fn remark(meet: Meet, happening: Happening) -> Remark {
       Remark { event, tone: :poor, headline: "Withdrawn", sentence }
     }
     :gun(race) => Remark {
-      event: :race(race),
+      event: Event.race(race),
       tone: :plain,
       headline: "They're off!",
       sentence: "They're off!",
     }
     :finish(event) => on_finish(meet, event)
+    :suspension => Remark {
+      event: none,
+      tone: :plain,
+      headline: "Lightning! Play stops",
+      sentence: "Lightning! Play stops until the storm has passed.",
+    }
+    :resumption => Remark {
+      event: none,
+      tone: :plain,
+      headline: "Play resumes",
+      sentence: "The storm has passed, and play resumes.",
+    }
   }
 }
 
