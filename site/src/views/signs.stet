@@ -75,20 +75,31 @@ view Spotlight(person: Person) {
 pub view Headlines() {
   live first = game.meet.news.partition_point(news => news.time < game.meet.now() - headline_time)
 
-  for i in @first..game.meet.news.size { <Headline news={game.meet.news[i]}/> }
+  for i in @first..game.meet.news.size {
+    <Headline news={game.meet.news[i]} rows_up={later_headlines(i)}/>
+  }
 }
 
-view Headline(news: News) {
+// Athletes often withdraw together, so a name makes way for each later headline in its place.
+fn later_headlines(position: Int) -> Int {
+  :withdrawal(event, _) = game.meet.news[position].what else return 0
+  game.meet.news[position + 1..].count(news => {
+    is_shown(news) and commentary.remark(game.meet, news.what).event == event
+  })
+}
+
+// The end of a field event comes with its last mark, which is the better news.
+fn is_shown(news: News) -> Bool { news.what is not :finish(:field(_)) }
+
+view Headline(news: News, rows_up: Int) {
   live remark = commentary.remark(game.meet, news.what)
   live age = (game.time - F64(news.time)) / F64(headline_time)
+  live rise = point(0.0, 24.0 * @age + 22.0 * F64(rows_up))
 
-  // The end of a field event comes with its last mark, which is the better news.
-  if news.what is not :finish(:field(_)) {
+  if is_shown(news) {
     <text
       class="headline {@remark.tone.name}-tone"
-      transform={svg.moved_to(
-        headline_place(@remark.event.map(station_of)) - point(0.0, 24.0 * @age)
-      )}
+      transform={svg.moved_to(headline_place(@remark.event.map(station_of)) - @rise)}
       opacity={(4.0 - 4.0 * @age).clamp(0.0, 1.0)}
     >
       {@remark.headline}

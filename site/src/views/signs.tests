@@ -72,3 +72,29 @@ test "a wind-aided jump has its w on the field, the screen and the card, and is 
   expect text_of(tab, "aside .at-long_jump p").starts_with("Vera Moreau, 6.47w, wind-aided. | ")
   expect text_of(tab, ".at-long_jump .best") == "6.47w | 6.39"
 }
+
+test "a withdrawal floats over the field with the athlete's name" {
+  set_time_limit(120s)
+  (weather, time) = each(("Fair", 52s), ("Stormy", 67s))
+  tab = start("Club Night", weather: weather)
+  wait(time)
+  expect not text_of(tab, ".headline").contains("Moreau")
+  wait(250ms)
+  expect tab.texts(css(".headline")).has("Withdrawn: Moreau")
+}
+
+// The runners withdraw at 87.4 s, 88.2 s, 88.9 s and 89.8 s.
+test "the names of those who withdraw together are on separate lines" {
+  set_time_limit(120s)
+  tab = start("Club Night")
+  tab.press("4")
+  wait(89s)
+  names = ["Lund", "Tam", "Varga"]
+  heights = names.map(name => {
+    place = tab.attribute(css(".headline", text: "Withdrawn: {name}"), "transform") else ""
+    place.cut(',').1?.replace(")", "").to_float()
+      else panic("{text_of(tab, ".headline")} has no place")
+  })
+
+  expect heights[0] + 21.0 <= heights[1] and heights[1] + 21.0 <= heights[2]
+}

@@ -16,8 +16,9 @@ pub fn remark(meet: Meet, happening: Happening) -> Remark {
   match happening {
     :attempt(event, line, round) => on_attempt(meet, event, line, round)
     :withdrawal(event, line) => {
-      sentence = "{meet.athlete_on(event, line).name()} has gone cold, and withdraws."
-      Remark { event, tone: :poor, headline: "Withdrawn", sentence }
+      athlete = meet.athlete_on(event, line)
+      sentence = "{athlete.name()} has gone cold, and withdraws."
+      Remark { event, tone: :poor, headline: "Withdrawn: {athlete.surname}", sentence }
     }
     :gun(race) => Remark {
       event: Event.race(race),
