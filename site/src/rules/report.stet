@@ -90,7 +90,18 @@ pub fn best_efforts_made(meet: Meet) -> List<(Event, Result)> {
   })
 }
 
-// Whoever would have won with every attempt at a peak, but didn't.
+// Each group of rows that have the same best mark, but not all the same place.
+pub fn settled_ties(rows: [Result]) -> List<List<Result>> {
+  var ties = List<List<Result>>()
+  for best in Set.of(rows.filter_map(row => row.best)) {
+    tied = rows.filter(row => row.best == best)
+    if tied.any(row => row.place != tied[0].place) { ties.push(tied) }
+  }
+
+  ties
+}
+
+// Whoever would have won with every attempt at a peak and in calm, but didn't.
 pub fn denied_winners(meet: Meet, event: Event) -> List<Text> {
   places = meet.cards[event].places()
   var names = List<Text>()

@@ -71,6 +71,11 @@ test "the sheet has each entrant once, in the place that their own marks earn" {
     }
 
     expect rows.is_sorted_by(row => row.place else 99)
+
+    // A row is in a tie that was settled just when another has the same best and other marks.
+    expect settled_ties(rows).flat_map(tied => tied) == rows.filter(row => {
+      rows.any(rival => rival.best == row.best and series_of(rival, event) != series_of(row, event))
+    })
   }
 }
 

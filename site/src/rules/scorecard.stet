@@ -252,7 +252,7 @@ pub fn Scorecard.places(self) -> List<Int?> {
   places_by(@event, field)
 }
 
-// The place that each line would have if every allotted attempt had been taken at a peak.
+// The place that each line would have if every allotted attempt had been taken at a peak, in calm.
 pub fn Scorecard.ideal_places(self) -> List<Int?> {
   places_by(@event, @entries.map(entry => entry.efforts.map(effort => effort.potential)))
 }

@@ -2,6 +2,7 @@
 header { display: flex; flex-wrap: wrap; align-items: baseline; justify-content: space-between; gap: 0 1rem; margin-bottom: 0.4rem }
 h3 { margin: 0; font-size: 1.2rem }
 header p { margin: 0; color: #8a3324; font-style: italic }
+.tie { margin: 0.4rem 0 0; color: #555d70; font-size: 0.85rem }
 
 .place { display: inline-grid; place-items: center; width: 1.5rem; height: 1.5rem; border-radius: 50%; font-weight: 700 }
 .place-1 { background: #ffcb3d }

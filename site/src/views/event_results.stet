@@ -56,6 +56,9 @@ pub view EventResults(subject: Event) {
         <Cell subject={subject} row={@results[row.position]} field={field}/>
       }
     </data_table.Table>
+    for i, tied in report.settled_ties(@results) key i {
+      <p class="tie">{verdicts.tie_break(subject, tied)}</p>
+    }
   </section>
 }
 

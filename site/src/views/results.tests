@@ -39,6 +39,9 @@ test "a whole meet ends in a results sheet, and can be run again" {
     "1 | Thea Chen | 1.87 | 1.81 | 1.87",
     "3 | Bea Berg | 1.87 | 1.79 | 1.87",
   ]
+  expect text_of(tab, ".tie") == text_of(tab, "section[aria-label='High jump'] .tie")
+  expect text_of(tab, ".tie")
+    == "Tied on their best, so the next best settled it: Amara Castro (1.87, 1.81), Thea Chen (1.87, 1.81), Bea Berg (1.87, 1.79)."
   expect rows_of(tab, "400 m")[0] == "1 | Esme Tam | 51.83 | Personal best, beating 52.40 s"
   expect rows_of(tab, "400 m")[3]
     == "4 | Greta Novak | 52.55 early | Could have had 51.41 s, but was rushed"

@@ -50,6 +50,19 @@ pub fn verdict(event: Event, row: Result) -> Text {
   }
 }
 
+// For athletes who have the same best mark and different places.
+pub fn tie_break(event: Event, tied: [Result]) -> Text {
+  listed = tied.map(row => "{row.name} ({marks_from_the_best(event, row).join(", ")})")
+  "Tied on their best, so the next best settled it: {listed.join(", ")}."
+}
+
+fn marks_from_the_best(event: Event, row: Result) -> List<Text> {
+  row.attempts
+    .filter_map(attempt => attempt.valid_mark().map(mark => (mark, attempt.is_wind_aided())))
+    .sorted_by(((mark, is_aided)) => (-event.merit(mark), is_aided))
+    .map(((mark, is_aided)) => event.figures(mark, is_wind_aided: is_aided))
+}
+
 pub table state(timing: Timing) -> Str {
   :early   => "rushed"
   :peak    => "at a peak"

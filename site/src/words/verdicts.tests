@@ -1,4 +1,5 @@
 import ../rules/report
+import ../rules/scorecard { Attempt }
 
 fn review_with(minutes_late: Int, withdrawals: Int) -> Review {
   Review { entries: 13, best_efforts: 5, withdrawals, minutes_late }
@@ -46,4 +47,38 @@ test "a wind-aided best effort is a personal best that was lost" {
 
   expect verdict(long_jump, report.standings(meet, long_jump)[0])
     == "Could have had a personal best of 6.35 m in round 1, but for the gust"
+}
+
+fn row_for(name: Str, place: Int?, best: Int?, attempts: [Attempt]) -> Result {
+  Result {
+    name,
+    place,
+    attempts: attempts.map(attempt => Attempt { ..attempt, is_official: true }),
+    best,
+    is_best_wind_aided: false,
+    has_withdrawn: false,
+    previous_best: 700,
+    best_effort: 710,
+    best_round: 0,
+    fate: :mistimed(:early),
+  }
+}
+
+fn jump(mark: Int?) -> Attempt { Attempt { mark, timing: :peak } }
+
+test "each tie that the next best settled is explained, and one that it couldn't isn't" {
+  rows = [
+    row_for("Ada", 1, 640, [jump(600), jump(640), jump(620)]),
+    row_for("Bea", 2, 640, [jump(620), jump(none), Attempt { ..jump(640), wind: :behind }]),
+    row_for("Jun", 3, 630, [jump(630)]),
+    row_for("Luz", 3, 630, [jump(630)]),
+    row_for("Nia", 5, 610, [jump(610), jump(500)]),
+    row_for("Uma", 6, 610, [jump(610)]),
+    row_for("Zoe", none, none, [jump(none)]),
+  ]
+
+  expect report.settled_ties(rows).map(tied => tie_break(:field(:long_jump), tied)) == [
+    "Tied on their best, so the next best settled it: Ada (6.40, 6.20, 6.00), Bea (6.40w, 6.20).",
+    "Tied on their best, so the next best settled it: Nia (6.10, 5.00), Uma (6.10).",
+  ]
 }
