@@ -6,10 +6,10 @@ import ./ground { Closure, Ground, Hold, Person, keeps_ground }
 import ./moves { Trial }
 import ./programme { Programme, Start, fields, starts }
 import ./route { Route }
-import ./scorecard { AthleteId, Attempt, Scorecard, is_earned, is_in_round, keeps_card }
+import ./scorecard { AthleteId, Attempt, Entry, Scorecard, is_earned, is_in_round, keeps_card }
 import ./stadium
 import ./warm_up { Tick, Timing, cooling_time, second }
-import ./weather { Sky, Weather, is_clear_of_storm, is_in_gust, is_in_storm, storm_length }
+import ./weather { Sky, Weather, in_wind, is_clear_of_storm, is_in_gust, is_in_storm, storm_length }
 
 part meet/athletes, meet/choices, meet/field_events, meet/races, meet/withdrawal_rules
 
@@ -68,7 +68,7 @@ pub type Meet {
   }
 
   // No order withdraws anybody, or adds to their fifteen seconds. A fresh warm-up restarts those.
-  claim every method except [tick, tend_athlete, keep_waiting] {
+  claim every method except [tick, tend_athletes, tend_athlete, keep_waiting] {
     withdraws_nobody(old @cards, @cards) and adds_no_wait(old @athletes, @athletes)
   }
 
@@ -246,14 +246,9 @@ pub fn Meet.tick(edit self) {
 
   @tend_track()
   @announce_storm()
-  if @is_suspended() { return }
-  for id in 0..@athletes.size {
-    invariant keeps_cards(old @cards, @cards)
-    invariant counts_fairly(old @athletes, self, id) and withdraws_fairly(old @cards, self)
-    invariant keeps_choices(old @choices, self)
+  prove keeps_cards(old @cards, @cards)
 
-    @tend_athlete(id)
-  }
+  if not @is_suspended() { @tend_athletes() }
 }
 
 // What the athlete on this line would do with their next attempt, if they began it at `time`.
@@ -262,6 +257,7 @@ fn Meet.next_attempt(self, event: Event, line: Int, time: Tick) -> Attempt {
   claim is_earned(event, entrant.efforts, entrant.attempts.size, result)
   claim not result.is_official and result.timing == @athletes[entrant.athlete].warm_up.timing(time)
   claim is_wind_of(@sky, event, time, result)
+  claim is_mark_of(event, entrant, @athletes[entrant.athlete].warm_up.warmth(time), result)
 
   entry = @cards[event].entries[line]
   warm_up = @athletes[entry.athlete].warm_up
@@ -274,6 +270,13 @@ fn Meet.next_attempt(self, event: Event, line: Int, time: Tick) -> Attempt {
 spec fn is_wind_of(sky: Sky, event: Event, time: Tick, attempt: Attempt) -> Bool {
   (attempt.wind == :against) == (event == :field(:javelin) and is_in_gust(sky, time))
     and (attempt.wind == :behind) == (event == :field(:long_jump) and is_in_gust(sky, time))
+}
+
+// The wind acts on the mark that the athlete would have had in calm, and a foul stays a foul.
+spec fn is_mark_of(event: Event, entry: Entry, warmth: Int, attempt: Attempt) -> Bool {
+  effort = entry.efforts.get(entry.attempts.size) else return false
+  in_calm = effort.mark(event, warmth) else return attempt.mark is none
+  attempt.mark == in_wind(attempt.wind, in_calm)
 }
 
 // An attempt takes it out of an athlete, who starts to warm up for the next.

@@ -216,8 +216,10 @@ pub fn Scorecard.is_best_wind_aided(self, line: Int) -> Bool {
 pub fn Scorecard.is_personal_best(self, line: Int, attempt: Attempt) -> Bool {
   claim result == is_record(@event, @entries[line], attempt)
 
-  mark = attempt.valid_mark() else return false
-  not attempt.is_wind_aided() and @event.merit(mark) > @event.merit(@entries[line].personal_best)
+  to_beat = @event.merit(@entries[line].personal_best)
+  not attempt.is_wind_aided()
+    and attempt.valid_mark() is some(mark)
+    and @event.merit(mark) > to_beat
 }
 
 pub fn Scorecard.has_personal_best(self, line: Int) -> Bool {

@@ -80,6 +80,19 @@ pub fn Meet.seconds_to_withdrawal(self, event: Event, line: Int) -> Int? {
   (patience - waited).ceil_div(second)
 }
 
+fn Meet.tend_athletes(edit self) {
+  claim counts_fairly(old @athletes, self, @athletes.size) and withdraws_fairly(old @cards, self)
+  claim every id, athlete in old @athletes { @athletes.get(id)?.warm_up == athlete.warm_up }
+
+  for id in 0..@athletes.size {
+    invariant keeps_cards(old @cards, @cards)
+    invariant counts_fairly(old @athletes, self, id) and withdraws_fairly(old @cards, self)
+    invariant keeps_choices(old @choices, self)
+
+    @tend_athlete(id)
+  }
+}
+
 fn Meet.tend_athlete(edit self, id: AthleteId) {
   claim only_waits(old self, self, id)
   claim every event: Event {

@@ -80,6 +80,12 @@ spec fn was_waved_in(before: Meet, after: Meet, field: Field) -> Bool {
     and not attempt.is_official
     and attempt.timing == before.athletes[entry.athlete].warm_up.timing(before.ground.now)
     and is_wind_of(before.sky, event, before.ground.now, attempt)
+    and is_mark_of(
+      event,
+      card.entries[line],
+      before.athletes[entry.athlete].warm_up.warmth(before.ground.now),
+      attempt,
+    )
     and every other_event, other_card in before.cards {
       every other_line, other in other_card.entries {
         attempts_on(after.cards, other_event, other_line)
