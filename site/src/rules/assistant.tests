@@ -255,6 +255,28 @@ test "the gun goes when it's expected, once every runner is at the race or on th
   expect forecasts > 0 and meet.expected_gun() is none
 }
 
+// The county's 800 m takes about 24 s, and these draws' storm begins at 58 s. So its last chance
+// comes while some of its runners are still reaching their peaks.
+test "a gun that only beats the storm by waiting for a runner's peak is expected then" {
+  set_time_limit(120s)
+  var waits = 0
+  for seed in 6..200 by 10 {
+    var meet = Meet(:county, seed, weather: :stormy)
+    expect meet.give(:hold_race)
+    while meet.now() < 320 {
+      if meet.now() >= 290 {
+        gun = gun_if_left_alone(meet)
+        expect meet.expected_gun() == gun
+        if meet.now() + 31 < gun < 580 { waits += 1 }
+      }
+
+      meet.tick()
+    }
+  }
+
+  expect waits > 0
+}
+
 // Whether an entrant is the next to be called on, going by the cards and the timetable alone.
 fn is_their_turn(meet: Meet, event: Event, line: Int, now: Int) -> Bool {
   card = meet.cards[event]

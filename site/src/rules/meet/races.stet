@@ -55,11 +55,23 @@ pub fn Meet.missing_runners(self, race: Race) -> List<Int> {
 pub fn Meet.expected_gun(self) -> Tick? {
   if @track is :on_marks(gun, _) | :running(gun, _) { return gun }
   start = try @current_start()
-
-  // A later call can still beat the storm, if a runner has come to a peak by then.
   var call = @earliest_call(start)
-  while @is_stormbound(start.race, call) { call += 1 }
+  storm = @sky.storm() else return call + countdown
+
+  // A slightly later call can still beat the storm, if a runner has come to a peak by then.
+  last_chance = storm.from - countdown - @length_at_best(start.race)
+  while @is_stormbound(start.race, call) {
+    call = if call < last_chance { call + 1 } else { storm.until }
+  }
+
   call + countdown
+}
+
+// How long a race would take with every runner at a peak.
+fn Meet.length_at_best(self, race: Race) -> Tick {
+  card = @cards[:race(race)]
+  slowest = card.due_lines().filter_map(line => card.entries[line].efforts[0].potential).max()
+  moves.running_time(race, slowest else 0).ceil().to_int_clamped()
 }
 
 // Whether the storm is why the next race won't be called as soon as it could be.
