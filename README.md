@@ -1,6 +1,6 @@
 # One Field, Every Event
 
-A game about keeping a track meet on schedule in a stadium that's too small. The hammer lands where the javelin does and clips the long jump pit, and two run-ups cross the track. You're the field marshal. A meet takes from a minute and a half to a little over three, and ends in a results sheet that shows whose best effort your timing made possible.
+A game about keeping a track meet on schedule in a stadium that's too small. The hammer lands where the javelin does and clips the long jump pit, and two run-ups cross the track. You're the field marshal. A meet takes from a minute and a half to three and a half, and ends in a results sheet that shows whose best effort your timing made possible.
 
 It's a web page of HTML and SVG, written in Stet. Stet's pages are experimental, and this one has been tried only in Chromium.
 
@@ -15,9 +15,9 @@ Each station has one button, which does whatever is needed next. Click it, click
 
 - **Wave athletes in on gold.** Each athlete's lane shows their peak sliding toward a line. Missing it costs 2% to 12% of the mark, and being far off it can cause a foul.
 - **Choose who goes next** in a field event by clicking a name on its card, and click it again to drop the choice. With no choice, the button takes whoever is at a peak, or else was ready first.
-- **Look for sparkles.** Every entry has one attempt in it that's a personal best, but only at a peak.
+- **Look for sparkles.** Every entry has one attempt in it that's a personal best, but only at a peak, and in the javelin or the long jump only in calm.
 - **Send out measurers** after each valid throw or long jump. One who's sent under a throw waits until it's safe.
-- **Hold races.** A race starts itself once it's time and its runners are there. Hold it to let a jumper go first, or to put the gun's green line inside the runners' peaks. The line allows for runners who are walking to the race, but not for one who's still to be fetched.
+- **Hold races.** A race starts itself once it's time and its runners are there. Hold it to let a jumper go first, or to put the gun's green line inside the runners' peaks. The line allows for the storm and for runners who are walking to the race, but not for one who's still to be fetched.
 - **Fetch** athletes who have two events, and wear two colors. They walk across the infield, and hold up whatever they cross.
 - **Warm up** anyone who's cooling, which takes six seconds, unless they're on their marks. An athlete who's left stone cold for fifteen seconds of their turn withdraws from that event. Once those seconds have begun, their row on that card counts them down in red, until an attempt or a fresh warm-up.
 
@@ -48,7 +48,7 @@ Below, d is the last digit of the draw's number. A gust or a storm includes the 
 - In a gust those two buttons still wave, but are never gold, and say how long the gust has left. One that's held says why it's held.
 - The sheet blames the gust for a best effort that was at a peak but in a gust, and otherwise blames the timing. "Would have won" assumes peaks and calm.
 
-**The storm** begins at 40 + 3d seconds, lasts 15 s, and puts closing time back by 15 minutes. It shows in every card's lanes and on the timetable.
+**The storm** begins at 40 + 3d seconds, lasts 15 s, and puts closing time back by 15 minutes. It shows in every card's lanes and on the timetable. A narrow screen has no room for the timetable, so in Stormy it gets a bare strip of it under the clock.
 
 - Until it has passed, a throw or a jump is held unless it would be over before the storm begins, and a race isn't called unless every runner would finish before then. A finish is rounded up to a tenth of a second. The buttons name the lightning, and the gun's green line allows for it.
 - A measurer who's sent or an athlete who's fetched during the storm sets off when it ends. Anyone already sent carries on. Choosing, Warm up, and holding or releasing a race work as usual.
@@ -64,7 +64,7 @@ Below, d is the last digit of the draw's number. A gust or a storm includes the 
 **An attempt is held while anyone is in its danger area or due to run through it.** "Due" means that they're on a route which enters the area before the attempt would be over. So a high jump can fit between two laps of a race, and runners count from the moment that they're called to their marks.
 
 - Proved: from the moment that an athlete is waved in until after their throw or jump lands, everyone else is outside its area at every tick, which is a tenth of a second. No order or tick sends someone into it, opens it early, cuts the attempt short or loses track of anyone. Two attempts are never under way on shared ground, and nobody starts one whose own route would cross another. The ground holds an attempt for no other reason.
-- Proved: a throw or a jump gets onto a card only by a wave, which lets in one athlete who's due and at the bench. At an open pitch with such an athlete, a wave is refused only if the ground holds whoever is next up. An order that's refused changes nothing.
+- Proved: a throw or a jump gets onto a card only by a wave, which lets in one athlete who's due and at the bench. At an open pitch with such an athlete, a wave is refused only if the storm or the ground holds whoever is next up. An order that's refused changes nothing.
 - Only tested: the geometry that says whether a person is in an area, which areas overlap, that an attempt's planned times and landing are right, which of the due athletes goes first when nobody is chosen, that everyone is on the ground to begin with, that nobody jumps from one place to another, and that the drawing agrees.
 
 **Every athlete gets exactly the allotted attempts, unless they withdraw.** A foul uses one up. A round can be taken in any order, and a race is a single attempt.
@@ -77,10 +77,10 @@ Below, d is the last digit of the draw's number. A gust or a storm includes the 
 - Proved: an order to choose is taken just when it's that athlete's turn and they're at rest at that event. It makes them the choice, or drops them if they were, and changes nothing else in the meet. No other order or tick makes a choice, and one ends in no other way than by that event's wave, their being fetched, or their withdrawal from that event, each of which does end it. While the chosen athlete is at the bench, a wave lets in them or nobody. All that's proved above about holds and attempts is true whatever is chosen.
 - Only tested: that a chosen athlete stays at the bench until the choice ends, that the button and the sign say so, and that with no choice the same orders give the same meet as they did before there was choosing.
 
-**An athlete withdraws from an event only after fifteen seconds of being stone cold on their turn in it.** It's their turn when nobody who's still in has had fewer attempts. In a race, the gun also has to be due, and the races before it over. The seconds stop while they're on the move, and start again from nothing with an attempt or a fresh warm-up. An athlete with two events has fifteen seconds for each.
+**An athlete withdraws from an event only after fifteen seconds of being stone cold on their turn in it.** It's their turn when nobody who's still in has had fewer attempts. In a race, the gun also has to be due, and the races before it over. The seconds stop while they're on the move and for the storm, and start again from nothing with an attempt or a fresh warm-up. An athlete with two events has fifteen seconds for each.
 
 - Proved: no order withdraws anyone, and a tick does so only once fifteen seconds have been counted for that athlete in that event. The count starts at nothing, and goes back to nothing with each new warm-up. It gains at most a tick at a time, and only while they're stone cold and standing still, the round has come to them, and in a race the gun is due. The figure for a row's countdown is what's left of that count, rounded up, and there is one just when the count has begun and they have an attempt to come.
-- Only tested: that a runner's seconds wait for the races before theirs, that an attempt brings a new warm-up and the clock otherwise leaves it alone, and that the count does run, so that an athlete who's left that long does withdraw.
+- Only tested: that a runner's seconds wait for the races before theirs and for a race that the storm keeps back, that an attempt brings a new warm-up and the clock otherwise leaves it alone, and that the count does run, so that an athlete who's left that long does withdraw.
 
 **The race that's drawn is the one on the sheet.** A run is planned at "on your marks" and timed at the gun.
 
@@ -90,19 +90,31 @@ Below, d is the last digit of the draw's number. A gust or a storm includes the 
 **Rankings use the best valid mark, with ties settled by the next best.** Any further mark beats having none. Athletes whom nothing separates share a place, and one who withdraws keeps the marks that they've made. The high jump is ranked in this way too, and not by countback. Where athletes with the same best have different places, the sheet says that the next best settled it.
 
 - Proved: each athlete is placed behind just those who beat them, going by the measured, valid marks on the card, from the best down, with the lower time the better. So whoever has the better best mark has the better place. The sheet has as many rows as the event has entrants, in order of place, and every entrant has one with their own name, place, attempts, best mark and withdrawal.
-- Only tested: that no two entrants share a name, the sheet's words about best efforts and who would have won, the stars, and the drawing of those rows.
+- Only tested: that no two entrants share a name, the sheet's words about ties, best efforts and who would have won, the stars, and the drawing of those rows.
 
-The proofs are about the rules in site/src/rules, and say nothing of a call that panics or never ends. That none does is only tested, by playing whole meets well, carelessly and at random. The game checks as it runs that indexes are in range, that the runners who are called have safe routes, and that nobody fouls in a race.
+**No throw, jump or race is under way at any moment of the storm, and nobody withdraws during it.**
+
+- Proved: the storm comes at the time given above, and no order or tick changes the weather. Until it has passed, every attempt that's been waved in and every race that's been called is planned to be over before it begins. Lightning holds a throw or a jump just when it wouldn't be. During the storm nobody withdraws, and nobody's fifteen seconds gain.
+- Only tested: that every runner is home by a race's planned end, that the storm keeps back no race that would fit, that the fifteen seconds go on from where they stopped, who sets off when, closing time, and that three stars can be earned in each meet in each weather, which is tried on draws 0 to 19.
+
+**A wind-aided jump is never called or counted a personal best.**
+
+- Proved: gusts come at the times given above. A javelin or a long jump is recorded as in a gust just when it's waved in during one, and no other attempt is. Its mark is then the calm one less or plus 2%, rounded down, and a foul stays a foul. That record is never altered. A card counts a personal best for just those athletes who have a measured mark that beats their old one and isn't wind-aided, whatever else they've done, and the sheet credits nobody else. The announcer hails a throw or a jump just when it's such a mark. The javelin's and the long jump's buttons are never gold in a gust.
+- Only tested: adding up the cards' counts for the star, where the w is written, and when the sheet blames a gust.
+
+**In Fair weather, the same orders give the same meet as before there was weather.** That's only tested, against eighteen meets that were recorded from the older code.
+
+The proofs are about the rules in site/src/rules and two of the choices in site/src/words, and say nothing of a call that panics or never ends. That none does is only tested, by playing whole meets well, carelessly and at random. The game checks as it runs that indexes are in range, that the runners who are called have safe routes, and that nobody fouls in a race.
 
 Of the letters, it's proved that the top one picks its athlete in the order given above. Whom the other two pick, and which keys they are, is only tested.
 
-It's also proved that no mark on a card is better than what the athlete had in them for that round, that one which is recorded as at a peak is all of that, and that a throw or a jump is timed by the warm-up at its wave. That a run is timed at the gun, that the draw asks nobody for more than full warmth, and that a personal best needs a peak are only tested, as is everything that the page shows. No test listens to the sounds or looks at a printout.
+It's also proved that no mark on a card is better than what the athlete had in them for that round, and that one which is recorded as at a peak is all of that, give or take a gust's 2%. It's proved too that a throw or a jump is timed by the warm-up at its wave. That a run is timed at the gun, that the draw asks nobody for more than full warmth, and that a personal best needs a peak are only tested, as is everything that the page shows. No test listens to the sounds or looks at a printout.
 
 ## The code
 
 It's all in site/src.
 
-- rules/ has no vars or views. ground.stet keeps the first rule, scorecard.stet the second and ranking.stet the third. meet.stet puts them together, with the claims that every order and tick has to keep, letters.stet says whom each letter is for, and assistant.stet plays the meet behind the title. The two files that end in _rules.stet hold only what the claims mean.
+- rules/ has no vars or views. ground.stet keeps the first rule, scorecard.stet the second and ranking.stet the third, and weather.stet says when the gusts and the storm come. meet.stet puts them together, with the claims that every order and tick has to keep, letters.stet says whom each letter is for, and assistant.stet plays the meet behind the title. The two files that end in _rules.stet hold only what the claims mean.
 - words/ turns a meet into prompts, commentary and verdicts.
 - game.stet has the page's state and its clock, and views/ draws it.
 
