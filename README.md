@@ -54,6 +54,16 @@ Below, d is the last digit of the draw's number. A gust or a storm includes the 
 - A measurer who's sent or an athlete who's fetched during the storm sets off when it ends. Anyone already sent carries on. Choosing, Warm up, and holding or releasing a race work as usual.
 - Warm-ups wear off as usual, but nobody's fifteen seconds run during the storm. Nor do a runner's for their race, at any moment when the storm would keep it from being called, even if it's held or a runner is missing too. They then go on from where they stopped.
 
+## The lap of honour
+
+As a race's result is announced, its winner sets off from wherever she is, with no order from you. She's at the finish line 1 s later, jogs once round in her own lane in 14 s, and walks back to her seat. She carries a flag over her head until she's round. Runners who share first place go round together. The announcer names them in one line, and the result stays in view.
+
+There's no lap, then or later, for the winner of a field event, for a winner who has an attempt to come in another event, or if the storm would begin before she's round or just as she is.
+
+- A lap crosses the javelin's and the high jump's run-ups, and holds them as a runner does.
+- If she'd run into an attempt that's already under way, she waits at the finish line until her way will be clear, and then takes her 14 s. That takes a javelin that's waved in just before the result. If the wait would keep her out until the storm, there's no lap.
+- No gun waits for a lap, and nor does the end of the meet.
+
 ## Limits
 
 - A race shows in the "Ground in use" lanes only once it's called to its marks, since until then it can move.
