@@ -91,6 +91,7 @@ test "a marshal who gives orders at random harms nobody, and the meet can still 
     expect_runs_to_match_times(meet)
     expect_marks_to_be_measured(meet, pitches)
     expect_no_play_in_the_storm(meet)
+    expect_laps_to_be_winners(meet)
 
     // Nobody gets anywhere without crossing the ground in between.
     for person, place in places(meet) { expect (place - before[person]).length() < 30.0 }
@@ -116,6 +117,26 @@ fn expect_no_play_in_the_storm(meet: Meet) {
   expect meet.track is :waiting | :held and meet.ground.closures.is_empty()
   expect meet.pitches.all((_, pitch) => pitch is not :in_use(_, _))
   expect meet.news.all(news => news.time < storm_begins(meet) or news.what is not :withdrawal(_, _))
+}
+
+// Whoever is on a lap of honour has a race's best time and nothing to come, and is where an even 14
+// seconds in her lane would put her.
+fn expect_laps_to_be_winners(meet: Meet) {
+  for race, lap in meet.laps {
+    if meet.now() > lap.ends { continue }
+    expect not is_storming(meet)
+    entries = meet.cards[:race(race)].entries
+    best = entries.filter_map(entry => entry.attempts.first()?.mark).min()
+    for lane in lap.lines {
+      winner = entries[lane]
+      expect winner.attempts.map(attempt => attempt.mark) == [best]
+      expect not meet.has_more_to_do(winner.athlete)
+      to_go = F64(lap.ends - meet.now()) / 140.0
+      if to_go > 1.0 { continue }
+      place = meet.ground.place_of(:athlete(winner.athlete))
+      expect (place - stadium.track_point(lane, 1.0 - to_go)).length() < 2.0
+    }
+  }
 }
 
 // Whether a race that was called now would run into the storm, going by what its runners have in

@@ -11,7 +11,7 @@ import ./stadium
 import ./warm_up { Tick, Timing, cooling_time, second }
 import ./weather { Sky, Weather, in_wind, is_clear_of_storm, is_in_gust, is_in_storm, storm_length }
 
-part meet/athletes, meet/choices, meet/field_events, meet/races, meet/withdrawal_rules
+part meet/athletes, meet/choices, meet/field_events, meet/laps, meet/races, meet/withdrawal_rules
 
 // An athlete is named by an event and their line on its card.
 pub type Order =
@@ -43,6 +43,7 @@ pub type Meet {
   pub readonly pitches: Map<Field, Pitch>,
   pub readonly choices: Map<Field, Int> = Map(),
   pub readonly track: Track = :waiting,
+  pub readonly laps: Map<Race, Lap> = Map(),
   pub readonly news: List<News> = [],
 }
   // Each event is ranked by its own card.

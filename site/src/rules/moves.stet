@@ -3,13 +3,17 @@ import ./events { Field, Mark, Race }
 import ./geometry { Point, point }
 import ./route { Route }
 import ./stadium
-import ./warm_up { Tick }
+import ./warm_up { Tick, second }
 
 const stroll = 9.5
 const jog = 13.0
 const sprint = 17.0
 pub const measuring_time = 7
 const typical_lap = 120.0
+
+// How long a winner takes to get to the finish line, and then to jog round.
+pub const time_to_line = 1 * second
+pub const lap_of_honour_time = 14 * second
 
 // A lap is run as this many straight pieces.
 const strides_in_a_lap = 96
@@ -86,15 +90,27 @@ pub fn run(race: Race, lane: Int, now: Tick, gun: Tick, time: Mark) -> Route {
   seat = stadium.seat(:race(race), lane)
   var route = Route(seat, now)
   route.reach(stadium.track_point(lane, 0.0), F64(now + gun) / 2.0)
-  route.wait_until(gun)
-
-  strides = race.laps * strides_in_a_lap
-  for stride in 1..=strides {
-    place = stadium.track_point(lane, F64(stride) / F64(strides_in_a_lap))
-    route.reach(place, F64(gun) + running_time(race, time) * F64(stride) / F64(strides))
-  }
-
+  go_round(edit route, lane, race.laps, gun, running_time(race, time))
   route.go(stadium.track_point(lane, 0.025), stroll)
   route.go(seat, stroll)
   route
+}
+
+// A winner goes from wherever she is to the line, once round in her lane, and back to the bench.
+pub fn lap_of_honour(race: Race, lane: Int, from: Point, now: Tick, leaves_line: Tick) -> Route {
+  var route = Route(from, now)
+  route.reach(stadium.track_point(lane, 0.0), F64(now + time_to_line))
+  go_round(edit route, lane, 1, leaves_line, F64(lap_of_honour_time))
+  route.go(stadium.seat(:race(race), lane), stroll)
+  route
+}
+
+// Waits at the line until `starts`, and then covers some laps evenly in `length` ticks.
+fn go_round(edit route: Route, lane: Int, laps: Int, starts: Tick, length: F64) {
+  route.wait_until(starts)
+  strides = laps * strides_in_a_lap
+  for stride in 1..=strides {
+    place = stadium.track_point(lane, F64(stride) / F64(strides_in_a_lap))
+    route.reach(place, F64(starts) + length * F64(stride) / F64(strides))
+  }
 }

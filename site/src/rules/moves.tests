@@ -21,3 +21,16 @@ test "every attempt comes down inside its danger area, while that's still closed
     }
   }
 }
+
+// Waiting at the line wouldn't make a lap safe if it did.
+test "a winner's way to the line crosses no danger area, wherever she has got to since her finish" {
+  race = each(Race.one_lap, Race.two_laps, Race.mile)
+  lane = each(0..stadium.lane_count)
+  raced = run(race, lane, 0, 30, race.typical)
+  for result in 30 + 120 * race.laps..=raced.end_tick() {
+    lap = lap_of_honour(race, lane, raced.place_at(F64(result)), result, result + 10)
+    for tick in result..=result + 10 {
+      expect Field.all.all(field => not stadium.is_in_danger_area(field, lap.place_at(F64(tick))))
+    }
+  }
+}

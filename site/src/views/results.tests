@@ -22,7 +22,7 @@ test "a whole meet ends in a results sheet, and can be run again" {
 
   expect text_of(tab, "h1") == "A day to remember"
   expect text_of(tab, ".goals li > span:last-child")
-    == "Everyone had every attempt | Ended at 15:26, 4 min early | 10 of a possible 13"
+    == "Everyone had every attempt | Ended at 15:28, 2 min early | 10 of a possible 13"
   expect tab.count(css(".thanks li")) == 10 and tab.count(css(".goals .is-earned")) == 3
   expect text_of(tab, ".thanks li:first-child") == "Nia Holm hammer, 64.95 m"
 
@@ -102,9 +102,10 @@ test "stars that were saved before there was weather are Fair's" {
   expect club_night_stars(tab) == ["Fair 2 of 3 stars", "Windy 0 of 3 stars", "Stormy 0 of 3 stars"]
 }
 
-// Gives the assistant's orders for draw 3 by way of the page's buttons, twice a second.
+// Gives the assistant's orders for draw 3 by way of the page's buttons, one every 0.8 s.
 fn play_as_the_assistant(tab: BrowserTab, weather: Weather) {
   var meet = Meet(:club_night, 3, weather: weather)
+  tab.set_frame_rate(5)
   while not meet.is_over() {
     if assistant.advice(meet) is some(order) {
       expect meet.give(order)
@@ -118,8 +119,8 @@ fn play_as_the_assistant(tab: BrowserTab, weather: Weather) {
       })
     }
 
-    wait(500ms)
-    for _ in 0..5 { meet.tick() }
+    wait(800ms)
+    for _ in 0..8 { meet.tick() }
   }
 
   wait(2s)

@@ -192,4 +192,5 @@ fn Meet.settle_race(edit self, race: Race) {
   for line in 0..@cards[event].entries.size { @cards[event].make_official(line) }
   @track = :waiting
   @announce_if_finished(event)
+  @begin_lap(race)
 }
