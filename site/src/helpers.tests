@@ -1,12 +1,12 @@
 // What the page's tests share.
 import test_tabs { BrowserTab, css, open_blank_tab, wait }
 
-// Opens the page, and starts a meet with the athletes of draw 3. Sound would move the test to
+// Opens the page, and starts a meet with the athletes of a draw. Sound would move the test to
 // Chromium, which is slower, so it's muted.
-pub fn start(meet: Str, weather: Str = "Fair") -> BrowserTab {
+pub fn start(meet: Str, weather: Str = "Fair", draw: Int = 3) -> BrowserTab {
   tab = open_blank_tab()
   tab.store(:local, "one-field-every-event", `{"is_muted": true}`)
-  tab.visit("/?draw=3")
+  tab.visit("/?draw={draw}")
   tab.set_frame_rate(4)
   tab.click(meet)
   if weather != "Fair" { tab.click(weather) }

@@ -377,8 +377,9 @@ test "under a neglectful marshal, athletes withdraw just when a stopwatch says t
 }
 
 // A number that stands for all of a meet's news and when it came, and every attempt on its cards.
+// The recordings are older than the lap of honour, which is announced just after a result.
 fn fingerprint(meet: Meet) -> Int {
-  var figures = meet.news.map(news => news.time)
+  var figures = meet.news.filter(news => news.what is not :lap(_)).map(news => news.time)
   for _, card in meet.cards {
     for entry in card.entries {
       figures.push(if entry.has_withdrawn { 1 } else { 2 })

@@ -28,6 +28,7 @@ pub type Happening =
   | withdrawal(Event, line: Int)
   | gun(Race)
   | finish(Event)
+  | lap(Race)
   | suspension
   | resumption
 

@@ -703,6 +703,8 @@ test "the 800 m's winner takes one lap, and a winner with long jumps to come tak
   // Nor does she take it once she has withdrawn from the long jump.
   meet.wait_until(3000)
   expect meet.laps.keys() == [:two_laps] and meet.is_seated(quarter_mile, 3)
+  expect meet.news.filter(news => news.what is :lap(_))
+    == [News { time: 547, what: :lap(:two_laps) }]
 }
 
 test "a winner who has withdrawn from her other event takes her lap" {
@@ -721,6 +723,8 @@ test "a winner who wouldn't be round before the storm takes no lap, before it or
     expect [0, 1, 2, 3].all(line => meet.is_seated(quarter_mile, line)) and meet.laps.is_empty()
     meet.tick()
   }
+
+  expect meet.news.all(news => news.what is not :lap(_))
 }
 
 // Tam would be on the javelin's run-up from 55.1 s, and Chen's throw closes it for 4.1 s.

@@ -76,8 +76,13 @@ pub view Headlines() {
   live first = game.meet.news.partition_point(news => news.time < game.meet.now() - headline_time)
 
   for i in @first..game.meet.news.size {
-    <Headline news={game.meet.news[i]} rows_up={later_headlines(i)}/>
+    <Headline news={game.meet.news[i]} rows_up={row_of(i)}/>
   }
+}
+
+// A lap of honour comes with its race's result, and goes on the row below it.
+fn row_of(position: Int) -> Int {
+  if game.meet.news[position].what is :lap(_) { -1 } else { later_headlines(position) }
 }
 
 // Athletes often withdraw together, so a name makes way for each later headline in its place.

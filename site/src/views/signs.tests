@@ -1,8 +1,15 @@
 // In draw 3 of Club Night, Moreau has 65.28 m in her for her first throw, and peaks at tick 30.
-import test_tabs { css, wait }
+import test_tabs { BrowserTab, css, wait }
 import ../helpers { call, start, text_of }
 
 with test_tabs
+
+// How far down the drawing a headline is.
+fn height_of(tab: BrowserTab, words: Str) -> F64 {
+  place = tab.attribute(css(".headline", text: words), "transform") else ""
+  place.cut(',').1?.replace(")", "").to_float()
+    else panic("{text_of(tab, ".headline")} has no place")
+}
 
 test "a throw is run from its sign, and its mark is announced once it's measured" {
   tab = start("Club Night")
@@ -37,9 +44,27 @@ test "a race is announced with its winner and its personal bests" {
   tab = start("Club Night")
   wait(53s)
   expect text_of(tab, "aside .at-track p")
-    == "Won by Tam with 51.83 s. 3 personal bests! | They're off!"
+    == "Esme Tam takes a lap of honour. | Won by Tam with 51.83 s. 3 personal bests! | They're off!"
   expect text_of(tab, ".at-track .standing")
     == "Done, in 1st place | Done, in 2nd place | Done, in 4th place | Done, in 3rd place"
+}
+
+test "a shared lap of honour names both winners, and leaves the result in view" {
+  set_time_limit(120s)
+  tab = start("Club Night", draw: 174)
+  tab.resize(1280, 600)
+  wait(53s)
+  expect tab.texts(css("aside .at-track p"))[..2] == [
+    "Priya Diallo and Zoe Marsh take a lap of honour.",
+    "Won by Diallo and Marsh with 52.70 s. 2 personal bests!",
+  ]
+
+  // The last 48 pixels of the announcer's screen fade out.
+  (screen, line) = (tab.bounding_box(css("aside")), tab.bounding_boxes(css("aside .at-track"))[1])
+  expect line.y + line.height <= screen.y + screen.height - 48.0
+
+  heights = ["2 PBs!", "Lap of honour: Diallo and Marsh"].map(words => height_of(tab, words))
+  expect heights[0] + 21.0 <= heights[1] <= 545.0
 }
 
 // Draw 3 has a gust from 28 s to 33 s.
@@ -90,11 +115,6 @@ test "the names of those who withdraw together are on separate lines" {
   tab.press("4")
   wait(89s)
   names = ["Lund", "Tam", "Varga"]
-  heights = names.map(name => {
-    place = tab.attribute(css(".headline", text: "Withdrawn: {name}"), "transform") else ""
-    place.cut(',').1?.replace(")", "").to_float()
-      else panic("{text_of(tab, ".headline")} has no place")
-  })
-
+  heights = names.map(name => height_of(tab, "Withdrawn: {name}"))
   expect heights[0] + 21.0 <= heights[1] and heights[1] + 21.0 <= heights[2]
 }

@@ -1,5 +1,5 @@
 // What the announcer says about each piece of news.
-import ../rules/events { Event }
+import ../rules/events { Event, Race }
 import ../rules/meet { Happening, Meet }
 import ../rules/scorecard { is_record }
 import ../rules/warm_up { Timing }
@@ -27,6 +27,7 @@ pub fn remark(meet: Meet, happening: Happening) -> Remark {
       sentence: "They're off!",
     }
     :finish(event) => on_finish(meet, event)
+    :lap(race) => on_lap(meet, race)
     :suspension => Remark {
       event: none,
       tone: :plain,
@@ -90,4 +91,14 @@ fn on_finish(meet: Meet, event: Event) -> Remark {
 
   sentence = "{outcome(meet, event)}. {bests.with_noun("personal best", "personal bests")}!"
   Remark { event, tone: :triumph, headline: bests.with_noun("PB!", "PBs!"), sentence }
+}
+
+// Those who share a lap share a line, so that the result stays just below it.
+fn on_lap(meet: Meet, race: Race) -> Remark {
+  event = Event.race(race)
+  lines = meet.laps[race].lines
+  surnames = lines.map(line => meet.athlete_on(event, line).surname).join(" and ")
+  names = lines.map(line => meet.athlete_on(event, line).name()).join(" and ")
+  sentence = "{names} {if lines.size == 1 { "takes" } else { "take" }} a lap of honour."
+  Remark { event, tone: :plain, headline: "Lap of honour: {surnames}", sentence }
 }

@@ -32,6 +32,7 @@ fn Meet.begin_lap(edit self, race: Race) {
   }
 
   @laps[race] = Lap { lines, ends }
+  @announce(:lap(race))
 }
 
 // The lines of those who are placed first in a race, and have no attempt to come.
