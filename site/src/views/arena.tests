@@ -89,3 +89,50 @@ test "the storm brings gloom and rain, and the announcer says when play stops an
     "Lightning! Play stops until the storm has passed.",
   ]
 }
+
+const flag_bearer = ".person:has(.winners-flag)"
+
+test "a winner carries a flag round her lane, and has none once she's round" {
+  set_time_limit(120s)
+  tab = start("Club Night")
+  wait(52s)
+  expect tab.count(css(flag_bearer)) == 0
+
+  // The frames are 0.1 s before her times, in which she goes about 14 units.
+  for (pause, place) in [
+    (1s, point(700.0, 476.5)),
+    (7s, point(300.0, 103.5)),
+    (7s, point(700.0, 476.5)),
+  ] {
+    wait(pause)
+    expect tab.count(css(flag_bearer)) == 1
+    expect (place_of(tab, flag_bearer) - place).length() < 15.0
+  }
+
+  wait(250ms)
+  expect tab.count(css(flag_bearer)) == 0 and not drawn_places(tab).has(point(650.0, 448.0))
+  wait(1750ms)
+  expect tab.count(css(flag_bearer)) == 0 and drawn_places(tab).has(point(650.0, 448.0))
+}
+
+// Draw 3's winner is in the inside lane, and draw 1's in the outside lane. On a screen this short,
+// the drawing has no room above it.
+test "on a phone, the whole of a winner's flag is in view on the back straight" {
+  set_time_limit(120s)
+  tab = start("Club Night", draw: each(3, 1))
+  tab.resize(390, 620)
+  wait(59s)
+  (flag, head) = (tab.bounding_box(css(".colors")), tab.bounding_box(css("{flag_bearer} .head")))
+  expect flag.width >= 12.0 and flag.height >= 8.0
+  expect tab.bounding_box(css(".arena")).y <= flag.y < head.y
+}
+
+test "the sheet comes up while a winner is still on her lap" {
+  set_time_limit(120s)
+  tab = start("Club Night", weather: "Stormy")
+  wait(80500ms)
+  expect tab.count(css(flag_bearer)) == 1
+  expect text_of(tab, "aside .at-track p").starts_with("Greta Novak takes a lap of honour.")
+  wait(2s)
+  expect text_of(tab, ".goals li:nth-child(2) > span:last-child").starts_with("Ended at 15:20")
+}

@@ -11,6 +11,10 @@
 .blazer { fill: #141c33; stroke: var(--chalk); stroke-width: 0.6 }
 .official :global(.limbs) { stroke: #e8e8e8 }
 
+.staff { fill: none; stroke: var(--chalk); stroke-width: 1.5; stroke-linecap: round }
+.colors { fill: #2ef2ff; stroke: var(--night); stroke-width: 1.5; stroke-linejoin: round }
+.emblem { fill: var(--night) }
+
 .glow { fill: none; stroke-width: 2 }
 .glow.is-peak { fill: #ffcb3d66; stroke: var(--gold) }
 .glow.is-cooling { stroke: var(--ice); stroke-opacity: 0.5 }

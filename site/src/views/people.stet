@@ -74,12 +74,14 @@ view Athlete(id: AthleteId) {
   live events = game.meet.events_of(id)
   live has_more_to_do = game.meet.has_more_to_do(id)
   live timing = game.meet.timing_of(id)
+  live is_on_lap = game.meet.is_on_lap(id)
   live pose = athlete_pose(id, @has_more_to_do)
   live placement = position(:athlete(id))
 
   <g class="person skin-{id * 7 % 4}" transform={@placement}>
     <ellipse class="shadow" rx="6" ry="2.5"/>
     if @has_more_to_do { <ellipse class="glow is-{@timing.name}" rx="10" ry="4.5"/> }
+    if @is_on_lap { <WinnersFlag id={id}/> }
     <Figure pose={@pose}>
       // An athlete with two events wears both of their colors.
       <rect
@@ -95,6 +97,24 @@ view Athlete(id: AthleteId) {
       }
       <path class="hair" d="M -3.9 -22 a 3.9 3.9 0 0 1 7.8 0 q -3.9 -2.5 -7.8 0"/>
     </Figure>
+  </g>
+}
+
+// How far the top of a winner's flag is above her feet.
+const flag_height = 60.0
+
+// It's larger than she is, so that it shows on a phone. She dips it where the outer lanes run close
+// to the top of the drawing, which would cut it off.
+view WinnersFlag(id: AthleteId) {
+  live headroom = game.meet.ground.routes[:athlete(id)].place_at(game.time).y - F64(svg.stadium_top)
+  live top = -min(flag_height, @headroom).round_to(1)
+
+  <g class="winners-flag">
+    <path class="staff" d="M -5 -12 L -22 {@top + 30.0} M 5 -12 L 22 {@top + 30.0}"/>
+    <g transform="translate(0 {@top})">
+      <path class="colors" d="M -22 4 q 11 -5 22 0 t 22 0 v 26 q -11 5 -22 0 t -22 0 Z"/>
+      <path class="emblem" d="M 0 8 L 5.6 25 L -9 14.5 H 9 L -5.6 25 Z"/>
+    </g>
   </g>
 }
 

@@ -1,7 +1,8 @@
 // Small helpers for writing SVG attributes.
 import ../rules/geometry { Point }
 
-pub const stadium_view_box = "14 26 976 528"
+pub const stadium_top = 26
+pub const stadium_view_box = "14 {stadium_top} 976 528"
 
 pub fn pair(place: Point) -> Text { "{place.x.to_fixed(1)},{place.y.to_fixed(1)}" }
 
