@@ -6,7 +6,9 @@ import ./ground { Closure, Ground, Hold, Person, keeps_ground }
 import ./moves { Trial }
 import ./programme { Programme, Start, fields, starts }
 import ./route { Route }
-import ./scorecard { AthleteId, Attempt, Entry, Scorecard, is_earned, is_in_round, keeps_card }
+import ./scorecard {
+  AthleteId, Attempt, Entry, Scorecard, is_earned, is_in_round, keeps_card, place_earned,
+}
 import ./stadium
 import ./warm_up { Tick, Timing, cooling_time, second }
 import ./weather { Sky, Weather, in_wind, is_clear_of_storm, is_in_gust, is_in_storm, storm_length }
@@ -89,12 +91,28 @@ pub type Meet {
     is_clear_of_storm(@sky, @ground.now, ends)
   }
 
+  // Only a runner who's placed first in a race takes its lap of honour, and she's on it once.
+  claim every race, lap in @laps { is_winners_lap(@cards, race, lap) }
+
+  // A lap begins with its race's result or never, and is never begun again.
+  claim every method { keeps_laps(old @laps, @laps) }
+  claim every method except [begin_lap] { begins_laps_in_time(old self, self) }
+
   // Only a tick moves the clock.
   claim every method except [tick] { @ground.now == old @ground.now }
 
 spec fn keeps_cards(before: Map<Event, Scorecard>, after: Map<Event, Scorecard>) -> Bool {
   (every event, card in before { after.has(event) and keeps_card(card, after[event]) })
     and every event, _ in after { before.has(event) }
+}
+
+proof fn cards_stay_kept(
+  first: Map<Event, Scorecard>,
+  then: Map<Event, Scorecard>,
+  last: Map<Event, Scorecard>,
+) {
+  require keeps_cards(first, then) and keeps_cards(then, last)
+  claim keeps_cards(first, last)
 }
 
 // The harm that the storm's hold is there to prevent.
@@ -246,11 +264,15 @@ pub fn Meet.tick(edit self) {
     @tend_pitch(field)
   }
 
+  spec before_track = @cards
   @tend_track()
   @announce_storm()
-  prove keeps_cards(old @cards, @cards)
+  proof cards_stay_kept(old @cards, before_track, @cards)
+  prove begins_laps_in_time(old self, self)
 
+  spec before_athletes = @cards
   if not @is_suspended() { @tend_athletes() }
+  proof cards_stay_kept(old @cards, before_athletes, @cards)
 }
 
 // What the athlete on this line would do with their next attempt, if they began it at `time`.

@@ -188,9 +188,17 @@ fn Meet.fire_gun(edit self, race: Race, ends: Tick) {
 }
 
 fn Meet.settle_race(edit self, race: Race) {
+  proved require not is_run(self, race)
+
   event = Event.race(race)
-  for line in 0..@cards[event].entries.size { @cards[event].make_official(line) }
+  for line in 0..@cards[event].entries.size {
+    invariant keeps_cards(old @cards, @cards) and withdraws_nobody(old @cards, @cards)
+    invariant every other, card in old @cards { other == event or identical(@cards[other], card) }
+
+    @cards[event].make_official(line)
+  }
+
   @track = :waiting
   @announce_if_finished(event)
-  @begin_lap(race)
+  if @cards[event].is_complete() { @begin_lap(race) }
 }
