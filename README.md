@@ -56,12 +56,12 @@ Below, d is the last digit of the draw's number. A gust or a storm includes the 
 
 ## The lap of honour
 
-As a race's result is announced, its winner sets off from wherever she is, with no order from you. She's at the finish line 1 s later, jogs once round in her own lane in 14 s, and walks back to her seat. She carries a flag over her head until she's round. Runners who share first place go round together. The announcer names them in one line, and the result stays in view.
+As a race's result is announced, its winner sets off from wherever she is, with no order from you. She's at the finish line 1 s later, jogs once round in her own lane in 14 s, and walks back to her seat. She carries a flag over her head until she's round, and dips it in the outer lanes of the back straight, where the top of the drawing would cut it off. Runners who share first place go round together. The announcer names them in one line, and the result stays in view.
 
 There's no lap, then or later, for the winner of a field event, for a winner who has an attempt to come in another event, or if the storm would begin before she's round or just as she is.
 
 - A lap crosses the javelin's and the high jump's run-ups, and holds them as a runner does.
-- If she'd run into an attempt that's already under way, she waits at the finish line until her way will be clear, and then takes her 14 s. That takes a javelin that's waved in just before the result. If the wait would keep her out until the storm, there's no lap.
+- If she'd run into an attempt that's already under way, she waits at the finish line until her way will be clear, and then takes her 14 s. That happens when a javelin is waved in just before the result, and costs her about a second at most. If the wait would keep her out until the storm, there's no lap.
 - No gun waits for a lap, and nor does the end of the meet.
 
 ## Limits
@@ -85,7 +85,7 @@ There's no lap, then or later, for the winner of a field event, for a winner who
 **The marshal can choose who goes next in a field event, from those whose turn it is and who are at its bench.** That can be done during another's attempt or its measuring. An event has one choice at most, and its button, sign and number are then about that athlete. If the ground holds them, nobody goes in their place. The choice ends when they're waved in, are fetched away or withdraw from that event, and doesn't come back. It gets nobody past a hold, out of turn or an extra attempt, and changes nobody's warm-up or fifteen seconds.
 
 - Proved: an order to choose is taken just when it's that athlete's turn and they're at rest at that event. It makes them the choice, or drops them if they were, and changes nothing else in the meet. No other order or tick makes a choice, and one ends in no other way than by that event's wave, their being fetched, or their withdrawal from that event, each of which does end it. While the chosen athlete is at the bench, a wave lets in them or nobody. All that's proved above about holds and attempts is true whatever is chosen.
-- Only tested: that a chosen athlete stays at the bench until the choice ends, that the button and the sign say so, and that with no choice the same orders give the same meet as they did before there was choosing.
+- Only tested: that a chosen athlete stays at the bench until the choice ends, that the button and the sign say so, and that with no choice the same orders give the same meet as they did before there was choosing, as far as its first race's result.
 
 **An athlete withdraws from an event only after fifteen seconds of being stone cold on their turn in it.** It's their turn when nobody who's still in has had fewer attempts. In a race, the gun also has to be due, and the races before it over. The seconds stop while they're on the move and for the storm, and start again from nothing with an attempt or a fresh warm-up. An athlete with two events has fifteen seconds for each.
 
@@ -112,9 +112,14 @@ There's no lap, then or later, for the winner of a field event, for a winner who
 - Proved: gusts come at the times given above. A javelin or a long jump is recorded as in a gust just when it's waved in during one, and no other attempt is. Its mark is then the calm one less or plus 2%, rounded down, and a foul stays a foul. That record is never altered. A card counts a personal best for just those athletes who have a measured mark that beats their old one and isn't wind-aided, whatever else they've done, and the sheet credits nobody else. The announcer hails a throw or a jump just when it's such a mark. The javelin's and the long jump's buttons are never gold in a gust.
 - Only tested: adding up the cards' counts for the star, where the w is written, and when the sheet blames a gust.
 
-**In Fair weather, the same orders give the same meet as before there was weather.** That's only tested, against eighteen meets that were recorded from the older code.
+**Only a runner who's placed first in a race takes a lap of honour, and she takes one at most. It's no attempt, and alters no time or place.**
 
-The proofs are about the rules in site/src/rules and two of the choices in site/src/words, and say nothing of a call that panics or never ends. That none does is only tested, by playing whole meets well, carelessly and at random. The game checks as it runs that indexes are in range, that the runners who are called have safe routes, and that nobody fouls in a race.
+- Proved: the meet records one lap at most for a race, and everyone on it is placed first in that race and is on it once. It's recorded as the race gets its result or never, and is never altered. It's planned to end before the storm begins, unless that has passed. Beginning it changes no card, warm-up or pitch, nor the state of the track. It's for just those winners who have no attempt to come. With no attempt under way and no storm in the way, beginning it does give them a lap, which ends 15 s later. All that's proved above about danger areas is true of a winner on her lap.
+- Only tested: that each race's result leads to that beginning, that those on the record are the ones who go round, and do so once, in their own lanes and on time, how long they wait for a javelin, that no gun or end of a meet waits for them, the flag, and what the announcer says.
+
+**In Fair weather, the same orders give the same meet as before there was weather, as far as its first race's result.** That's only tested, against eighteen meets that were recorded from the older code.
+
+The proofs are about the rules in site/src/rules and two of the choices in site/src/words, and say nothing of a call that panics or never ends. That none does is only tested, by playing whole meets well, carelessly and at random. The game checks as it runs that indexes are in range, that the runners who are called or sent on a lap have safe routes, and that nobody fouls in a race.
 
 Of the letters, it's proved that the top one picks its athlete in the order given above. Whom the other two pick, and which keys they are, is only tested.
 
