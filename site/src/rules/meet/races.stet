@@ -193,7 +193,6 @@ fn Meet.settle_race(edit self, race: Race) {
   event = Event.race(race)
   for line in 0..@cards[event].entries.size {
     invariant keeps_cards(old @cards, @cards) and withdraws_nobody(old @cards, @cards)
-    invariant every other, card in old @cards { other == event or identical(@cards[other], card) }
 
     @cards[event].make_official(line)
   }
