@@ -71,25 +71,31 @@ There's no lap, then or later, for the winner of a field event, for a winner who
 
 ## The rules
 
+An order is anything that the marshal does, such as a wave or a fetch. A tick is one step of the clock, a tenth of a second.
+
+The proofs cover what the game decides, and not how the page shows it. So every word, figure and drawing on the page is only tested, as is which order a button or a key gives. No test listens to the sounds or looks at a printout.
+
+Nor do the proofs show that the game never panics or hangs. That's only tested, by playing whole meets well, carelessly and at random. The game checks as it runs that indexes are in range, that the runners who are called or sent on a lap have safe routes, and that nobody fouls in a race.
+
 **An attempt is held while anyone is in its danger area or due to run through it.** "Due" means that they're on a route which enters the area before the attempt would be over. So a high jump can fit between two laps of a race, and runners count from the moment that they're called to their marks.
 
-- Proved: from the moment that an athlete is waved in until after their throw or jump lands, everyone else is outside its area at every tick, which is a tenth of a second. No order or tick sends someone into it, opens it early, cuts the attempt short or loses track of anyone. Two attempts are never under way on shared ground, and nobody starts one whose own route would cross another. The ground holds an attempt for no other reason.
-- Proved: a throw or a jump gets onto a card only by a wave, which lets in one athlete who's due and at the bench. At an open pitch with such an athlete, a wave is refused only if the storm or the ground holds whoever is next up. An order that's refused changes nothing.
-- Only tested: the geometry that says whether a person is in an area, which areas overlap, that an attempt's planned times and landing are right, which of the due athletes goes first when nobody is chosen, that everyone is on the ground to begin with, that nobody jumps from one place to another, and that the drawing agrees.
+- Proved: from the moment that an athlete is waved in until after their throw or jump lands, everyone else is outside its area at every tick. No order or tick sends someone into it, opens it early, cuts the attempt short or loses track of anyone. Two attempts are never under way on shared ground, and nobody starts one whose own route would cross another. Only those dangers and the storm hold an attempt.
+- Proved: a throw or a jump gets onto a card only by a wave, which lets in one athlete who's due and at the bench. Once the event has finished with its last attempt and such an athlete is there, a wave is refused only if whoever is next up is held. An order that's refused changes nothing.
+- Only tested: the geometry that says whether a person is in an area, which areas overlap, that an attempt's planned times and landing are right, which of the due athletes goes first when nobody is chosen, that the game tracks everyone from the start, and that nobody jumps from one place to another.
 
 **Every athlete gets exactly the allotted attempts, unless they withdraw.** A foul uses one up. A round can be taken in any order, and a race is a single attempt.
 
 - Proved: nobody gets more than are allotted, or gets more than one attempt ahead of someone who's still in. No order or tick changes an event's entrants or allotment, removes an attempt, alters its mark, or makes a measured mark unmeasured. A withdrawal stands, and no attempt follows it. A meet can't end while anyone who's still in is short of one.
 - Only tested: the entrants and allotments that a meet starts with, when a mark gets measured, that a meet can always be finished whatever orders were given, and that each timetable can be kept.
 
-**The marshal can choose who goes next in a field event, from those whose turn it is and who are at its bench.** That can be done during another's attempt or its measuring. An event has one choice at most, and its button, sign and number are then about that athlete. If the ground holds them, nobody goes in their place. The choice ends when they're waved in, are fetched away or withdraw from that event, and doesn't come back. It gets nobody past a hold, out of turn or an extra attempt, and changes nobody's warm-up or fifteen seconds.
+**The marshal can choose who goes next in a field event, from those whose turn it is and who are at its bench.** That can be done during another's attempt or its measuring. An event has one choice at most, and its button, sign and number are then about that athlete. If they're held, nobody goes in their place. The choice ends when they're waved in, are fetched away or withdraw from that event, and doesn't come back. It gets nobody past a hold, out of turn or an extra attempt, and changes nobody's warm-up or fifteen seconds.
 
-- Proved: an order to choose is taken just when it's that athlete's turn and they're at rest at that event. It makes them the choice, or drops them if they were, and changes nothing else in the meet. No other order or tick makes a choice, and one ends in no other way than by that event's wave, their being fetched, or their withdrawal from that event, each of which does end it. While the chosen athlete is at the bench, a wave lets in them or nobody. All that's proved above about holds and attempts is true whatever is chosen.
-- Only tested: that a chosen athlete stays at the bench until the choice ends, that the button and the sign say so, and that with no choice the same orders give the same meet as they did before there was choosing, as far as its first race's result.
+- Proved: an athlete can be chosen just when it's their turn and they're standing still at that event. Choosing them again drops the choice, and neither changes anything else in the meet. Nothing else makes a choice. Unless the marshal drops or replaces it, it ends just when that event has a wave, or the athlete is fetched or withdraws from that event. While the chosen athlete is at the bench, a wave lets in them or nobody. All that's proved above about holds and attempts is true whatever is chosen.
+- Only tested: that a chosen athlete stays at the bench until the choice ends, and that with no choice the same orders give the same meet as they did before there was choosing, as far as its first race's result.
 
 **An athlete withdraws from an event only after fifteen seconds of being stone cold on their turn in it.** It's their turn when nobody who's still in has had fewer attempts. In a race, the gun also has to be due, and the races before it over. The seconds stop while they're on the move and for the storm, and start again from nothing with an attempt or a fresh warm-up. An athlete with two events has fifteen seconds for each.
 
-- Proved: no order withdraws anyone, and a tick does so only once fifteen seconds have been counted for that athlete in that event. The count starts at nothing, and goes back to nothing with each new warm-up. It gains at most a tick at a time, and only while they're stone cold and standing still, the round has come to them, and in a race the gun is due. The figure for a row's countdown is what's left of that count, rounded up, and there is one just when the count has begun and they have an attempt to come.
+- Proved: no order withdraws anyone, and a tick does so only once fifteen seconds have been counted for that athlete in that event. The count starts at nothing, and goes back to nothing with each new warm-up. It gains at most a tick at a time, and only while they're stone cold and standing still, nobody who's still in has had fewer attempts, and in a race the gun is due. An athlete has a countdown just when their count has begun and they have an attempt to come, and it's the seconds that are left, rounded up.
 - Only tested: that a runner's seconds wait for the races before theirs and for a race that the storm keeps back, that an attempt brings a new warm-up and the clock otherwise leaves it alone, and that the count does run, so that an athlete who's left that long does withdraw.
 
 **The race that's drawn is the one on the sheet.** A run is planned at "on your marks" and timed at the gun.
@@ -100,30 +106,34 @@ There's no lap, then or later, for the winner of a field event, for a winner who
 **Rankings use the best valid mark, with ties settled by the next best.** Any further mark beats having none. Athletes whom nothing separates share a place, and one who withdraws keeps the marks that they've made. The high jump is ranked in this way too, and not by countback. Where athletes with the same best have different places, the sheet says that the next best settled it.
 
 - Proved: each athlete is placed behind just those who beat them, going by the measured, valid marks on the card, from the best down, with the lower time the better. So whoever has the better best mark has the better place. The sheet has as many rows as the event has entrants, in order of place, and every entrant has one with their own name, place, attempts, best mark and withdrawal.
-- Only tested: that no two entrants share a name, the sheet's words about ties, best efforts and who would have won, the stars, and the drawing of those rows.
+- Only tested: that no two entrants share a name, what the sheet says of ties, best efforts and who would have won, and the stars.
 
 **No throw, jump or race is under way at any moment of the storm, and nobody withdraws during it.**
 
-- Proved: the storm comes at the time given above, and no order or tick changes the weather. Until it has passed, every attempt that's been waved in and every race that's been called is planned to be over before it begins. Lightning holds a throw or a jump just when it wouldn't be. During the storm nobody withdraws, and nobody's fifteen seconds gain.
+- Proved: the storm comes at the time given above, and no order or tick changes the weather. Until it has passed, every attempt that's been waved in and every race that's been called is planned to be over before it begins. Lightning holds a throw or a jump just when it wouldn't be over in time. During the storm nobody withdraws, and nobody's fifteen seconds gain.
 - Only tested: that every runner is home by a race's planned end, that the storm keeps back no race that would fit, that the fifteen seconds go on from where they stopped, who sets off when, closing time, and that three stars can be earned in each meet in each weather, which is tried on draws 0 to 19.
 
 **A wind-aided jump is never called or counted a personal best.**
 
-- Proved: gusts come at the times given above. A javelin or a long jump is recorded as in a gust just when it's waved in during one, and no other attempt is. Its mark is then the calm one less or plus 2%, rounded down, and a foul stays a foul. That record is never altered. A card counts a personal best for just those athletes who have a measured mark that beats their old one and isn't wind-aided, whatever else they've done, and the sheet credits nobody else. The announcer hails a throw or a jump just when it's such a mark. The javelin's and the long jump's buttons are never gold in a gust.
-- Only tested: adding up the cards' counts for the star, where the w is written, and when the sheet blames a gust.
+- Proved: gusts come at the times given above. A javelin or a long jump is recorded as in a gust just when it's waved in during one, and no other attempt is. Its mark is then the calm one less or plus 2%, rounded down, and a foul stays a foul. That record is never altered. An event counts a personal best for just those athletes who have a measured mark that beats their old one and isn't wind-aided, whatever else they've done. Nobody else's row on the sheet credits them with one. A throw or a jump is picked for the announcer's fanfare just when it's such a mark. The javelin's and the long jump's buttons are never gold in a gust.
+- Only tested: that the announcer's words never call a wind-aided jump a personal best, the list of best efforts at the top of the sheet, adding up the events' counts for the star, where the w is written, and when the sheet blames a gust.
 
 **Only a runner who's placed first in a race takes a lap of honour, and she takes one at most. It's no attempt, and alters no time or place.**
 
-- Proved: the meet records one lap at most for a race, and everyone on it is placed first in that race and is on it once. It's recorded as the race gets its result or never, and is never altered. It's planned to end before the storm begins, unless that has passed. Beginning it changes no card, warm-up or pitch, nor the state of the track. It's for just those winners who have no attempt to come. With no attempt under way and no storm in the way, beginning it does give them a lap, which ends 15 s later. All that's proved above about danger areas is true of a winner on her lap.
-- Only tested: that each race's result leads to that beginning, that those on the record are the ones who go round, and do so once, in their own lanes and on time, how long they wait for a javelin, that no gun or end of a meet waits for them, the flag, and what the announcer says.
+- Proved: a race has one lap at most, which is awarded with its result or never, and is never altered. It goes to just those runners who are placed first and are found to have no attempt to come, each of them once. Awarding it changes no mark, place or warm-up. It's never due to be under way in the storm. If no throw or jump is under way and the storm isn't in the way, those winners do get their lap, which is due to end 15 s later. All that's proved above about danger areas is true of a winner on her lap.
+- Only tested: that the lap is considered at every race's result, finding a winner's other event, and that she gets her lap when a throw or a jump is under way. So is the running of it: that just those who are awarded it go round, once, in their own lanes, on time and before the storm, how long they wait for a javelin, and that no gun or end of a meet waits for them.
 
 **In Fair weather, the same orders give the same meet as before there was weather, as far as its first race's result.** That's only tested, against eighteen meets that were recorded from the older code.
 
-The proofs are about the rules in site/src/rules and two of the choices in site/src/words, and say nothing of a call that panics or never ends. That none does is only tested, by playing whole meets well, carelessly and at random. The game checks as it runs that indexes are in range, that the runners who are called or sent on a lap have safe routes, and that nobody fouls in a race.
+**A mark comes of what the athlete had in them, and of the marshal's timing.**
 
-Of the letters, it's proved that the top one picks its athlete in the order given above. Whom the other two pick, and which keys they are, is only tested.
+- Proved: no mark is better than what the athlete had in them for that round, and one that's recorded as at a peak is all of that, give or take a gust's 2%. A throw or a jump goes by the athlete's warm-up at the moment of the wave.
+- Only tested: that a run goes by the warm-up at the gun, that no athlete needs more than a peak to avoid a foul, what missing a peak costs, and that a personal best needs a peak.
 
-It's also proved that no mark on a card is better than what the athlete had in them for that round, and that one which is recorded as at a peak is all of that, give or take a gust's 2%. It's proved too that a throw or a jump is timed by the warm-up at its wave. That a run is timed at the gun, that the draw asks nobody for more than full warmth, and that a personal best needs a peak are only tested, as is everything that the page shows. No test listens to the sounds or looks at a printout.
+**Each letter is for the athlete that the table of letters gives.**
+
+- Proved: the order in which athletes are picked for a warm-up.
+- Only tested: that the top letter warms up the one who's picked, and whom the other two letters pick.
 
 ## The code
 
