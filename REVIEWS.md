@@ -24,3 +24,27 @@ One small bug was found, in the layout. None was found in the rules, the results
 - **Planted slips,** in a copy, to see which ones the claims let through. README.md now says that those parts are only tested.
 
 Sound, real printing and other browsers weren't tried.
+
+## 2027-01-09, a second look at the same code (dae376f)
+
+No new bug was found. The one above is still open.
+
+### For the owner to decide
+
+- **The keys suit only a QWERTY keyboard.** They go by the character typed, and not by the key's place. With a Russian layout, the Q key warms up nobody and the P key doesn't pause. On a French one the key under the 1 chooses, where the briefing says that it warms up, and the numbers need Shift. These were simulated key presses.
+- **On a phone held sideways, the Grand Final's track card is off the screen.** At 750 by 342, its button and 16 of the 20 athletes' rows need scrolling, so most countdowns can't be seen. At 667 by 375 it's the button and 12 rows. README.md promises only 390 by 700.
+- **A few long notes don't fit their buttons.** At 1280 by 720 with five cards, the ends of "The long jump measurer is due through" and "Won by Marsh and Kaya with 2:00.56" are cut off.
+
+### What was tried
+
+All but the last were on the built page, in Chromium.
+
+- **The proved rules, as the page runs and shows them,** in 204 meets of random buttons and letters, across every programme and weather, at 1280 by 720, 390 by 700 and 375 by 667. Nobody else was ever drawn in a closed area. Each wave let in the athlete whom its button named, and in the field a personal best came just when a sparkle met gold. Each sheet's places, ties, attempts and count of personal bests were worked out again from its marks, and agreed with it. So did the announcer and the saved stars. At 390 by 700 every button and row stayed in view.
+- **Doing things twice.** A double click or tap on Start or Resume gives no order, even with a station's button or sign beneath it. Holding Enter on a station's button presses it once.
+- **Saved stars,** with meets in two tabs at once, and with a record that's cut short, empty or of the wrong type. Neither tab lost the other's stars. A damaged record is set aside, and the game starts with none.
+- **Printing** a Stormy Grand Final to PDF, on A4 and on Letter, and its sheet on screens from 320 to 810 wide.
+- **Sound,** by counting the tones that are started. Mute stops them, even with storage full or blocked.
+- **Taps** on every name, Warm up and Fetch on a phone, the three paces against a real clock, and 40 minutes of the title's meet on a hurried clock.
+- **Three stars beyond the tested draws.** The assistant earns them on each of draws 20 to 319, in every meet and weather, though it was allowed up to an order a tick.
+
+Nobody listened to the sounds. Other browsers, real phones and screen readers weren't tried.
