@@ -707,6 +707,22 @@ test "the 800 m's winner takes one lap, and a winner with long jumps to come tak
     == [News { time: 547, what: :lap(:two_laps) }]
 }
 
+test "the mile's winner takes her lap" {
+  mile = Event.race(:mile)
+  var meet = draw_3_at(:grand_final, :fair, 290)
+  expect meet.give(:fetch(quarter_mile, 3))
+  expect meet.wait_for_result(mile) == 1251 and meet.lapping() == ["Haddad"]
+  lane = meet.laps[:mile].lines[0]
+  for (time, laps) in [(1261, 0.0), (1331, 0.5), (1401, 1.0)] {
+    meet.wait_until(time - 1)
+    expect meet.lapping() == ["Haddad"]
+    meet.tick()
+    expect meet.is_runner_at(mile, lane, laps)
+  }
+
+  expect meet.lapping() == []
+}
+
 test "a winner who has withdrawn from her other event takes her lap" {
   var meet = draw_3_at(:county, :fair, 850)
   expect meet.cards[long_jump].entries[0].has_withdrawn and meet.give(:fetch(quarter_mile, 3))
