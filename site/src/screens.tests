@@ -1,12 +1,24 @@
 // What can be seen and read on screens of each size.
 import test_tabs { BoundingBox, BrowserTab, css, wait }
 import ./helpers { start, text_of }
+import ./rules/events { Event }
+import ./rules/meet { Meet }
+import ./rules/programme { Programme, starts }
+import ./rules/warm_up { second }
+import ./rules/weather { Weather }
 
 with test_tabs
 
 type Screen = (Int, Int)
 
 const upright_phone: Screen = (390, 700)
+const sideways_phones: List<Screen> = [(667, 375), (750, 342), (844, 390)]
+
+const large_screens: List<Screen> = [
+  (1024, 768), (1200, 720), (1280, 720), (1280, 900), (1366, 768),
+]
+
+const all_screens: List<Screen> = [upright_phone, (740, 300)] + sideways_phones + large_screens
 
 fn is_within(inner: BoundingBox, outer: BoundingBox) -> Bool {
   inner.x >= outer.x
@@ -81,4 +93,46 @@ test "on a phone, the mile's result can be read, and its winner takes her lap" {
   expect tab.count(css(".winners-flag")) == 1
   wait(100ms)
   expect tab.count(css(".winners-flag")) == 0
+}
+
+// The surname and the time of each runner who's placed first.
+fn winners_and_times(meet: Meet, race: Event) -> List<Text> {
+  var words = List<Text>()
+  for line, place in meet.cards[race].places() {
+    if place != 1 { continue }
+    time = meet.cards[race].best_mark(line) else panic("a winner has a time")
+    words.extend([meet.athlete_on(race, line).surname, race.figures(time)])
+  }
+
+  words
+}
+
+// The rules are run beside the page, to say who wins and when. Draw 1632 has two winners with long
+// names, and draw 39812 has three.
+test "on every screen, each race's winners and their time can be read for three seconds" {
+  set_time_limit(120s)
+  (programme, weather, draw): (Programme, Weather, Int) = each(
+    (Programme.club_night, Weather.fair, 1632),
+    (Programme.club_night, Weather.windy, 39_812),
+    (Programme.county, Weather.stormy, 5),
+    (Programme.grand_final, Weather.fair, 8),
+  )
+
+  tab = start(programme.title, weather: weather.title, draw: draw)
+  tab.set_frame_rate(10)
+  var meet = Meet(programme, draw, weather: weather), shown = 0
+  for due in starts(programme) {
+    race = Event.race(due.race)
+    while not meet.cards[race].is_complete() { meet.tick() }
+    words = winners_and_times(meet, race)
+    expect not words.is_empty()
+
+    // A frame may be a tick behind the test's clock.
+    for time in [meet.now() + 1, meet.now() + 3 * second + 1] {
+      wait(100ms * (time - shown))
+      shown = time
+      if tab.count(css(".results")) > 0 { return }
+      expect all_screens.filter(screen => not can_read(tab, screen, words)) == []
+    }
+  }
 }
