@@ -33,6 +33,8 @@ A card that's wide enough to show its number also shows each letter on the Warm 
 
 On a phone of 390 by 700, every station's button and every athlete's row is in view without scrolling. The stadium is drawn smaller to make room, so go by the cards there and not by the signs. Warm up and Fetch leave the line that marks the present uncovered.
 
+A race's result, with each winner's surname and the time, shows at the top of the window for 5 s of play, or until the sheet comes up. That's so at any size, whatever else is announced. On an upright phone it takes the place of the minutes left and the attempts to go.
+
 The stadium's clock gains a minute for each second of play at the regular pace. There's a star for losing nobody, one for also finishing on time, and one for three quarters of the personal bests. The browser remembers your stars for each meet in each weather, and those saved before there was weather are Fair's. Add `?draw=123` to the address to get the athletes of that draw, and compare results with a friend.
 
 ## The weather
@@ -56,7 +58,7 @@ Below, d is the last digit of the draw's number. A gust or a storm includes the 
 
 ## The lap of honour
 
-As a race's result is announced, its winner sets off from wherever she is, with no order from you. She's at the finish line 1 s later, jogs once round in her own lane in 14 s, and walks back to her seat. She carries a flag over her head until she's round, and dips it in the outer lanes of the back straight, where the top of the drawing would cut it off. Runners who share first place go round together. The announcer names them in one line, and the result stays in view.
+As a race's result is announced, its winner sets off from wherever she is, with no order from you. She's at the finish line 1 s later, jogs once round in her own lane in 14 s, and walks back to her seat. She carries a flag over her head until she's round, and dips it in the outer lanes of the back straight, where the top of the drawing would cut it off. Runners who share first place go round together. The announcer names them in one line.
 
 There's no lap, then or later, for the winner of a field event, for a winner who has an attempt to come in another event, or if the storm would begin before she's round or just as she is.
 

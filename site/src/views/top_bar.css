@@ -1,4 +1,5 @@
 header {
+  position: relative;
   display: flex;
   align-items: center;
   gap: 1rem;
@@ -15,6 +16,20 @@ p { margin: 0 }
 .clock small, .to-come { color: var(--dim); font-size: 0.85rem }
 .clock.is-late, .clock.is-late small { color: var(--alarm) }
 .to-come { min-width: 7rem; text-align: end }
+
+/* It hangs over the stands, clear of the signs, and moves nothing. */
+.race-result {
+  position: absolute;
+  top: 100%;
+  left: 50%;
+  z-index: 1;
+  padding: 0.2rem 0.75rem;
+  border-radius: 0 0 8px 8px;
+  background: var(--chalk);
+  color: var(--night);
+  line-height: 1.15;
+  translate: -50%;
+}
 
 .timetable {
   position: relative;
@@ -48,12 +63,27 @@ li.storm { top: -1px; bottom: -1px; padding: 0; border: 1px solid var(--gust); b
 @media (max-width: 60rem) {
   header { gap: 0.5rem; padding-block: 0.1rem }
   h1, .timetable { display: none }
-  .clock { flex: 1; min-width: 0 }
+  .clock { flex: 1; min-width: auto }
   .clock strong { font-size: 1.25rem }
   .to-come { min-width: 0 }
 
+  /* The stadium is too small to be covered, so a result goes in the bar. */
+  .race-result {
+    position: static;
+    padding: 0.1rem 0.4rem;
+    border-radius: 6px;
+    font-size: 0.8rem;
+    line-height: 1.1;
+    white-space: normal;
+    translate: none;
+  }
+
   /* There's no room for the timetable, but a storm still shows on a bare strip of it. */
-  header { position: relative }
   .timetable:has(.storm) { display: block; position: absolute; inset: auto 0 0; height: 3px }
   li:not(.storm), .storm span { display: none }
+}
+
+/* On an upright phone, the counts make way for a result while it shows. */
+@media (max-width: 31rem) {
+  header:has(.race-result) :is(.clock small, .to-come) { display: none }
 }

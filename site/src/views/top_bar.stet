@@ -1,10 +1,14 @@
-// The clock, and how the meet stands against its timetable.
+// The clock, how the meet stands against its timetable, and who has just won a race.
 import icons { Icon }
 import ../saved
 import ../game
 import ../rules/events { Event }
 import ../rules/programme { starts, time_of_day }
-import ../rules/warm_up { Tick }
+import ../rules/warm_up { Tick, second }
+import ../words/prompts { outcome }
+
+// Even at the brisk pace, this is over three real seconds. No two races end so close together.
+const result_time = 5 * second
 
 pub view TopBar() {
   live programme = game.meet.programme
@@ -14,6 +18,7 @@ pub view TopBar() {
     <h1>{@programme.title}</h1>
     <TimeOfDay/>
     <Timetable/>
+    <RaceResult/>
     <p class="to-come">{@to_come.with_noun("attempt", "attempts")} " to go"</p>
     <button
       class="ghost icon"
@@ -38,6 +43,16 @@ view TimeOfDay() {
       if @minutes_over > 0 { "{@minutes_over} min over" } else { "{-@minutes_over} min left" }
     </small>
   </p>
+}
+
+// The announcer's screen isn't always there, and later news pushes a result down it.
+view RaceResult() {
+  live latest = game.meet.news.last_where(news => news.what is :finish(:race(_)))
+  live is_fresh = @latest is some(news) and game.meet.now() < news.time + result_time
+
+  if @is_fresh and @latest?.what is some(:finish(race)) {
+    <p class="race-result"><strong>"{race.title()}:"</strong> " {outcome(game.meet, race)}"</p>
+  }
 }
 
 fn percent_of_the_day(time: Tick) -> F64 {

@@ -1,0 +1,31 @@
+import test_tabs { css, wait }
+import ../helpers { start, text_of }
+
+with test_tabs
+
+// The 400 m has its result at 52.1 s.
+test "a race's result shows for five seconds of play, in place of a phone's counts" {
+  set_time_limit(120s)
+  tab = start("Club Night")
+  tab.resize(390, 700)
+  wait(52s)
+  expect tab.count(css(".race-result")) == 0 and tab.is_visible(css(".to-come"))
+  wait(1s)
+  expect text_of(tab, ".race-result, .to-come") == "400 m: Won by Tam with 51.83 s"
+  tab.press("p")
+  wait(10s)
+  tab.press("p")
+  wait(4s)
+  expect text_of(tab, ".race-result, .to-come") == "400 m: Won by Tam with 51.83 s"
+  wait(1s)
+  expect tab.count(css(".race-result")) == 0 and tab.is_visible(css(".to-come"))
+}
+
+// The last of its runners withdraws at 89.8 s.
+test "a race that nobody ran has no winner" {
+  set_time_limit(120s)
+  tab = start("Club Night")
+  tab.press("4")
+  wait(90s)
+  expect text_of(tab, ".race-result") == "400 m: Nobody made a mark"
+}
