@@ -136,3 +136,26 @@ test "on every screen, each race's winners and their time can be read for three 
     }
   }
 }
+
+// How many of these are wholly in view.
+fn count_in_view(tab: BrowserTab, screen: Screen, selector: Str) -> Int {
+  tab.bounding_boxes(css(selector)).count(box => is_on(screen, box))
+}
+
+// The apron is the outermost part of the stadium, and the arena cuts off what's beyond its edges.
+fn is_stadium_whole(tab: BrowserTab, screen: Screen) -> Bool {
+  (apron, arena) = (tab.bounding_box(css(".apron")), tab.bounding_box(css(".arena")))
+  is_within(apron, arena) and is_on(screen, arena) and apron.width >= 180.0
+}
+
+test "on a phone held sideways, the Grand Final's buttons, rows and stadium are all in view" {
+  set_time_limit(120s)
+  tab = start("Grand Final")
+  wait(20s)
+  for screen in sideways_phones {
+    tab.resize(screen.0, screen.1)
+    expect count_in_view(tab, screen, ".call") == 5 and count_in_view(tab, screen, ".entrant") == 20
+    expect is_stadium_whole(tab, screen)
+    expect text_of(tab, ".at-track .call strong") == "Fetch Moreau"
+  }
+}
