@@ -159,3 +159,30 @@ test "on a phone held sideways, the Grand Final's buttons, rows and stadium are 
     expect text_of(tab, ".at-track .call strong") == "Fetch Moreau"
   }
 }
+
+// The line that marks the present is four pixels wide with its outline.
+fn is_present_uncovered(tab: BrowserTab) -> Bool {
+  if tab.count(css(".errand:not([hidden])")) == 0 { return true }
+  errands = tab.bounding_boxes(css(".errand"))
+  tab.bounding_boxes(css(".entrant .lane")).all(lane => {
+    present = BoundingBox { ..lane, x: lane.x + 0.15 * lane.width - 2.0, width: 4.0 }
+    not errands.any(errand => errand.overlaps(present))
+  })
+}
+
+// By these times there are errands, countdowns, withdrawals, a result and, in Stormy, the storm.
+test "on any phone, in every meet and weather, all that's played with is in view and uncovered" {
+  set_time_limit(120s)
+  programme = each(Programme.club_night, Programme.county, Programme.grand_final)
+  tab = start(programme.title, weather: each("Fair", "Windy", "Stormy"))
+  for pause in [30s, 25s] {
+    wait(pause)
+    for screen in [upright_phone] + sideways_phones {
+      tab.resize(screen.0, screen.1)
+      parts = ".station, .call, .entrant"
+      expect count_in_view(tab, screen, parts) == tab.count(css(parts))
+      expect is_stadium_whole(tab, screen) and is_present_uncovered(tab)
+      expect not tab.overflows_horizontally(css("html, header, .outlook small, .who, .errand"))
+    }
+  }
+}
