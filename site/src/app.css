@@ -33,3 +33,8 @@ main.in-finished {
 @media (max-width: 31rem) and (max-height: 52rem) {
   main:not(.in-title) { grid-template-rows: auto minmax(9rem, 1fr) minmax(0, max-content) }
 }
+
+/* So they do on a phone that's held sideways. */
+@media (40rem <= width <= 60rem) and (max-height: 31rem) {
+  main:not(.in-title) { grid-template-rows: auto minmax(4rem, 1fr) minmax(0, max-content) }
+}

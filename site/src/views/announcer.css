@@ -32,6 +32,14 @@ p { margin: 0; font-size: 0.82rem; line-height: 1.3 }
 .triumph-tone p { color: var(--gold); font-weight: 600 }
 .poor-tone p { color: var(--dim) }
 
+/* Over a sideways phone's cards, it has room for little more than the latest line. */
+@container (height < 11rem) {
+  aside { inset-block: 2px; padding-block: 0 }
+  aside::after { height: 0.75rem }
+  h2 { display: none }
+  li { margin-top: 0.2rem; line-height: 1 }
+}
+
 @keyframes arrive {
   from { opacity: 0; translate: 0 -0.5rem }
 }

@@ -106,10 +106,36 @@ kbd {
   }
 }
 
+/* On a phone that's held sideways, the cards are side by side, and packed as tightly. */
+@media (40rem <= width <= 60rem) and (max-height: 31rem) {
+  .cards {
+    --row-height: 1.5rem;
+    --row-gap: 1px;
+    --name-size: 0.78rem;
+    grid-template-columns: none;
+    grid-auto-flow: column;
+    gap: 2px;
+    padding: 2px;
+  }
+
+  .station { gap: 0.1rem; padding: 0.1rem 3px }
+  header, h2 { line-height: 1 }
+  h2 { font-size: 0.9rem }
+  .call { height: 2.75rem }
+}
+
 /* A narrow card gives up its number and its letters, to make room for the words. */
 @container (max-width: 13rem) {
   .station :global(kbd) { display: none }
   .call { grid-template-columns: minmax(0, 1fr); padding: 0 0.4rem; line-height: 1.1 }
   .call strong { font-size: 0.9rem }
   .call small { white-space: normal }
+}
+
+/* The narrowest are five abreast on a phone. */
+@container (max-width: 9.25rem) {
+  h2 { font-size: 0.76rem }
+  header small { font-size: 0.62rem }
+  .call { padding: 0 3px }
+  .call strong { font-size: 0.76rem }
 }

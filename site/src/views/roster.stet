@@ -14,7 +14,7 @@ pub view Roster(subject: Event, number: Int) {
     <li class="outlook" aria-hidden="true">
       match subject {
         :field(field) => {
-          <small>"Ground in use"</small>
+          <small>"Ground" <span class="optional">" in use"</span></small>
           <GroundLane field={field}/>
         }
         :race(_) => {
