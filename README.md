@@ -21,7 +21,7 @@ Each station has one button, which does whatever is needed next. Click it, click
 - **Fetch** athletes who have two events, and wear two colors. They walk across the infield, and hold up whatever they cross.
 - **Warm up** anyone who's cooling, which takes six seconds, unless they're on their marks. An athlete who's left stone cold for fifteen seconds of their turn withdraws from that event. Once those seconds have begun, their row on that card counts them down in red, until an attempt or a fresh warm-up.
 
-Each station also has the three letters under its number: Q A Z, W S X, E D C, R F V and T G B. The track is the last station, so at Club Night it has R F V.
+Each station also has the three letters that are under its number on a QWERTY keyboard: Q A Z, W S X, E D C, R F V and T G B. The track is the last station, so at Club Night it has R F V.
 
 | Letter | What it does on that card |
 |-|-|
@@ -30,6 +30,8 @@ Each station also has the three letters under its number: Q A Z, W S X, E D C, R
 | Bottom | Fetches the highest athlete whose Fetch button shows. |
 
 A card that's wide enough to show its number also shows each letter on the Warm up or Fetch button that it would press. Where there's nobody for it, a letter changes nothing. The letters work only while the meet is playing, once for each press, with or without Caps Lock, and not with Ctrl, Alt, Meta or Shift.
+
+A key that types a letter from A to Z, or a digit, goes by what it types. Any other key counts as the letter or top-row digit that a US keyboard has in its place, unless Shift, Ctrl, Alt or Meta is held. That includes P, to pause and to resume. So a Russian keyboard plays as a US one does, and a French one's numbers need no Shift. But on a French keyboard some letters aren't under their numbers: the key under the 1 types A, and so it chooses.
 
 Every station's button, every athlete's row and the whole stadium are in view without scrolling on an upright phone of 390 by 700, and on one held sideways at 667 by 375, 750 by 342 or 844 by 390. A smaller window may scroll. The stadium is drawn smaller to make room, so go by the cards there and not by the signs. Warm up and Fetch leave the line that marks the present uncovered. On the narrowest cards, a countdown takes the place of that athlete's best mark.
 

@@ -1,6 +1,7 @@
 // One Field, Every Event: a game about marshalling a track meet in a stadium that's too small.
 import widgets/shortcuts
 import ./game
+import ./keyboard
 import ./rules/letters { Letter }
 import ./views/arena { Arena }
 import ./views/briefing { Briefing }
@@ -48,7 +49,11 @@ view Page() {
   // A key that's held down mustn't go on to wave in the next athlete too.
   <main
     class="dark in-{game.phase.name}"
-    on.keydown={if not event.repeat and @listener.press(event, @commands) is some(id) { run(id) }}
+    on.keydown={
+      if not event.repeat and @listener.press(keyboard.as_heard(event), @commands) is some(id) {
+        run(id)
+      }
+    }
   >
     if game.phase == :title {
       <Title/>

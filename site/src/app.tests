@@ -152,7 +152,11 @@ test "the briefing explains choosing and the letters, and fits a short phone" {
   tab = start("Grand Final")
   tab.resize(390, 700)
   tab.click("Pause")
-  for words in ["Choose who's next.", "Q warms up, A chooses and Z fetches", "R F V and T G B"] {
+  for words in [
+    "Choose who's next.",
+    "Under the 1 on QWERTY, Q warms up, A chooses and Z fetches",
+    "R F V and T G B",
+  ] {
     expect tab.has_text(css(".briefing"), words)
   }
 

@@ -44,11 +44,14 @@ class Tab:
         self.call("Page.enable")
         self.call("Page.addScriptToEvaluateOnNewDocument", source=SETUP)
 
-    def call(self, method, **params):
+    def send(self, method, **params):
         self.calls += 1
         request = {"id": self.calls, "method": method, "params": params, **self.session}
         self.browser.stdin.write(json.dumps(request).encode() + b"\0")
         self.browser.stdin.flush()
+
+    def call(self, method, **params):
+        self.send(method, **params)
         while True:
             while b"\0" not in self.unread:
                 more = self.browser.stdout.read1()
@@ -70,12 +73,13 @@ class Tab:
         self.call("Page.navigate", url=f"{self.address}/?draw=3")
         for words in [meet, "Start the meet"]:
             self.run(f"clickButton({json.dumps(words)}).then(() => giveFrames(2, 0))")
-        self.run(f"giveFrames({seconds * 5}, 200)")
+        self.run(f"giveFrames({seconds * 4}, 250)")
 
     def press(self, key, code, modifier=""):
         """`key` is what's typed, and `code` is the key's place."""
-        for kind in ["keyDown", "keyUp"]:
-            self.call("Input.dispatchKeyEvent", type=kind, key=key, code=code, modifiers=MODIFIERS[modifier])
+        event = {"key": key, "code": code, "modifiers": MODIFIERS[modifier]}
+        self.send("Input.dispatchKeyEvent", type="keyDown", **event)
+        self.call("Input.dispatchKeyEvent", type="keyUp", **event)
         self.run("giveFrames(2, 0)")
 
     def texts(self, selector):

@@ -89,13 +89,13 @@ def every_key_does_what_its_us_key_does(tab):
 
         # A key that pauses is pressed again, to resume.
         presses = [press for press in presses for _ in range(2 if counts_as(*press) == "p" else 1)]
-        tab.start("Grand Final", 30)
+        tab.start("Grand Final", 20)
         states = []
         for typed, place, modifier in presses:
             tab.press(typed.replace("•", "Dead"), code_of(place), modifier)
             states.append(state(tab))
 
-        tab.start("Grand Final", 30)
+        tab.start("Grand Final", 20)
         for press, seen in zip(presses, states):
             if key := counts_as(*press):
                 tab.press(key, code_of(key))

@@ -36,7 +36,7 @@ p { margin: 0; font-size: 0.82rem; line-height: 1.3 }
 @container (height < 11rem) {
   aside { inset-block: 2px; padding-block: 0 }
   aside::after { height: 0.75rem }
-  h2 { display: none }
+  h2 { height: 0; overflow: hidden }
   li { margin-top: 0.2rem; line-height: 1 }
 }
 

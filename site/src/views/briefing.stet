@@ -3,6 +3,7 @@ import icons { Drawing, Icon }
 import widgets/dialog
 import widgets/shortcuts
 import ../game { Pace }
+import ../keyboard
 import ../rules/programme { time_of_day }
 import ../rules/weather { Weather }
 import ../words/outlook { outlook }
@@ -16,7 +17,8 @@ pub view Briefing() {
     aria-label="How to play"
     on.close={if @is_paused { game.play() } else { game.show_title() }}
     on.keydown={
-      if @is_paused and shortcuts.keys_of(event) == "p" and not event.repeat { game.play() }
+      is_p = shortcuts.keys_of(keyboard.as_heard(event)) == "p"
+      if @is_paused and is_p and not event.repeat { game.play() }
     }
   >
     <h2>
@@ -44,7 +46,7 @@ pub view Briefing() {
         "Fetch those who have two events. Warm up those who are cooling, or they'll withdraw after a red countdown."
       </Tip>
       <Tip icon={icons.keyboard} title="Use the keys.">
-        "Under the 1, Q warms up, A chooses and Z fetches. The other stations have W S X, E D C, R F V and T G B."
+        "Under the 1 on QWERTY, Q warms up, A chooses and Z fetches. The other stations have W S X, E D C, R F V and T G B."
       </Tip>
     </ul>
     <footer>
