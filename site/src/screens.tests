@@ -1,6 +1,6 @@
 // What can be seen and read on screens of each size.
 import test_tabs { BoundingBox, BrowserTab, css, wait }
-import ./helpers { start, text_of }
+import ./helpers { call, start, text_of }
 import ./rules/events { Event }
 import ./rules/meet { Meet }
 import ./rules/programme { Programme, starts }
@@ -185,4 +185,25 @@ test "on any phone, in every meet and weather, all that's played with is in view
       expect not tab.overflows_horizontally(css("html, header, .outlook small, .who, .errand"))
     }
   }
+}
+
+// Whether each button's label and note are inside it, with nothing cut off.
+fn are_buttons_whole(tab: BrowserTab, screen: Screen) -> Bool {
+  tab.resize(screen.0, screen.1)
+  buttons = tab.bounding_boxes(css(".call"))
+  not tab.overflows_horizontally(css(".call strong, .call small"))
+    and tab.bounding_boxes(css(".call strong, .call small"))
+      .all(words => { buttons.any(button => is_within(words, button)) })
+}
+
+test "a button says the whole of why a thrower is held" {
+  set_time_limit(120s)
+  tab = start("County Championships")
+  wait(15s)
+  expect call(tab, "long_jump").starts_with("Wave in Moreau")
+  tab.press("4")
+  wait(5s)
+  tab.press("4")
+  expect call(tab, "hammer") == "Ortiz is held | The long jump measurer is due through"
+  expect all_screens.filter(screen => not are_buttons_whole(tab, screen)) == []
 }
