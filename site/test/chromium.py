@@ -1,4 +1,4 @@
-"""Opens the built site in Chromium, for the keys that a page test can't press."""
+"""Opens the built site in Chromium, for what a page test can't do."""
 import contextlib, functools, http.server, json, os, shutil, subprocess, tempfile, threading
 
 # The page is muted, and has a frame only when it's given one, so that a run repeats exactly.
@@ -74,6 +74,9 @@ class Tab:
         for words in [meet, "Start the meet"]:
             self.run(f"clickButton({json.dumps(words)}).then(() => giveFrames(2, 0))")
         self.run(f"giveFrames({seconds * 4}, 250)")
+
+    def resize(self, width, height):
+        self.call("Emulation.setDeviceMetricsOverride", width=width, height=height, deviceScaleFactor=1, mobile=False)
 
     def press(self, key, code, modifier=""):
         """`key` is what's typed, and `code` is the key's place."""
