@@ -33,6 +33,8 @@ A card that's wide enough to show its number also shows each letter on the Warm 
 
 A key that types a letter from A to Z, or a digit, goes by what it types. Any other key counts as the letter or top-row digit that a US keyboard has in its place, unless Shift, Ctrl, Alt or Meta is held. That includes P, to pause and to resume. So a Russian keyboard plays as a US one does, and a French one's numbers need no Shift. But on a French keyboard some letters aren't under their numbers: the key under the 1 types A, and so it chooses.
 
+A button's label and note show whole, with any names. A rare long one, such as a win that three share, makes its button taller.
+
 Every station's button, every athlete's row and the whole stadium are in view without scrolling on an upright phone of 390 by 700, and on one held sideways at 667 by 375, 750 by 342 or 844 by 390. A smaller window may scroll. The stadium is drawn smaller to make room, so go by the cards there and not by the signs. Warm up and Fetch leave the line that marks the present uncovered. On the narrowest cards, a countdown takes the place of that athlete's best mark.
 
 A race's result, with each winner's surname and the time, shows at the top of the window for 5 s of play, or until the sheet comes up. That's so at any size, whatever else is announced. On an upright phone it takes the place of the minutes left and the attempts to go.

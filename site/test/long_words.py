@@ -28,7 +28,7 @@ TRY_WORDS = """(words => [...document.querySelectorAll(".call")].map(button => {
   const parts = [button.querySelector("strong"), button.querySelector("small")];
   const write = texts => parts.forEach((part, i) => part.textContent = texts[i]);
   write(["Finished", "On the way"]);
-  const height = button.offsetHeight;
+  const size = () => [button.offsetWidth, button.offsetHeight].join(), usualSize = size();
   write(words);
   const box = button.getBoundingClientRect();
   const cut = parts.filter(part => {
@@ -38,7 +38,7 @@ TRY_WORDS = """(words => [...document.querySelectorAll(".call")].map(button => {
     return part.scrollWidth > part.clientWidth || text.right > box.right || text.top < box.top
       || text.bottom > Math.min(box.bottom, innerHeight);
   });
-  const outcome = [cut.map(part => part.textContent), button.offsetHeight > height];
+  const outcome = [cut.map(part => part.textContent), size() != usualSize];
   write(["Finished", "On the way"]);
   return outcome;
 }))"""

@@ -23,20 +23,21 @@ header { display: flex; align-items: baseline; justify-content: space-between }
 h2 { margin: 0; color: var(--event); font-size: 1rem }
 header small { color: var(--dim); font-size: 0.75rem }
 
+/* It has room for a note of two lines, and grows for a longer one, such as a win that three share. */
 .call {
   display: grid;
   grid-template-columns: auto minmax(0, 1fr);
   align-content: center;
   align-items: center;
   gap: 0 0.5rem;
-  height: 3.1rem;
+  min-height: 3.1rem;
   padding: 0 0.5rem;
   border: 1.5px solid var(--mood-edge);
   border-radius: 8px;
   background: var(--mood-fill);
   color: var(--mood-text);
   text-align: start;
-  line-height: 1.25;
+  line-height: 1.1;
   opacity: 1;
   cursor: pointer;
   touch-action: manipulation;
@@ -45,7 +46,7 @@ header small { color: var(--dim); font-size: 0.75rem }
 .call[aria-disabled="true"] { cursor: not-allowed }
 .call:not([aria-disabled="true"]):hover { filter: brightness(1.12) }
 .call.is-go { box-shadow: 0 0 16px #ffcb3d77 }
-.call strong, .call small { overflow: hidden; color: inherit; text-overflow: ellipsis; white-space: nowrap }
+.call strong, .call small { color: inherit; white-space: normal }
 .call strong { font-size: 0.98rem }
 .call small { margin: 0; font-size: 0.72rem }
 
@@ -81,6 +82,7 @@ kbd {
     grid-column: 1 / -1;
     grid-template: auto 1fr / repeat(2, minmax(0, 1fr));
     grid-auto-flow: column;
+    align-items: start;
     column-gap: 1rem;
   }
 
@@ -101,7 +103,7 @@ kbd {
     .station { row-gap: 0.1rem; padding-block: 0.1rem }
     header, h2 { line-height: 1 }
     h2 { font-size: 0.9rem }
-    .call { height: 2.75rem }
+    .call { min-height: 2.75rem }
     .call small { line-height: 1.05 }
   }
 }
@@ -121,15 +123,14 @@ kbd {
   .station { gap: 0.1rem; padding: 0.1rem 3px }
   header, h2 { line-height: 1 }
   h2 { font-size: 0.9rem }
-  .call { height: 2.75rem }
+  .call { min-height: 2.75rem }
 }
 
 /* A narrow card gives up its number and its letters, to make room for the words. */
 @container (max-width: 13rem) {
   .station :global(kbd) { display: none }
-  .call { grid-template-columns: minmax(0, 1fr); padding: 0 0.4rem; line-height: 1.1 }
+  .call { grid-template-columns: minmax(0, 1fr); padding: 0 0.4rem }
   .call strong { font-size: 0.9rem }
-  .call small { white-space: normal }
 }
 
 /* The narrowest are five abreast on a phone. */
@@ -138,4 +139,9 @@ kbd {
   header small { font-size: 0.62rem }
   .call { padding: 0 3px }
   .call strong { font-size: 0.76rem }
+}
+
+/* At 667 pixels across, a note about a measurer takes three lines. */
+@container (max-width: 8.4rem) {
+  .call { min-height: 3.4rem }
 }
