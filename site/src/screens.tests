@@ -182,6 +182,10 @@ test "on any phone, in every meet and weather, all that's played with is in view
       parts = ".station, .call, .entrant"
       expect count_in_view(tab, screen, parts) == tab.count(css(parts))
       expect is_stadium_whole(tab, screen) and is_present_uncovered(tab)
+      rows = tab.bounding_boxes(css(".entrant"))
+      expect tab.bounding_boxes(css(".entrant > :last-child"))
+        .all(part => { rows.any(row => is_within(part, row)) })
+
       expect not tab.overflows_horizontally(css("html, header, .outlook small, .who, .errand"))
     }
   }

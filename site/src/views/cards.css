@@ -124,6 +124,7 @@ kbd {
   header, h2 { line-height: 1 }
   h2 { font-size: 0.9rem }
   .call { min-height: 2.75rem }
+  .call small { line-height: 1.05 }
 }
 
 /* A narrow card gives up its number and its letters, to make room for the words. */

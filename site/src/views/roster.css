@@ -97,7 +97,7 @@ kbd {
   line-height: 1;
 }
 
-.standing { font-size: 0.75rem }
+.standing { font-size: 0.75rem; line-height: 1 }
 .has-withdrawn { color: var(--alarm) }
 
 /* Five cards abreast on a phone have only just room for a name, a lane and its two buttons. */
@@ -107,7 +107,6 @@ kbd {
   .name { gap: 0; font-size: 0.72rem }
   .sparkle { width: 0.6rem; height: 0.6rem }
   .progress { gap: 2px; font-size: 0.62rem }
-  .standing { font-size: 0.68rem; line-height: 1 }
   .errand { padding: 0; border-radius: 4px; font-size: 0.6rem }
   .errand.warm { width: 42% }
   .errand.fetch { right: 42%; width: 39.5% }
