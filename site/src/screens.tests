@@ -211,3 +211,18 @@ test "a button says the whole of why a thrower is held" {
   expect call(tab, "hammer") == "Ortiz is held | The long jump measurer is due through"
   expect all_screens.filter(screen => not are_buttons_whole(tab, screen)) == []
 }
+
+test "a result makes the top bar no taller, even when three share the win" {
+  set_time_limit(120s)
+  tab = start("Club Night", draw: 39_812)
+  tops = all_screens.map(screen => arena_on(tab, screen).y)
+  wait(53s)
+  expect text_of(tab, ".race-result") == "400 m: Won by Chen and Marsh and Haddad with 51.15 s"
+  expect all_screens.map(screen => arena_on(tab, screen).y) == tops
+  expect all_screens.filter(screen => not are_buttons_whole(tab, screen)) == []
+}
+
+fn arena_on(tab: BrowserTab, screen: Screen) -> BoundingBox {
+  tab.resize(screen.0, screen.1)
+  tab.bounding_box(css(".arena"))
+}

@@ -63,7 +63,7 @@ li.storm { top: -1px; bottom: -1px; padding: 0; border: 1px solid var(--gust); b
 @media (max-width: 60rem) {
   header { gap: 0.5rem; padding-block: 0.1rem }
   h1, .timetable { display: none }
-  .clock { flex: 1; min-width: auto }
+  .clock { flex: 1; min-width: 0 }
   .clock strong { font-size: 1.25rem }
   .to-come { min-width: 0 }
 
@@ -77,6 +77,8 @@ li.storm { top: -1px; bottom: -1px; padding: 0; border: 1px solid var(--gust); b
     white-space: normal;
     translate: none;
   }
+
+  header:has(.race-result) :is(.clock, .to-come) { min-width: max-content }
 
   /* There's no room for the timetable, but a storm still shows on a bare strip of it. */
   .timetable:has(.storm) { display: block; position: absolute; inset: auto 0 0; height: 3px }

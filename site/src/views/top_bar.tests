@@ -29,3 +29,12 @@ test "a race that nobody ran has no winner" {
   wait(90s)
   expect text_of(tab, ".race-result") == "400 m: Nobody made a mark"
 }
+
+test "a result that ends the meet shows until the sheet comes up" {
+  set_time_limit(120s)
+  tab = start("Club Night", weather: "Stormy")
+  wait(81500ms)
+  expect text_of(tab, ".race-result").starts_with("400 m: Won by Novak with ")
+  wait(1s)
+  expect tab.count(css(".results")) == 1
+}
