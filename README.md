@@ -5,7 +5,7 @@ A game about keeping a track meet on schedule in a stadium that's too small. The
 It's a web page of HTML and SVG, written in Stet. Stet's pages are experimental, and this one has been tried only in Chromium.
 
     stet run --watch    # serves it at http://127.0.0.1:8080, and needs Node 22.15 or later
-    stet test
+    stet test           # with --scripts, also runs those in site/test, which need Python 3
     stet prove
     stet release        # writes the site to site/dist
 
@@ -37,7 +37,7 @@ A button's label and note show whole, with any names. A rare long one, such as a
 
 Every station's button, every athlete's row and the whole stadium are in view without scrolling on an upright phone of 390 by 700, and on one held sideways at 667 by 375, 750 by 342 or 844 by 390. A smaller window may scroll. The stadium is drawn smaller to make room, so go by the cards there and not by the signs. Warm up and Fetch leave the line that marks the present uncovered. On the narrowest cards, a countdown takes the place of that athlete's best mark.
 
-A race's result, with each winner's surname and the time, shows at the top of the window for 5 s of play, or until the sheet comes up. That's so at any size, whatever else is announced. On an upright phone it takes the place of the minutes left and the attempts to go.
+A race's result, with each winner's surname and the time, shows at the top of the window for 5 s of play, or until the sheet comes up. That's so with or without the announcer's screen, whatever else is announced. On an upright phone it takes the place of the minutes left and the attempts to go.
 
 The stadium's clock gains a minute for each second of play at the regular pace. There's a star for losing nobody, one for also finishing on time, and one for three quarters of the personal bests. The browser remembers your stars for each meet in each weather, and those saved before there was weather are Fair's. Add `?draw=123` to the address to get the athletes of that draw, and compare results with a friend.
 
@@ -79,7 +79,7 @@ There's no lap, then or later, for the winner of a field event, for a winner who
 
 An order is anything that the marshal does, such as a wave or a fetch. A tick is one step of the clock, a tenth of a second.
 
-The proofs cover what the game decides, and not how the page shows it. So every word, figure and drawing on the page is only tested, as is which order a button or a key gives. No test listens to the sounds or looks at a printout.
+The proofs cover what the game decides, and not how the page shows it. So every word, figure and drawing on the page is only tested, as is which order a button or a key gives. The tests of what fits and can be read are at the four phone sizes above, and those of results and buttons' words also at 740 by 300, 1024 by 768, 1200 by 720, 1280 by 720, 1280 by 900 and 1366 by 768. Other keyboards are tested by simulated key presses, in six layouts. No test listens to the sounds or looks at a printout.
 
 Nor do the proofs show that the game never panics or hangs. That's only tested, by playing whole meets well, carelessly and at random. The game checks as it runs that indexes are in range, that the runners who are called or sent on a lap have safe routes, and that nobody fouls in a race.
 
@@ -147,8 +147,10 @@ It's all in site/src.
 
 - rules/ has no vars or views. ground.stet keeps the first rule, scorecard.stet the second and ranking.stet the third, and weather.stet says when the gusts and the storm come. meet.stet puts them together, with the claims that every order and tick has to keep, letters.stet says whom each letter is for, and assistant.stet plays the meet behind the title. The two files that end in _rules.stet hold only what the claims mean.
 - words/ turns a meet into prompts, commentary and verdicts.
-- game.stet has the page's state and its clock, and views/ draws it.
+- game.stet has the page's state and its clock, and views/ draws it. keyboard.stet says what a key counts as.
+
+The scripts in site/test drive the built page in Chromium, to press the keys of other keyboards and to write the longest words on the buttons, neither of which a page test can do.
 
 proofs/found has the proofs that took a long search. `stet prove` keeps it up to date.
 
-The page uses Stet's look, data table, dialog, shortcuts and icons. It leaves out toasts, since the announcer's lines have to stay for a while without covering the buttons, and tooltips, since every control is labeled and there's no time to hover. It leaves out extra/zoomable because the marshal has to see the whole stadium at once.
+The page uses Stet's look, data table, dialog, shortcuts and icons. It leaves out toasts, since the announcer's lines and a race's result have to keep to the meet's clock and stay off the buttons, and tooltips, since every control is labeled and there's no time to hover. It leaves out extra/zoomable because the marshal has to see the whole stadium at once.
