@@ -9,7 +9,7 @@ li {
 
 .outlook small { color: var(--dim); font-size: 0.65rem; line-height: 1.2; white-space: nowrap }
 
-.entrant { height: var(--row-height, 1.75rem); color: var(--dim) }
+.entrant { grid-template-rows: 100%; height: var(--row-height, 1.75rem); color: var(--dim) }
 .entrant.is-due { color: var(--chalk) }
 .entrant.is-chosen { border-radius: 4px; outline: 1.5px solid var(--event); outline-offset: 1px }
 .who { position: relative; display: grid; line-height: 1.1 }
