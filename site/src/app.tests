@@ -82,6 +82,17 @@ test "the gentle pace slows the clock" {
   expect text_of(tab, ".clock strong") == "14:05"
 }
 
+test "the brisk pace hurries the clock" {
+  tab = start("Club Night")
+  tab.click("Pause")
+  tab.click("Brisk")
+  tab.click("Resume")
+  wait(7500ms)
+  expect text_of(tab, ".clock strong") == "14:10"
+  wait(7s)
+  expect text_of(tab, ".clock strong") == "14:20"
+}
+
 test "an abandoned meet leaves nothing behind for the next" {
   tab = start("Club Night")
   tab.press("1")
@@ -105,6 +116,20 @@ test "a race that's held doesn't start until it's released" {
   expect call(tab, "javelin").ends_with("is due through")
   wait(3s)
   expect call(tab, "track").starts_with("The 400 m is on")
+}
+
+test "a race that's held says so until its missing runner is there" {
+  set_time_limit(120s)
+  tab = start("Grand Final")
+  wait(10s)
+  tab.press("5")
+  expect text_of(tab, ".sign.at-track text:not(.key)") == "Release"
+  expect call(tab, "track") == "Release the 400 m | Held, and a runner isn't back yet"
+  wait(19s)
+  tab.click("Fetch Moreau for the 400 m")
+  expect call(tab, "track") == "Release the 400 m | Held, and a runner isn't back yet"
+  wait(6s)
+  expect call(tab, "track") == "Release the 400 m | You're holding the runners"
 }
 
 test "a meet can be played aloud, and muting it is remembered" {

@@ -1,13 +1,22 @@
 // What the page's tests share.
 import test_tabs { BrowserTab, css, open_blank_tab, wait }
 
-// Opens the page, and starts a meet with the athletes of a draw. Sound would move the test to
-// Chromium, which is slower, so it's muted.
-pub fn start(meet: Str, weather: Str = "Fair", draw: Int = 3) -> BrowserTab {
+// Replaces what the browser remembers. The key isn't taken from saved.stet, since changing it there
+// would lose every player's stars, and the tests should notice.
+pub fn save(tab: BrowserTab, json: Str) { tab.store(:local, "one-field-every-event", json) }
+
+// Sound would move a test to Chromium, which is slower.
+pub fn open_muted(address: Str) -> BrowserTab {
   tab = open_blank_tab()
-  tab.store(:local, "one-field-every-event", `{"is_muted": true}`)
-  tab.visit("/?draw={draw}")
+  save(tab, `{"is_muted": true}`)
+  tab.visit(address)
   tab.set_frame_rate(4)
+  tab
+}
+
+// Opens the page, and starts a meet with the athletes of a draw.
+pub fn start(meet: Str, weather: Str = "Fair", draw: Int = 3) -> BrowserTab {
+  tab = open_muted("/?draw={draw}")
   tab.click(meet)
   if weather != "Fair" { tab.click(weather) }
   tab.click("Start the meet")

@@ -1,6 +1,6 @@
 // The marks here are worked out from what the athletes of draw 3 have in them.
 import test_tabs { BrowserTab, becomes_true, css, open_tab, wait }
-import ../helpers { finish, start, text_of }
+import ../helpers { finish, open_muted, save, start, text_of }
 import ../rules/assistant
 import ../rules/meet { Meet }
 import ../rules/weather { Weather }
@@ -61,7 +61,7 @@ test "a whole meet ends in a results sheet, and can be run again" {
 test "a marshal who does nothing but hold the race loses everyone, and is told so" {
   set_time_limit(240s)
   tab = start("Club Night")
-  tab.store(:local, "one-field-every-event", `{"stars": {"club_night": 2}, "is_muted": true}`)
+  save(tab, `{"stars": {"club_night": 2}, "is_muted": true}`)
   tab.press("4")
   wait(60s)
   expect text_of(tab, ".at-hammer .standing") == "Withdrew"
@@ -95,9 +95,62 @@ fn club_night_stars(tab: BrowserTab) -> List<Text> {
   })
 }
 
+// Presses 1, 2 and 3 at the start and after each pause, until the sheet comes up.
+fn press_blindly(tab: BrowserTab, pause: Duration) {
+  for _ in 0..300 {
+    if tab.count(css(".results")) > 0 { return }
+    for key in ["1", "2", "3"] { tab.press(key) }
+    wait(pause)
+  }
+
+  panic("the meet didn't end")
+}
+
+test "a marshal who's on time with few personal bests gets two stars, which the title shows" {
+  set_time_limit(240s)
+  tab = start("Club Night")
+  press_blindly(tab, 500ms)
+  expect text_of(tab, "h1") == "A well-run meet"
+  expect text_of(tab, ".goals li > span:last-child")
+    == "Everyone had every attempt | Ended at 15:27, 3 min early | 4 of a possible 13"
+  tab.click("All meets")
+  expect club_night_stars(tab) == ["Fair 2 of 3 stars", "Windy 0 of 3 stars", "Stormy 0 of 3 stars"]
+}
+
+test "a marshal who loses nobody but runs late has got through it" {
+  set_time_limit(240s)
+  tab = start("Club Night")
+  press_blindly(tab, 2s)
+  expect text_of(tab, "h1") == "You got through it"
+  expect text_of(tab, ".goals li > span:last-child")
+    == "Everyone had every attempt | Ended at 15:38, 8 min late | 6 of a possible 13"
+}
+
+fn wait_for_sheet(tab: BrowserTab) {
+  expect becomes_true(300s, () => tab.count(css(".results")) > 0)
+}
+
+test "the next meet's briefing starts at the address's weather, and not at the last meet's" {
+  set_time_limit(240s)
+  (address, weather) = each(("/?draw=3", "Fair"), ("/?draw=3&weather=windy", "Windy"))
+  tab = open_muted(address)
+  for label in ["Club Night", "Stormy", "Start the meet"] { tab.click(label) }
+  wait_for_sheet(tab)
+  tab.click("On to the County Championships")
+  expect tab.is_visible("County Championships: finish by 16:20")
+  expect text_of(tab, ".weather [aria-pressed=true]") == weather
+}
+
+test "the Grand Final's sheet offers no next meet" {
+  set_time_limit(240s)
+  tab = start("Grand Final")
+  wait_for_sheet(tab)
+  expect text_of(tab, ".results nav button") == "All meets | Print | Same athletes again"
+}
+
 test "stars that were saved before there was weather are Fair's" {
   tab = open_tab("/")
-  tab.store(:local, "one-field-every-event", `{"stars": {"club_night": 2}}`)
+  save(tab, `{"stars": {"club_night": 2}}`)
   tab.reload()
   expect club_night_stars(tab) == ["Fair 2 of 3 stars", "Windy 0 of 3 stars", "Stormy 0 of 3 stars"]
 }
@@ -129,7 +182,7 @@ fn play_as_the_assistant(tab: BrowserTab, weather: Weather) {
 test "three stars in Stormy leave Fair's as they were, and the same athletes get the same weather" {
   set_time_limit(240s)
   tab = start("Club Night", weather: "Stormy")
-  tab.store(:local, "one-field-every-event", `{"stars": {"club_night": 2}, "is_muted": true}`)
+  save(tab, `{"stars": {"club_night": 2}, "is_muted": true}`)
   play_as_the_assistant(tab, :stormy)
   expect text_of(tab, "hgroup *") == "Club Night · draw 3 · Stormy | A day to remember"
   expect text_of(tab, ".goals li:nth-child(2) strong") == "Every attempt in by 15:45"
@@ -157,7 +210,7 @@ test "a longer, wind-aided jump is an athlete's best, and leaves her personal be
     tab.press("4")
   }
 
-  expect becomes_true(120s, () => tab.count(css(".results")) > 0)
+  wait_for_sheet(tab)
   expect text_of(tab, "hgroup p") == "County Championships · draw 3 · Windy"
   expect rows_of(tab, "Long jump")[0]
     == "1 | Greta Novak withdrew | 6.38 | 6.39w | – | 6.39w | Personal best in round 1, beating 6.30 m"

@@ -38,6 +38,40 @@ test "a rushed throw is announced as one" {
   expect text_of(tab, "aside li p") == "Vera Moreau, 62.92 m, rushed."
 }
 
+// She's 69% warm, and loses 5.1% of 65.28 m, which is 3.33 m.
+test "a throw that's past the peak is announced as one" {
+  set_time_limit(120s)
+  tab = start("Club Night")
+  wait(20s)
+  tab.click("Choose Moreau for the hammer")
+  expect call(tab, "hammer") == "Wave in Moreau | Cooling: 69% warm"
+  tab.press("1")
+  wait(5s)
+  tab.press("1")
+  wait(4s)
+  expect text_of(tab, "aside li p") == "Vera Moreau, 61.95 m, past the peak."
+}
+
+test "a foul is announced, uses up an attempt and needs no measurer" {
+  set_time_limit(120s)
+  tab = start("Club Night")
+  wait(32s)
+  tab.click("Choose Park for the javelin")
+  tab.press("2")
+  wait(5s)
+  expect text_of(tab, ".headline") == "Foul" and text_of(tab, "aside li p") == "Zoe Park fouls."
+  expect tab.attribute(css(".at-javelin .entrant:last-child .dots"), "aria-label") == "1 of 2 taken"
+  expect call(tab, "javelin").starts_with("Wave in Chen | ")
+}
+
+test "a foul that was rushed is announced as one" {
+  tab = start("Club Night")
+  tab.click("Choose Park for the javelin")
+  tab.press("2")
+  wait(5s)
+  expect text_of(tab, "aside li p") == "Zoe Park fouls, rushed."
+}
+
 // Novak is two ticks short of her peak at the gun, so her 51.41 becomes 52.55.
 test "a race is announced with its winner and its personal bests" {
   set_time_limit(120s)

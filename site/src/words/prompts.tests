@@ -71,6 +71,18 @@ test "in a gust the javelin and the long jump still wave, but aren't gold" {
   expect prompt(meet, javelin).mood == :go
 }
 
+test "a note about a gust also says how the athlete's warm-up stands" {
+  (time, field, note) = each(
+    (90, Field.long_jump, "Gust has 4 s left. Too soon"),
+    (300, Field.javelin, "Gust has 3 s left. Cooling"),
+    (500, Field.long_jump, "Gust has 3 s left. Stone cold"),
+  )
+
+  var meet = Meet(:grand_final, 3, weather: :windy)
+  wait(edit meet, time)
+  expect prompt(meet, :field(field)).note == note
+}
+
 test "the buttons name the lightning, for as long as it's what holds them" {
   race = Event.race(:one_lap)
   var meet = Meet(:club_night, 3, weather: :stormy)
