@@ -2,6 +2,7 @@
 import test_tabs { BoundingBox, BrowserTab, css, wait }
 import ./helpers { call, start, text_of }
 import ./rules/events { Event }
+import ./rules/fixtures { wait_for_result }
 import ./rules/meet { Meet }
 import ./rules/programme { Programme, starts }
 import ./rules/warm_up { second }
@@ -123,7 +124,7 @@ test "on every screen, each race's winners and their time can be read for three 
   var meet = Meet(programme, draw, weather: weather), shown = 0
   for due in starts(programme) {
     race = Event.race(due.race)
-    while not meet.cards[race].is_complete() { meet.tick() }
+    _ = wait_for_result(edit meet, race)
     words = winners_and_times(meet, race)
     expect not words.is_empty()
 

@@ -1,5 +1,6 @@
 // These play whole meets, and watch them from outside.
 import random
+import ./fixtures { is_at_bench }
 import ./geometry { Point }
 import ./ground { Person }
 import ./meet { Pitch }
@@ -438,12 +439,6 @@ test "in fair weather, a meet goes as it always has, as far as its first race's 
     833145029, 23209087, 225461122, 635441698, 13690421, 493835281, 919169625, 881921942,
     420463116,
   ]
-}
-
-// Goes by where the athlete is standing, and not by the meet's idea of who's present.
-fn is_at_bench(meet: Meet, event: Event, line: Int) -> Bool {
-  route = meet.ground.routes[:athlete(meet.id_on(event, line))]
-  route.way_ahead(F64(meet.now())) == [stadium.seat(event, line)]
 }
 
 fn can_be_chosen(meet: Meet, field: Field, line: Int) -> Bool {

@@ -1,4 +1,5 @@
 import random
+import ./fixtures { draw_3, hammer, wait_until }
 import ./programme { Programme }
 
 test "each station has the letters that are under its number on the keyboard" {
@@ -73,15 +74,13 @@ test "in a meet that's played by keys at random, each letter is for the right at
 }
 
 test "of two whose peaks ended together, the higher on the card is warmed up first" {
-  hammer = Event.field(:hammer)
-  var meet = Meet(:club_night, 3)
-  while meet.now() < 250 { meet.tick() }
+  var meet = draw_3(:club_night, at: 250)
 
   // Holm's peaks are 14 ticks shorter than Moreau's.
   expect meet.give(:rewarm(hammer, 0))
-  while meet.now() < 264 { meet.tick() }
+  wait_until(edit meet, 264)
   expect meet.give(:rewarm(hammer, 1))
-  while meet.now() < 410 { meet.tick() }
+  wait_until(edit meet, 410)
   expect meet.give(:rewarm(hammer, 2))
   expect meet.athlete_on(hammer, 0).warm_up.peak_until
     == meet.athlete_on(hammer, 1).warm_up.peak_until

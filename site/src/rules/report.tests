@@ -1,14 +1,13 @@
 import ./assistant
 import ./events { Field }
+import ./fixtures { draw_3, hammer, javelin }
 import ./programme { Programme, fields }
 import ./weather { Weather }
-
-const hammer = Event.field(:hammer)
 
 // Draw 3 of Club Night, in which the first throw is rushed and the assistant does the rest. That
 // throw is Moreau's best effort, of 65.28 m.
 fn rushed_opening() -> Meet {
-  var meet = Meet(:club_night, 3)
+  var meet = draw_3(:club_night)
   expect meet.give(:wave_in(:hammer))
   while not meet.is_over() { assistant.play_tick(edit meet) }
   meet
@@ -20,14 +19,14 @@ test "a mistimed best effort loses its place, and the report says whose it was" 
     == [(1, "Nia Holm", :made), (2, "Luz Ortiz", :made), (3, "Vera Moreau", :mistimed(:early))]
   expect standings(meet, hammer)[2].best_effort == 6528
   expect denied_winners(meet, hammer) == ["Vera Moreau"]
-  expect denied_winners(meet, :field(:javelin)) == []
+  expect denied_winners(meet, javelin) == []
   expect review(meet).best_efforts == 12
     and review(meet).entries == 13
     and review(meet).stars() == 3
 }
 
 test "a meet that's left alone earns no stars, though its race goes well" {
-  var meet = Meet(:club_night, 3)
+  var meet = draw_3(:club_night)
   while not meet.is_over() { meet.tick() }
   expect standings(meet, hammer).all(row => row.place is none and row.fate == :never_taken)
   expect review(meet).withdrawals == 9 and review(meet).best_efforts == 3

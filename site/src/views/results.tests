@@ -2,7 +2,7 @@
 import test_tabs { BrowserTab, becomes_true, css, open_tab, wait }
 import ../helpers { finish, open_muted, save, start, text_of }
 import ../rules/assistant
-import ../rules/meet { Meet }
+import ../rules/fixtures
 import ../rules/weather { Weather }
 
 with test_tabs
@@ -157,7 +157,7 @@ test "stars that were saved before there was weather are Fair's" {
 
 // Gives the assistant's orders for draw 3 by way of the page's buttons, one every 0.8 s.
 fn play_as_the_assistant(tab: BrowserTab, weather: Weather) {
-  var meet = Meet(:club_night, 3, weather: weather)
+  var meet = fixtures.draw_3(:club_night, weather: weather)
   tab.set_frame_rate(5)
   while not meet.is_over() {
     if assistant.advice(meet) is some(order) {
@@ -173,7 +173,7 @@ fn play_as_the_assistant(tab: BrowserTab, weather: Weather) {
     }
 
     wait(800ms)
-    for _ in 0..8 { meet.tick() }
+    fixtures.wait(edit meet, 8)
   }
 
   wait(2s)

@@ -1,20 +1,14 @@
 import ../rules/assistant
+import ../rules/fixtures { draw_3, half_mile, hammer, javelin, long_jump, quarter_mile, wait }
 import ../rules/programme { Programme }
 import ../rules/weather { Weather }
-
-const hammer = Event.field(:hammer)
-const javelin = Event.field(:javelin)
-
-fn wait(edit meet: Meet, ticks: Tick) {
-  for _ in 0..ticks { meet.tick() }
-}
 
 fn says(meet: Meet, event: Event) -> Text {
   "{prompt(meet, event).label} | {prompt(meet, event).note}"
 }
 
 test "a throw's prompts follow it from the warm-up to the measuring" {
-  var meet = Meet(:county, 3)
+  var meet = draw_3(:county)
   (thrower, rival) = (surname(meet, hammer, 0), surname(meet, javelin, 0))
   expect says(meet, hammer) == "Wave in {thrower} | Too soon: peaks in 3 s"
   wait(edit meet, 3 * second)
@@ -30,15 +24,15 @@ test "a throw's prompts follow it from the warm-up to the measuring" {
 }
 
 test "a race counts down, and then asks for a runner who's missing" {
-  var meet = Meet(:county, 3)
-  expect says(meet, :race(:two_laps)) == "Hold the 800 m | Gun in 30 s"
+  var meet = draw_3(:county)
+  expect says(meet, half_mile) == "Hold the 800 m | Gun in 30 s"
   wait(edit meet, 28 * second)
-  expect says(meet, :race(:two_laps)) == "Hold the 800 m | On their marks: gun in 2 s"
+  expect says(meet, half_mile) == "Hold the 800 m | On their marks: gun in 2 s"
   wait(edit meet, 52 * second)
-  runner = surname(meet, :race(:one_lap), 3)
-  expect says(meet, :race(:one_lap)) == "Fetch {runner} | Away at the long jump"
-  expect meet.give(:fetch(:race(:one_lap), 3))
-  expect says(meet, :race(:one_lap)) == "Waiting for {runner} | On the way"
+  runner = surname(meet, quarter_mile, 3)
+  expect says(meet, quarter_mile) == "Fetch {runner} | Away at the long jump"
+  expect meet.give(:fetch(quarter_mile, 3))
+  expect says(meet, quarter_mile) == "Waiting for {runner} | On the way"
 }
 
 test "whatever order a prompt offers is accepted, and a held attempt is refused" {
@@ -59,11 +53,10 @@ test "whatever order a prompt offers is accepted, and a held attempt is refused"
 }
 
 test "in a gust the javelin and the long jump still wave, but aren't gold" {
-  var meet = Meet(:grand_final, 3, weather: :windy)
-  wait(edit meet, 320)
+  var meet = draw_3(:grand_final, weather: :windy, at: 320)
   expect says(meet, javelin) == "Wave in Tam | Gust has 1 s left. At a peak"
   expect prompt(meet, javelin).mood == :gusty and prompt(meet, javelin).order == :wave_in(:javelin)
-  expect says(meet, :field(:long_jump)) == "Wave in Diallo | Gust has 1 s left. At a peak"
+  expect says(meet, long_jump) == "Wave in Diallo | Gust has 1 s left. At a peak"
   expect prompt(meet, hammer).mood == :go
   wait(edit meet, 9)
   expect says(meet, javelin) == "Wave in Tam | Gust has 1 s left. At a peak"
@@ -78,16 +71,13 @@ test "a note about a gust also says how the athlete's warm-up stands" {
     (500, Field.long_jump, "Gust has 3 s left. Stone cold"),
   )
 
-  var meet = Meet(:grand_final, 3, weather: :windy)
-  wait(edit meet, time)
+  var meet = draw_3(:grand_final, weather: :windy, at: time)
   expect prompt(meet, :field(field)).note == note
 }
 
 test "the buttons name the lightning, for as long as it's what holds them" {
-  race = Event.race(:one_lap)
-  var meet = Meet(:club_night, 3, weather: :stormy)
-  wait(edit meet, 449)
-  expect says(meet, race) == "Hold the 400 m | Lightning: gun in 23 s"
+  var meet = draw_3(:club_night, weather: :stormy, at: 449)
+  expect says(meet, quarter_mile) == "Hold the 400 m | Lightning: gun in 23 s"
   expect meet.give(:choose(:hammer, 2)) and prompt(meet, hammer).label == "Wave in Ortiz"
   wait(edit meet, 1)
   expect says(meet, hammer) == "Ortiz is held | Lightning: all clear in 19 s"
@@ -95,24 +85,21 @@ test "the buttons name the lightning, for as long as it's what holds them" {
   expect says(meet, hammer) == "Ortiz is held | Lightning: all clear in 1 s"
   wait(edit meet, 1)
   expect prompt(meet, hammer).label == "Wave in Ortiz"
-  expect says(meet, race) == "Hold the 400 m | On their marks: gun in 3 s"
+  expect says(meet, quarter_mile) == "Hold the 400 m | On their marks: gun in 3 s"
 }
 
 test "a race names the lightning when it's held or short of a runner too" {
-  race = Event.race(:one_lap)
-  var meet = Meet(:grand_final, 3, weather: :stormy)
-  wait(edit meet, 290)
-  expect says(meet, race) == "Fetch Moreau | Away at the long jump"
+  var meet = draw_3(:grand_final, weather: :stormy, at: 290)
+  expect says(meet, quarter_mile) == "Fetch Moreau | Away at the long jump"
   wait(edit meet, 110)
-  expect says(meet, race) == "Fetch Moreau | Lightning holds the race"
+  expect says(meet, quarter_mile) == "Fetch Moreau | Lightning holds the race"
   expect meet.give(:hold_race)
-  expect says(meet, race) == "Release the 400 m | Held by you, and for lightning"
+  expect says(meet, quarter_mile) == "Release the 400 m | Held by you, and for lightning"
 }
 
 test "a measurer is said to wait for the lightning only if they were sent in the storm" {
   (sent, note) = each((489, "The tape is going out"), (490, "Lightning: all clear in 14 s"))
-  var meet = Meet(:club_night, 3, weather: :stormy)
-  wait(edit meet, 400)
+  var meet = draw_3(:club_night, weather: :stormy, at: 400)
   expect meet.give(:choose(:hammer, 2)) and meet.give(:wave_in(:hammer))
   wait(edit meet, sent - 400)
   expect meet.give(:measure(:hammer))
@@ -121,9 +108,7 @@ test "a measurer is said to wait for the lightning only if they were sent in the
 }
 
 test "a win with a wind-aided jump is written as one" {
-  long_jump = Event.field(:long_jump)
-  var meet = Meet(:grand_final, 3, weather: :windy)
-  wait(edit meet, 320)
+  var meet = draw_3(:grand_final, weather: :windy, at: 320)
   expect meet.give(:wave_in(:long_jump))
   while not meet.cards[long_jump].is_complete() {
     _ = meet.give(:measure(:long_jump))

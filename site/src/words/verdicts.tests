@@ -1,3 +1,4 @@
+import ../rules/fixtures { draw_3, javelin, long_jump }
 import ../rules/report
 import ../rules/scorecard { Attempt }
 
@@ -14,9 +15,7 @@ test "the sheet says how the finish compared with the timetable" {
 
 // What the sheet says of Tam, who's at a peak from 31 s, if she throws at this tick.
 fn verdict_on_tam(time: Int) -> Text {
-  javelin = Event.field(:javelin)
-  var meet = Meet(:grand_final, 3, weather: :windy)
-  while meet.now() < time { meet.tick() }
+  var meet = draw_3(:grand_final, weather: :windy, at: time)
   expect meet.give(:choose(:javelin, 2)) and meet.give(:wave_in(:javelin))
   while not meet.cards[javelin].is_complete() {
     _ = meet.give(:measure(:javelin))
@@ -33,8 +32,7 @@ test "the sheet blames a gust only for a best effort that was at a peak" {
 }
 
 test "a wind-aided best effort is a personal best that was lost" {
-  long_jump = Event.field(:long_jump)
-  var meet = Meet(:grand_final, 3, weather: :windy)
+  var meet = draw_3(:grand_final, weather: :windy)
   while not meet.cards[long_jump].is_complete() {
     if meet.now() == 230 { expect meet.give(:rewarm(long_jump, 0)) }
     if meet.now() == 320 {
@@ -77,7 +75,7 @@ test "each tie that the next best settled is explained, and one that it couldn't
     row_for("Zoe", none, none, [jump(none)]),
   ]
 
-  expect report.settled_ties(rows).map(tied => tie_break(:field(:long_jump), tied)) == [
+  expect report.settled_ties(rows).map(tied => tie_break(long_jump, tied)) == [
     "Tied on their best, so the next best settled it: Ada (6.40, 6.20, 6.00), Bea (6.40w, 6.20).",
     "Tied on their best, so the next best settled it: Nia (6.10, 5.00), Uma (6.10).",
   ]
