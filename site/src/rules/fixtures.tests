@@ -1,6 +1,8 @@
-// What the tests of a meet share: short names for its events, a draw, and ways to pass the time.
+// What the tests of a meet share: names for its events, a draw, ways to pass the time, and orders
+// at random.
+import random
 import ./events { Event, Field }
-import ./meet { Meet }
+import ./meet { Meet, Order }
 import ./programme { Programme }
 import ./stadium
 import ./warm_up { Tick, second }
@@ -74,4 +76,19 @@ pub fn is_at_bench(meet: Meet, event: Event, line: Int) -> Bool {
 
 pub fn gun_times(meet: Meet) -> List<Tick> {
   meet.news.filter(news => news.what is :gun(_)).map(news => news.time)
+}
+
+// It never chooses an athlete. The recorded meets were played with this, so it has to stay as it
+// is.
+pub fn any_order(meet: Meet, edit rng: random.Rng) -> Order {
+  field = Field.all[rng.below(Field.all.size)]
+  event = meet.cards.keys()[rng.below(meet.cards.size)]
+  match rng.below(10) {
+    0..=2 => :wave_in(field)
+    3 => :measure(field)
+    4 => :hold_race
+    5 => :release_race
+    6 => :rewarm(event, rng.below(5))
+    else => :fetch(event, rng.below(5))
+  }
 }

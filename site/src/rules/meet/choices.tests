@@ -1,8 +1,10 @@
 // Choosing who goes next in a field event.
+import random
 import ../fixtures {
-  draw_3, fifteen_seconds_from, goes_cold, hammer, high_jump, javelin, wait, wait_for_withdrawal,
-  wait_until,
+  any_order, draw_3, fifteen_seconds_from, goes_cold, hammer, high_jump, is_at_bench, javelin, wait,
+  wait_for_withdrawal, wait_until,
 }
+import ../onlooker { expect_nobody_in_danger, is_their_turn }
 
 // The Grand Final's javelin has Chen, Castro, Tam and Lund, and Chen is also last in the high jump.
 test "a choice replaces the last one, and choosing the same athlete drops it" {
@@ -69,4 +71,60 @@ test "nobody can be chosen who isn't on the card" {
   var meet = draw_3(:club_night)
   expect not meet.give(:choose(:long_jump, 0))
   expect not meet.give(:choose(:hammer, -1)) and not meet.give(:choose(:hammer, 3))
+}
+
+fn can_be_chosen(meet: Meet, field: Field, line: Int) -> Bool {
+  entry = meet.cards.get(:field(field))?.entries.get(line) else return false
+  not entry.has_withdrawn
+    and is_their_turn(meet, :field(field), line, meet.now())
+    and is_at_bench(meet, :field(field), line)
+}
+
+test "under a marshal who chooses at random, the choices are those on a plain notepad" {
+  set_time_limit(120s)
+  programme = each(Programme.club_night, Programme.county, Programme.grand_final)
+  seed = each(0..8)
+  var meet = Meet(programme, seed), rng = random.new(seed), chosen_attempts = 0
+  var notepad = Map<Field, Int>()
+  while not meet.is_over() {
+    expect meet.now() < 9000
+    before = copy meet
+    order: Order = if rng.chance(0.25) {
+      :choose(Field.all[rng.below(Field.all.size)], rng.below(5))
+    } else {
+      any_order(meet, edit rng)
+    }
+
+    is_given = rng.below(1 + seed) == 0
+    is_taken = is_given and meet.give(order)
+    match order {
+      :choose(field, line) if is_given => {
+        expect is_taken == can_be_chosen(before, field, line)
+        expect meet.athletes == before.athletes and meet.cards == before.cards
+        if is_taken and notepad.swap_remove(field) != line { notepad[field] = line }
+      }
+      :wave_in(field) if is_given and notepad.get(field) is some(line) => {
+        expect is_taken == (before.pitches[field] is :open and before.hold_for(field, line) is none)
+        if is_taken {
+          expect meet.pitches[field] is :in_use(went, _) and went == line
+          _ = notepad.swap_remove(field)
+          chosen_attempts += 1
+        }
+      }
+      :fetch(event, line) if is_taken => {
+        notepad.retain(
+          (field, chosen) => meet.id_on(:field(field), chosen) != meet.id_on(event, line)
+        )
+      }
+      else => {}
+    }
+
+    meet.tick()
+    notepad.retain((field, line) => not meet.cards[:field(field)].entries[line].has_withdrawn)
+    expect meet.choices == notepad
+    expect notepad.all((field, line) => can_be_chosen(meet, field, line))
+    expect_nobody_in_danger(meet)
+  }
+
+  expect chosen_attempts > 0
 }

@@ -1,8 +1,12 @@
 // Starting, holding and timing a race, in any weather. A runner's fifteen seconds are tested in
 // withdrawals.tests, and a winner's lap in laps.tests.
+import random
 import ../fixtures {
-  draw_3, gun_times, half_mile, hammer, long_jump, quarter_mile, wait, wait_for_withdrawal,
-  wait_until,
+  any_order, draw_3, gun_times, half_mile, hammer, long_jump, quarter_mile, wait,
+  wait_for_withdrawal, wait_until,
+}
+import ../onlooker {
+  expect_no_play_in_the_storm, expect_runs_to_match_times, storm_begins, would_race_meet_the_storm,
 }
 
 test "a race goes off on time by itself, and its times count once everyone is home" {
@@ -133,4 +137,118 @@ test "a race whose last runner is fetched a second later waits, and so does the 
   expect meet.give(:fetch(quarter_mile, 3)) and meet.expected_gun() == 670
   wait_until(edit meet, 900)
   expect gun_times(meet) == [670, 833]
+}
+
+test "however late a race is let go, it's called just when it would be over before the storm" {
+  set_time_limit(120s)
+  seed = each(0..20)
+  programme = each(Programme.club_night, Programme.county, Programme.grand_final)
+  start = starts(programme)[0]
+  event = Event.race(start.race)
+  var meet = Meet(programme, seed, weather: :stormy)
+  expect meet.give(:hold_race)
+  while meet.now() < storm_begins(meet) + 160 and not meet.cards[event].is_complete() {
+    _ = meet.give(:fetch(event, 3))
+    if meet.now() >= start.time - 31 and meet.missing_runners(start.race).is_empty() {
+      var released = copy meet
+      expect released.give(:release_race)
+      released.tick()
+      expect (released.track is :on_marks(_, _)) == not would_race_meet_the_storm(released, event)
+    }
+
+    meet.tick()
+  }
+}
+
+test "however a marshal meddles with a race, the run that's drawn is the time on the sheet" {
+  seed = each(0..12)
+  var meet = Meet(:grand_final, seed, weather: each(Weather.fair, Weather.stormy))
+  var rng = random.new(seed), guns = 0
+  while meet.current_start() is some(start) {
+    expect meet.now() < 6000
+
+    // Holding a race lets its runners cool, so that they'd gain by warming up at the last moment.
+    _ = meet.give(if meet.now() < start.time + seed * 20 { :hold_race } else { :release_race })
+    for event, card in copy meet.cards {
+      for line in 0..card.entries.size {
+        if event == :race(start.race) { _ = meet.give(:fetch(event, line)) }
+        if meet.track is :on_marks(_, _) {
+          _ = meet.give(:fetch(event, line))
+          _ = meet.give(:rewarm(event, line))
+        } else if rng.chance(0.005) {
+          _ = meet.give(:rewarm(event, line))
+        }
+      }
+    }
+
+    meet.tick()
+    if meet.track is :running(gun, _) and gun == meet.now() { guns += 1 }
+    expect_runs_to_match_times(meet)
+    expect_no_play_in_the_storm(meet)
+  }
+
+  expect guns == 3
+}
+
+// When the gun really goes, if the marshal lets the race go now and gives no other order.
+fn gun_if_left_alone(meet: Meet) -> Int {
+  var later = copy meet
+  _ = later.give(:release_race)
+  loop {
+    if later.track is :running(gun, _) { return gun }
+    later.tick()
+  }
+}
+
+test "the gun goes when it's expected, once every runner is at the race or on the way" {
+  set_time_limit(120s)
+  seed = each(0..10)
+  var meet = Meet(:grand_final, seed, weather: each(Weather.fair, Weather.stormy))
+  var rng = random.new(seed), forecasts = 0
+  while meet.current_start() is some(start) {
+    expect meet.now() < 6000
+    event = Event.race(start.race)
+
+    // This marshal dithers over each race, and leaves it late to fetch its runners.
+    if meet.now() > start.time - 60 {
+      if rng.chance(0.15) {
+        _ = meet.give(if rng.chance(0.3) { :hold_race } else { :release_race })
+      }
+
+      if rng.chance(0.2) { _ = meet.give(any_order(meet, edit rng)) }
+      if rng.chance(0.1) { _ = meet.give(:fetch(event, 3)) }
+    }
+
+    lines = meet.cards[event].due_lines()
+    if lines.all(line => meet.athlete_on(event, line).venue == event) and rng.chance(0.1) {
+      expect meet.expected_gun() == gun_if_left_alone(meet)
+      forecasts += 1
+    }
+
+    meet.tick()
+  }
+
+  expect forecasts > 0 and meet.expected_gun() is none
+}
+
+// The county's 800 m takes about 24 s, and these draws' storm begins at 58 s. So its last chance
+// comes while some of its runners are still reaching their peaks.
+test "a gun that only beats the storm by waiting for a runner's peak is expected then" {
+  set_time_limit(120s)
+  var waits = 0
+  for seed in 6..200 by 10 {
+    var meet = Meet(:county, seed, weather: :stormy)
+    expect meet.give(:hold_race)
+    while meet.now() < 320 {
+      if meet.now() >= 290 {
+        gun = gun_if_left_alone(meet)
+        expect meet.expected_gun() == gun
+        if meet.now() + 31 < gun < 580 { waits += 1 }
+      }
+
+      meet.tick()
+    }
+  }
+
+  expect waits > 0
 }

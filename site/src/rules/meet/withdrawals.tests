@@ -1,9 +1,15 @@
 // The fifteen seconds that lead to a withdrawal.
+import random
+import ../events { Event }
 import ../fixtures {
-  draw_3, fifteen_seconds_from, goes_cold, half_mile, hammer, high_jump, javelin, long_jump,
-  quarter_mile, wait, wait_for_withdrawal, wait_until,
+  any_order, draw_3, fifteen_seconds_from, goes_cold, half_mile, hammer, high_jump, javelin,
+  long_jump, quarter_mile, wait, wait_for_withdrawal, wait_until,
 }
+import ../meet { Meet }
+import ../onlooker { is_storming, is_their_turn, would_race_meet_the_storm }
+import ../programme { Programme }
 import ../warm_up { second }
+import ../weather { Weather }
 
 test "an athlete withdraws after fifteen seconds of being stone cold on their turn" {
   var meet = draw_3(:county)
@@ -103,4 +109,69 @@ test "a runner's seconds stop for a race that the storm keeps back, but not for 
   expect meet.seconds_to_withdrawal(long_jump, 0) == 14
   expect meet.seconds_to_withdrawal(quarter_mile, 3) is none
   expect draw_3(:grand_final, weather: :windy, at: 485).seconds_to_withdrawal(quarter_mile, 3) == 14
+}
+
+// An entrant's wait, in ticks. The one in which their turn comes may count or not.
+data Stopwatch { at_least: Int = 0, at_most: Int = 0 }
+
+test "under a neglectful marshal, athletes withdraw just when a stopwatch says that they should" {
+  set_time_limit(120s)
+  programme = each(Programme.club_night, Programme.county, Programme.grand_final)
+  seed = each(0..12)
+  var meet = Meet(programme, seed, weather: each(Weather.fair, Weather.stormy))
+  var rng = random.new(seed), withdrawals = 0
+  var watches = Map<(Event, Int), Stopwatch>()
+  while not meet.is_over() {
+    expect meet.now() < 9000
+    before = copy meet
+
+    // This marshal mostly forgets to wave anyone in, and sometimes does little else.
+    order = any_order(meet, edit rng)
+    if rng.below(if order is :wave_in(_) { 100 } else { 3 + seed * 3 }) == 0 {
+      _ = meet.give(order)
+    }
+
+    ordered = copy meet
+    meet.tick()
+    for event, card in meet.cards {
+      for line, entry in card.entries {
+        if before.cards[event].entries[line].has_withdrawn {
+          expect entry.has_withdrawn
+          continue
+        }
+
+        edit watch = watches.get_or_insert((event, line), Stopwatch {})
+        warm_up = meet.athletes[entry.athlete].warm_up
+
+        // The stopwatch goes by the warm-up, so the clock mustn't alter that, except at a gun.
+        has_just_started = meet.track is :running(gun, _)
+          and gun == meet.now()
+          and meet.athletes[entry.athlete].venue is :race(_)
+        expect has_just_started or warm_up == ordered.athletes[entry.athlete].warm_up
+
+        if meet.now() < warm_up.peak_until + 250 {
+          watch = Stopwatch {}
+        } else if meet.ground.is_at_rest(:athlete(entry.athlete))
+            and not is_storming(meet)
+            and not would_race_meet_the_storm(meet, event) {
+          if is_their_turn(ordered, event, line, meet.now()) { watch.at_least += 1 }
+          if is_their_turn(meet, event, line, meet.now()) { watch.at_most += 1 }
+        }
+
+        expect if entry.has_withdrawn { watch.at_most >= 150 } else { watch.at_least < 150 }
+        expect watch.at_most - watch.at_least <= 1
+        if entry.has_withdrawn { withdrawals += 1 }
+
+        // The countdown is the stopwatch's, in whole seconds.
+        readings = [watch.at_least, watch.at_most].map(ticks => {
+          if 0 < ticks < 150 { some(15 - ticks / 10) } else { none }
+        })
+
+        expect readings.has(meet.seconds_to_withdrawal(event, line))
+      }
+    }
+  }
+
+  expect withdrawals > 0
+  expect meet.news.count(news => news.what is :withdrawal(_, _)) == withdrawals
 }
