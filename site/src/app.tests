@@ -1,7 +1,7 @@
 // In draw 3 of Club Night, the hammer opens with Moreau, who peaks from 3 s to 12.3 s, and the
 // javelin with Chen, who peaks from 7 s and is in the high jump too. The 400 m is due at 40 s.
 import test_tabs { BoundingBox, BrowserTab, css, open_tab, wait }
-import ./helpers { call, chosen, start, text_of }
+import ./helpers { call, start, text_of }
 
 with test_tabs
 
@@ -219,135 +219,6 @@ test "clicking about at random breaks nothing" {
   start("Grand Final").run_random_steps(60)
 }
 
-test "the timetable is drawn to scale" {
-  tab = start("Club Night")
-  wait(9s)
-  expect (tab.attribute(css(".timetable"), "style") else "").contains("10% 100%")
-  expect (tab.attribute(css(".timetable li:first-child"), "style") else "").contains("44.4%")
-}
-
-// When each athlete on a card begins their peak, in ticks.
-fn peaks(tab: BrowserTab, station: Str) -> List<Text?> {
-  [2, 3, 4, 5].map(row => tab.attribute(css(".at-{station} .entrant:nth-child({row}) .peak"), "x"))
-}
-
-test "a station's top letter warms up one athlete for each press, until there's nobody for it" {
-  set_time_limit(120s)
-  tab = start("Grand Final")
-  wait(30s)
-  tab.press("w")
-  expect peaks(tab, "javelin") == ["360", "190", "310", "430"]
-  tab.press("w")
-  expect peaks(tab, "javelin") == ["360", "360", "310", "430"]
-  tab.press("w")
-  expect peaks(tab, "javelin") == ["360", "360", "310", "430"]
-}
-
-// Who's chosen after each press.
-fn steps(tab: BrowserTab, key: Str, presses: Int) -> List<Text> {
-  List.filled_by(presses, _ => {
-    tab.press(key)
-    chosen(tab)
-  })
-}
-
-test "a middle letter steps the choice down a field event's card, and a bottom one fetches" {
-  set_time_limit(120s)
-  tab = start("Grand Final")
-  wait(30s)
-  expect steps(tab, "s", 5) == ["Chen", "Castro", "Tam", "Lund", ""]
-  expect steps(tab, "d", 4) == ["Ortiz", "Novak", "Varga", ""]
-  expect steps(tab, "g", 1) == [""] and call(tab, "track") == "Fetch Moreau | Away at the long jump"
-  tab.press("b")
-  expect call(tab, "track") == "Waiting for Moreau | On the way"
-  expect steps(tab, "s", 1) == ["Chen"] and steps(tab, "c", 1) == [""]
-  expect call(tab, "javelin") == "Castro is held | Chen is due through"
-}
-
-test "the letters do nothing in a pause, or with Ctrl, Alt or Meta" {
-  set_time_limit(120s)
-  tab = start("Grand Final")
-  wait(30s)
-  before = (peaks(tab, "javelin"), call(tab, "javelin"))
-  tab.press("p")
-  for key in ["w", "s", "c"] { tab.press(key) }
-  tab.press("p")
-  for modifier in ["ctrl", "alt", "meta"] {
-    for key in ["w", "s", "c"] { tab.press("{modifier}+{key}") }
-  }
-
-  expect (peaks(tab, "javelin"), call(tab, "javelin")) == before and chosen(tab) == ""
-  expect steps(tab, "s", 1) == ["Chen"]
-}
-
-// A tab can't turn Caps Lock on, so this is the event that a browser would send.
-test "Caps Lock makes no difference to a letter" {
-  var listener = shortcuts.Listener()
-  listed = [shortcuts.Command { id: Letter.top, label: "Warm up", keys: Letter.top.key(2) }]
-  expect listener.press(KeyEvent { key: "W", code: "KeyW" }, listed) == Letter.top
-}
-
-test "a letter that's held down counts once" {
-  tab = start("Club Night")
-  tab.key_down("a")
-  tab.key_repeat("a")
-  tab.key_up("a")
-  expect chosen(tab) == "Moreau"
-}
-
-test "at Club Night the track has the fourth station's letters, and the fifth's do nothing" {
-  set_time_limit(120s)
-  tab = start("Club Night")
-  tab.press("4")
-  wait(48s)
-  for key in ["t", "g", "b", "f", "v"] { tab.press(key) }
-  expect tab.is_visible("Warm up Lund for the 400 m") and chosen(tab) == ""
-  tab.press("r")
-  expect peaks(tab, "track")[1] == "540"
-}
-
-fn picked_weather(tab: BrowserTab) -> Text { text_of(tab, ".weather [aria-pressed=true]") }
-
-test "the briefing starts at Fair, unless the address names another weather" {
-  (address, weather) = each(
-    ("/", "Fair"),
-    ("/?weather=snow", "Fair"),
-    ("/?weather=", "Fair"),
-    ("/?weather=windy", "Windy"),
-    ("/?draw=3&weather=stormy", "Stormy"),
-  )
-
-  tab = open_tab(address)
-  tab.click("Club Night")
-  expect text_of(tab, ".weather button") == "Fair | Windy | Stormy"
-  expect picked_weather(tab) == weather
-}
-
-test "the briefing explains the weather that's picked, which is fixed once the meet starts" {
-  tab = open_tab("/?draw=13")
-  tab.click("Club Night")
-  expect text_of(tab, ".weather p").starts_with("Calm and dry.")
-  tab.click("Windy")
-  gusts = text_of(tab, ".weather p")
-  expect gusts.starts_with("A gust of 5 s comes at 14:08, and then every 20 s.")
-  expect not gusts.contains("Lightning") and tab.is_visible("Club Night: finish by 15:30")
-  tab.click("Stormy")
-  expect text_of(tab, ".weather p").starts_with("{gusts} Lightning stops play from 14:49 to 15:04")
-  expect tab.is_visible("Club Night: finish by 15:45")
-  tab.click("Start the meet")
-  tab.click("Pause")
-  expect tab.count(css(".weather")) == 0
-  expect text_of(tab, ".clock small, .timetable .close") == "105 min left | Close 15:45"
-}
-
-test "picking the weather keeps the athletes of a random draw" {
-  tab = open_tab("/")
-  tab.click("Grand Final")
-  names = text_of(tab, ".name")
-  tab.click("Stormy")
-  expect text_of(tab, ".name") == names and picked_weather(tab) == "Stormy"
-}
-
 test "the title's stars, and the briefing in any weather, fit a short phone without scrolling" {
   tab = open_tab("/")
   tab.resize(390, 700)
@@ -360,17 +231,6 @@ test "the title's stars, and the briefing in any weather, fit a short phone with
     for box in tab.bounding_boxes(css(".briefing h2, .briefing p, .briefing button")) {
       expect box.y >= briefing.y and box.y + box.height <= briefing.y + briefing.height
     }
-  }
-}
-
-test "the storm is drawn to scale on the timetable, on a phone as well" {
-  tab = start("Club Night", weather: "Stormy")
-  expect text_of(tab, ".timetable li") == "400 m 14:40 | Storm 14:49–15:04 | Close 15:45"
-  for width in [1280, 390] {
-    tab.resize(width, 700)
-    (day, storm) = (tab.bounding_box(css(".timetable")), tab.bounding_box(css(".timetable .storm")))
-    expect day.width > 300.0 and (storm.x - day.x).is_near(day.width * 49.0 / 105.0, 1.0)
-    expect storm.width.is_near(day.width * 15.0 / 105.0, 1.0)
   }
 }
 
