@@ -1,6 +1,6 @@
 // In draw 3 of Club Night, the hammer opens with Moreau, who peaks from 3 s to 12.3 s, and the
 // javelin with Chen, who peaks from 7 s and is in the high jump too. The 400 m is due at 40 s.
-import test_tabs { BoundingBox, BrowserTab, css, open_tab, wait }
+import test_tabs { css, open_tab, wait }
 import ./helpers { call, start, text_of }
 
 with test_tabs
@@ -147,48 +147,6 @@ test "a meet can be played aloud, and muting it is remembered" {
   expect tab.attribute(css("[aria-label=Mute]"), "aria-pressed") == "true"
 }
 
-test "the largest meet fits a phone, with every station's button on the screen" {
-  tab = start("Grand Final")
-  tab.resize(390, 844)
-  expect not tab.overflows_horizontally(css("html"))
-    and not tab.overflows_horizontally(css(".cards"))
-  button = tab.bounding_box(css(".at-track .call"))
-  expect button.y + button.height <= 844.0
-}
-
-fn is_on_short_phone(box: BoundingBox) -> Bool {
-  box.x >= 0.0 and box.y >= 0.0 and box.x + box.width <= 390.0 and box.y + box.height <= 700.0
-}
-
-test "on a short phone, every meet's buttons and rows are in view, under a stadium of fair size" {
-  set_time_limit(120s)
-  (meet, stations) = each(("Club Night", 4), ("County Championships", 5), ("Grand Final", 5))
-  tab = start(meet)
-  tab.resize(390, 700)
-  wait(30s)
-  buttons = tab.bounding_boxes(css(".call"))
-  expect buttons.size == stations and buttons.all(is_on_short_phone)
-  expect tab.bounding_boxes(css(".entrant")).all(is_on_short_phone)
-  stadium = tab.bounding_box(css(".stadium"))
-  expect stadium.width == 390.0 and stadium.height >= 160.0
-}
-
-test "the briefing explains choosing and the letters, and fits a short phone" {
-  tab = start("Grand Final")
-  tab.resize(390, 700)
-  tab.click("Pause")
-  for words in [
-    "Choose who's next.",
-    "Under the 1 on QWERTY, Q warms up, A chooses and Z fetches",
-    "R F V and T G B",
-  ] {
-    expect tab.has_text(css(".briefing"), words)
-  }
-
-  expect is_on_short_phone(tab.bounding_box(css(".briefing")))
-  expect is_on_short_phone(tab.bounding_box("Resume"))
-}
-
 test "Escape resumes a paused meet, and leaves a briefing" {
   tab = start("Club Night")
   tab.press("p")
@@ -217,38 +175,4 @@ test "the clock shows an overrun, and the meet waits for a mark that nobody has 
 test "clicking about at random breaks nothing" {
   set_time_limit(120s)
   start("Grand Final").run_random_steps(60)
-}
-
-test "the title's stars, and the briefing in any weather, fit a short phone without scrolling" {
-  tab = open_tab("/")
-  tab.resize(390, 700)
-  expect tab.bounding_boxes(css(".meet, .stars")).count(is_on_short_phone) == 3 + 9
-  tab.click("County Championships")
-  for weather in ["Windy", "Stormy", "Fair"] {
-    tab.click(weather)
-    briefing = tab.bounding_box(css(".briefing"))
-    expect is_on_short_phone(briefing)
-    for box in tab.bounding_boxes(css(".briefing h2, .briefing p, .briefing button")) {
-      expect box.y >= briefing.y and box.y + box.height <= briefing.y + briefing.height
-    }
-  }
-}
-
-test "on a short phone, the buttons' words about a gust and the storm are all in view" {
-  set_time_limit(120s)
-  tab = start("Grand Final", weather: "Stormy")
-  tab.resize(390, 700)
-  for pause in [30s, 20s] {
-    wait(pause)
-    expect tab.bounding_boxes(css(".call, .entrant")).all(is_on_short_phone)
-    buttons = tab.bounding_boxes(css(".call"))
-    for i, note in tab.bounding_boxes(css(".call small")) {
-      expect note.y + note.height <= buttons[i].y + buttons[i].height
-    }
-
-    expect not tab.overflows_horizontally(css("html"))
-    for station in ["javelin", "track"] {
-      expect not tab.overflows_horizontally(css(".at-{station} .call small"))
-    }
-  }
 }

@@ -1,5 +1,6 @@
-// What can be seen and read on screens of each size.
-import test_tabs { BoundingBox, BrowserTab, css, wait }
+// What can be seen and read on screens of each size. The questions here ask about the window as it
+// is, so a test resizes it first.
+import test_tabs { BoundingBox, BrowserTab, css, open_tab, wait }
 import ./helpers { call, start, text_of }
 import ./rules/events { Event }
 import ./rules/fixtures { wait_for_result }
@@ -21,6 +22,8 @@ const large_screens: List<Screen> = [
 
 const all_screens: List<Screen> = [upright_phone, (740, 300)] + sideways_phones + large_screens
 
+fn resize(tab: BrowserTab, screen: Screen) { tab.resize(screen.0, screen.1) }
+
 fn is_within(inner: BoundingBox, outer: BoundingBox) -> Bool {
   inner.x >= outer.x
     and inner.y >= outer.y
@@ -32,10 +35,162 @@ fn is_on(screen: Screen, box: BoundingBox) -> Bool {
   is_within(box, BoundingBox { x: 0.0, y: 0.0, width: F64(screen.0), height: F64(screen.1) })
 }
 
+// How many of these are wholly in view.
+fn count_in_view(tab: BrowserTab, screen: Screen, selector: Str) -> Int {
+  tab.bounding_boxes(css(selector)).count(box => is_on(screen, box))
+}
+
+// The apron is the outermost part of the stadium, and the arena cuts off what's beyond its edges.
+fn is_stadium_whole(tab: BrowserTab, screen: Screen) -> Bool {
+  (apron, arena) = (tab.bounding_box(css(".apron")), tab.bounding_box(css(".arena")))
+  is_within(apron, arena) and is_on(screen, arena) and apron.width >= 180.0
+}
+
+// The line that marks the present is 15% of the way along a lane, and four pixels wide with its
+// outline.
+fn present_line(lane: BoundingBox) -> BoundingBox {
+  BoundingBox { ..lane, x: lane.x + 0.15 * lane.width - 2.0, width: 4.0 }
+}
+
+fn is_present_uncovered(tab: BrowserTab) -> Bool {
+  if tab.count(css(".errand:not([hidden])")) == 0 { return true }
+  errands = tab.bounding_boxes(css(".errand"))
+  lines = tab.bounding_boxes(css(".entrant .lane")).map(present_line)
+  not lines.any(line => errands.any(errand => errand.overlaps(line)))
+}
+
+// Whether each button's label and note are inside it, with nothing cut off.
+fn are_buttons_whole(tab: BrowserTab) -> Bool {
+  buttons = tab.bounding_boxes(css(".call"))
+  for part in [".call strong", ".call small"] {
+    if tab.overflows_horizontally(css(part)) { return false }
+    for i, words in tab.bounding_boxes(css(part)) {
+      if not is_within(words, buttons[i]) { return false }
+    }
+  }
+
+  true
+}
+
+// By these times there are errands, countdowns, withdrawals and a result. In bad weather, the
+// buttons are about a gust at 30 s, and about the storm at 50 s.
+test "on any phone, in every meet and weather, all that's played with is in view and uncovered" {
+  set_time_limit(240s)
+  (meet, stations) = each(("Club Night", 4), ("County Championships", 5), ("Grand Final", 5))
+  tab = start(meet, weather: each("Fair", "Windy", "Stormy"))
+  for pause in [30s, 20s, 5s] {
+    wait(pause)
+    for screen in [upright_phone] + sideways_phones {
+      resize(tab, screen)
+      parts = ".station, .call, .entrant"
+      expect count_in_view(tab, screen, parts) == tab.count(css(parts))
+      expect count_in_view(tab, screen, ".call") == stations and are_buttons_whole(tab)
+      expect is_stadium_whole(tab, screen) and is_present_uncovered(tab)
+      if screen == upright_phone {
+        stadium = tab.bounding_box(css(".stadium"))
+        expect stadium.width == 390.0 and stadium.height >= 160.0
+      }
+
+      rows = tab.bounding_boxes(css(".entrant"))
+      expect tab.bounding_boxes(css(".entrant > :last-child"))
+        .all(part => { rows.any(row => is_within(part, row)) })
+
+      expect not tab.overflows_horizontally(css("html, header, .outlook small, .who, .errand"))
+    }
+  }
+}
+
+// This phone is too tall for its cards to be packed tightly.
+test "the largest meet fits a tall phone, with every station's button on the screen" {
+  tall_phone: Screen = (390, 844)
+  tab = start("Grand Final")
+  resize(tab, tall_phone)
+  expect not tab.overflows_horizontally(css("html, .cards"))
+  expect count_in_view(tab, tall_phone, ".call") == 5
+}
+
+test "on a phone held sideways, the Grand Final's buttons, rows and stadium are all in view" {
+  set_time_limit(120s)
+  tab = start("Grand Final")
+  wait(20s)
+  for screen in sideways_phones {
+    resize(tab, screen)
+    expect count_in_view(tab, screen, ".call") == 5 and count_in_view(tab, screen, ".entrant") == 20
+    expect is_stadium_whole(tab, screen)
+    expect text_of(tab, ".at-track .call strong") == "Fetch Moreau"
+  }
+}
+
+test "at any width the letters show just where the numbers do, and the present isn't covered" {
+  set_time_limit(120s)
+  tab = start("Grand Final")
+  wait(30s)
+  for (width, has_keys) in [
+    (360, false), (390, false), (496, false), (961, false), (1180, true), (1920, true),
+  ] {
+    tab.resize(width, 700)
+    expect tab.is_visible(css(".at-high_jump .call kbd")) == has_keys
+    expect tab.is_visible(css(".at-high_jump .warm kbd")) == has_keys
+    expect tab.is_visible(css(".at-high_jump .fetch kbd")) == has_keys
+    expect tab.is_visible("Fetch Chen for the high jump")
+    expect tab.is_visible("Warm up Chen for the high jump")
+
+    present = present_line(tab.bounding_box(css(".at-high_jump .entrant:last-child .lane")))
+    for button in tab.bounding_boxes(css(".at-high_jump .entrant:last-child .errand")) {
+      expect button.x >= present.x + present.width
+    }
+  }
+}
+
+test "a button says the whole of why a thrower is held" {
+  set_time_limit(120s)
+  tab = start("County Championships")
+  wait(15s)
+  expect call(tab, "long_jump").starts_with("Wave in Moreau")
+  tab.press("4")
+  wait(5s)
+  tab.press("4")
+  expect call(tab, "hammer") == "Ortiz is held | The long jump measurer is due through"
+  for screen in all_screens {
+    resize(tab, screen)
+    expect are_buttons_whole(tab)
+  }
+}
+
+test "the title's stars, and the briefing in any weather, fit a short phone without scrolling" {
+  tab = open_tab("/")
+  resize(tab, upright_phone)
+  expect count_in_view(tab, upright_phone, ".meet, .stars") == 3 + 9
+  tab.click("County Championships")
+  for weather in ["Windy", "Stormy", "Fair"] {
+    tab.click(weather)
+    briefing = tab.bounding_box(css(".briefing"))
+    expect is_on(upright_phone, briefing)
+    for box in tab.bounding_boxes(css(".briefing h2, .briefing p, .briefing button")) {
+      expect box.y >= briefing.y and box.y + box.height <= briefing.y + briefing.height
+    }
+  }
+}
+
+test "the briefing explains choosing and the letters, and fits a short phone" {
+  tab = start("Grand Final")
+  resize(tab, upright_phone)
+  tab.click("Pause")
+  for words in [
+    "Choose who's next.",
+    "Under the 1 on QWERTY, Q warms up, A chooses and Z fetches",
+    "R F V and T G B",
+  ] {
+    expect tab.has_text(css(".briefing"), words)
+  }
+
+  expect is_on(upright_phone, tab.bounding_box(css(".briefing")))
+  expect is_on(upright_phone, tab.bounding_box("Resume"))
+}
+
 // Whether a paragraph has all of these words, in view and clear of everything that's pressed. The
 // announcer's screen doesn't count, since it may be hidden, and its lines push each other out.
 fn can_read(tab: BrowserTab, screen: Screen, words: [Str]) -> Bool {
-  tab.resize(screen.0, screen.1)
   text = tab.texts(css("p:not(aside p)")).first_where(it => words.all(word => it.contains(word)))
   target = css("p:not(aside p)", text: text else return false)
   box = tab.bounding_box(target)
@@ -46,6 +201,7 @@ fn can_read(tab: BrowserTab, screen: Screen, words: [Str]) -> Bool {
 
 // Lets the clock run to a tenth of a second before a result, and then looks from that result on.
 fn expect_result_after(tab: BrowserTab, time: Duration, screen: Screen, words: [Str]) {
+  resize(tab, screen)
   wait(Duration.from_ms(time.ms() / 1000 * 1000 - 1000))
   tab.set_frame_rate(50)
   wait(Duration.from_ms(time.ms() % 1000 + 940))
@@ -133,97 +289,27 @@ test "on every screen, each race's winners and their time can be read for three 
       wait(100ms * (time - shown))
       shown = time
       if tab.count(css(".results")) > 0 { return }
-      expect all_screens.filter(screen => not can_read(tab, screen, words)) == []
+      for screen in all_screens {
+        resize(tab, screen)
+        expect can_read(tab, screen, words)
+      }
     }
   }
-}
-
-// How many of these are wholly in view.
-fn count_in_view(tab: BrowserTab, screen: Screen, selector: Str) -> Int {
-  tab.bounding_boxes(css(selector)).count(box => is_on(screen, box))
-}
-
-// The apron is the outermost part of the stadium, and the arena cuts off what's beyond its edges.
-fn is_stadium_whole(tab: BrowserTab, screen: Screen) -> Bool {
-  (apron, arena) = (tab.bounding_box(css(".apron")), tab.bounding_box(css(".arena")))
-  is_within(apron, arena) and is_on(screen, arena) and apron.width >= 180.0
-}
-
-test "on a phone held sideways, the Grand Final's buttons, rows and stadium are all in view" {
-  set_time_limit(120s)
-  tab = start("Grand Final")
-  wait(20s)
-  for screen in sideways_phones {
-    tab.resize(screen.0, screen.1)
-    expect count_in_view(tab, screen, ".call") == 5 and count_in_view(tab, screen, ".entrant") == 20
-    expect is_stadium_whole(tab, screen)
-    expect text_of(tab, ".at-track .call strong") == "Fetch Moreau"
-  }
-}
-
-// The line that marks the present is four pixels wide with its outline.
-fn is_present_uncovered(tab: BrowserTab) -> Bool {
-  if tab.count(css(".errand:not([hidden])")) == 0 { return true }
-  errands = tab.bounding_boxes(css(".errand"))
-  tab.bounding_boxes(css(".entrant .lane")).all(lane => {
-    present = BoundingBox { ..lane, x: lane.x + 0.15 * lane.width - 2.0, width: 4.0 }
-    not errands.any(errand => errand.overlaps(present))
-  })
-}
-
-// By these times there are errands, countdowns, withdrawals, a result and, in Stormy, the storm.
-test "on any phone, in every meet and weather, all that's played with is in view and uncovered" {
-  set_time_limit(120s)
-  programme = each(Programme.club_night, Programme.county, Programme.grand_final)
-  tab = start(programme.title, weather: each("Fair", "Windy", "Stormy"))
-  for pause in [30s, 25s] {
-    wait(pause)
-    for screen in [upright_phone] + sideways_phones {
-      tab.resize(screen.0, screen.1)
-      parts = ".station, .call, .entrant"
-      expect count_in_view(tab, screen, parts) == tab.count(css(parts))
-      expect is_stadium_whole(tab, screen) and is_present_uncovered(tab)
-      rows = tab.bounding_boxes(css(".entrant"))
-      expect tab.bounding_boxes(css(".entrant > :last-child"))
-        .all(part => { rows.any(row => is_within(part, row)) })
-
-      expect not tab.overflows_horizontally(css("html, header, .outlook small, .who, .errand"))
-    }
-  }
-}
-
-// Whether each button's label and note are inside it, with nothing cut off.
-fn are_buttons_whole(tab: BrowserTab, screen: Screen) -> Bool {
-  tab.resize(screen.0, screen.1)
-  buttons = tab.bounding_boxes(css(".call"))
-  not tab.overflows_horizontally(css(".call strong, .call small"))
-    and tab.bounding_boxes(css(".call strong, .call small"))
-      .all(words => { buttons.any(button => is_within(words, button)) })
-}
-
-test "a button says the whole of why a thrower is held" {
-  set_time_limit(120s)
-  tab = start("County Championships")
-  wait(15s)
-  expect call(tab, "long_jump").starts_with("Wave in Moreau")
-  tab.press("4")
-  wait(5s)
-  tab.press("4")
-  expect call(tab, "hammer") == "Ortiz is held | The long jump measurer is due through"
-  expect all_screens.filter(screen => not are_buttons_whole(tab, screen)) == []
 }
 
 test "a result makes the top bar no taller, even when three share the win" {
   set_time_limit(120s)
   tab = start("Club Night", draw: 39_812)
-  tops = all_screens.map(screen => arena_on(tab, screen).y)
+  var arena_tops = List<F64>()
+  for screen in all_screens {
+    resize(tab, screen)
+    arena_tops.push(tab.bounding_box(css(".arena")).y)
+  }
+
   wait(53s)
   expect text_of(tab, ".race-result") == "400 m: Won by Chen and Marsh and Haddad with 51.15 s"
-  expect all_screens.map(screen => arena_on(tab, screen).y) == tops
-  expect all_screens.filter(screen => not are_buttons_whole(tab, screen)) == []
-}
-
-fn arena_on(tab: BrowserTab, screen: Screen) -> BoundingBox {
-  tab.resize(screen.0, screen.1)
-  tab.bounding_box(css(".arena"))
+  for i, screen in all_screens {
+    resize(tab, screen)
+    expect tab.bounding_box(css(".arena")).y == arena_tops[i] and are_buttons_whole(tab)
+  }
 }

@@ -205,28 +205,6 @@ test "a letter shows on the button that it would press, and moves on when it's p
   expect letters_on(tab, "javelin", "warm") == ["", "", "", ""]
 }
 
-test "at any width the letters show just where the numbers do, and the present isn't covered" {
-  set_time_limit(120s)
-  tab = start("Grand Final")
-  wait(30s)
-  for (width, has_keys) in [
-    (360, false), (390, false), (496, false), (961, false), (1180, true), (1920, true),
-  ] {
-    tab.resize(width, 700)
-    expect tab.is_visible(css(".at-high_jump .call kbd")) == has_keys
-    expect tab.is_visible(css(".at-high_jump .warm kbd")) == has_keys
-    expect tab.is_visible(css(".at-high_jump .fetch kbd")) == has_keys
-    expect tab.is_visible("Fetch Chen for the high jump")
-    expect tab.is_visible("Warm up Chen for the high jump")
-
-    // The line is four pixels wide with its outline.
-    lane = tab.bounding_box(css(".at-high_jump .entrant:last-child .lane"))
-    for button in tab.bounding_boxes(css(".at-high_jump .entrant:last-child .errand")) {
-      expect button.x >= lane.x + 0.15 * lane.width + 2.0
-    }
-  }
-}
-
 // How many of each card's lanes show this, of the five that each card has in the Grand Final.
 fn lanes_with(tab: BrowserTab, band: Str) -> List<Int> {
   ["hammer", "javelin", "high_jump", "long_jump", "track"].map(station => {
