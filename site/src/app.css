@@ -1,3 +1,15 @@
+/* The page's layouts. Only this file says which windows get which.
+
+   wide       A desktop. The cards are side by side, under the timetable and the stadium.
+   narrow     A tablet, or any phone. The cards wrap and scroll, and there's no timetable.
+   upright    A narrow layout, for a phone that's held upright.
+   short      An upright layout, for a phone such as 390 by 700.
+   sideways   A narrow layout, for a phone that's held sideways. The cards are side by side again.
+
+   A sheet's plain rules are for the wide layout. The others are names on <main>, which a sheet asks
+   for as in `@container upright (width > 0)`. The width is there because a query has to test
+   something. */
+
 main {
   display: grid;
   grid-template: auto minmax(16rem, 1fr) auto / minmax(0, 1fr);
@@ -16,9 +28,10 @@ main.in-finished {
   min-height: 100dvh;
 }
 
-/* On a narrow screen the cards wrap and scroll, under a stadium that stays in view. */
+/* The stadium stays in view while the cards scroll. */
 @media (max-width: 60rem) {
   main {
+    container: narrow / inline-size;
     grid-template-rows: auto min(54vw, 42dvh) minmax(0, 1fr);
   }
 
@@ -29,12 +42,18 @@ main.in-finished {
   }
 }
 
-/* On a short phone, the cards get the room that they need, and the stadium has the rest. */
-@media (max-width: 31rem) and (max-height: 52rem) {
-  main:not(.in-title) { grid-template-rows: auto minmax(9rem, 1fr) minmax(0, max-content) }
+@media (max-width: 31rem) {
+  main { container-name: narrow upright }
+
+  /* The cards get the room that they need, and the stadium has the rest. */
+  @media (max-height: 52rem) {
+    main { container-name: narrow upright short }
+    main:not(.in-title) { grid-template-rows: auto minmax(9rem, 1fr) minmax(0, max-content) }
+  }
 }
 
-/* So they do on a phone that's held sideways. */
+/* So they do here, where the stadium may be smaller still. */
 @media (40rem <= width <= 60rem) and (max-height: 31rem) {
+  main { container-name: narrow sideways }
   main:not(.in-title) { grid-template-rows: auto minmax(4rem, 1fr) minmax(0, max-content) }
 }

@@ -17,7 +17,8 @@ aside::after {
   background: linear-gradient(transparent, #0a1020);
 }
 
-/* Where there's no room for it, the marks on the field do its job, and it's only read aloud. */
+/* Where the arena has no room for it, it's only read aloud. The news still floats over the field as
+   headlines, and a race's result shows in the top bar. arena.css has the opposite query. */
 @container (max-aspect-ratio: 2.2) or (width <= 31rem) {
   aside { clip-path: inset(50%) }
 }

@@ -32,16 +32,14 @@ strong { color: var(--chalk) }
 footer { display: flex; flex-wrap: wrap; gap: 0.5rem; justify-content: end }
 .segmented { margin-inline-end: auto }
 
-@media (max-width: 31rem) {
+@container upright (width > 0) {
   .briefing { margin-top: 0.75rem }
   ul { gap: 0.75rem }
   .weather { flex-wrap: wrap; gap: 0.4rem }
   .segmented { flex-basis: 100% }
   .segmented button { flex: 1 }
-}
 
-/* With the weather to pick, it has to be packed tightly to fit on a phone. */
-@media (max-width: 31rem) {
+  /* With the weather to pick, it needs smaller words and gaps to fit. */
   .briefing:has(.weather) {
     padding: 0.75rem;
     font-size: 0.8rem;

@@ -26,7 +26,7 @@ header small { color: var(--dim); font-size: 0.75rem }
 /* It has room for a note of two lines, and grows for a longer one, such as a win that three share. */
 .call {
   display: grid;
-  grid-template-columns: auto minmax(0, 1fr);
+  grid-template-columns: minmax(0, 1fr);
   align-content: center;
   align-items: center;
   gap: 0 0.5rem;
@@ -50,8 +50,9 @@ header small { color: var(--dim); font-size: 0.75rem }
 .call strong { font-size: 0.98rem }
 .call small { margin: 0; font-size: 0.72rem }
 
+/* The number goes before the button's first column, so that it leaves no gap when it's hidden. */
 kbd {
-  grid-row: span 2;
+  grid-area: 1 / auto / span 2 / 1;
   min-width: 1.3rem;
   padding: 0.1rem 0;
   border: 1px solid;
@@ -62,7 +63,12 @@ kbd {
   text-align: center;
 }
 
-@media (max-width: 60rem) {
+/* A card gives up its number and its letters together, wherever --keys is none. */
+.station :global(kbd) { display: var(--keys, block) }
+
+/* How the cards are arranged goes by the layouts in app.css. */
+
+@container narrow (width > 0) {
   .cards {
     grid-template-columns: repeat(auto-fit, minmax(10rem, 1fr));
     grid-auto-flow: row;
@@ -75,8 +81,10 @@ kbd {
   .station { gap: 0.2rem; padding: 0.15rem 0.35rem 0.25rem }
 }
 
-/* On a phone, a fifth card takes a whole row, with its runners beside its button. */
-@media (max-width: 31rem) {
+@container upright (width > 0) {
+  .cards { --keys: none }
+
+  /* A fifth card takes a whole row, with its runners beside its button. */
   .station:nth-of-type(5) {
     display: grid;
     grid-column: 1 / -1;
@@ -87,62 +95,57 @@ kbd {
   }
 
   .station:nth-of-type(5) > :global(ul) { grid-row: span 2 }
-  .station :global(kbd) { display: none }
-  .call { grid-template-columns: minmax(0, 1fr) }
-}
 
-/* Five cards have to be packed tightly to fit on a short phone. */
-@media (max-width: 31rem) and (max-height: 52rem) {
-  .cards:has(.station:nth-of-type(5)) {
-    --row-height: 1.5rem;
-    --row-gap: 1px;
-    --name-size: 0.78rem;
-    gap: 0.2rem;
-    padding-block: 0.2rem;
-
-    .station { row-gap: 0.1rem; padding-block: 0.1rem }
-    header, h2 { line-height: 1 }
-    h2 { font-size: 0.9rem }
-    .call { min-height: 2.75rem }
-    .call small { line-height: 1.05 }
+  @container short (width > 0) {
+    .cards:has(.station:nth-of-type(5)) { container: packed / inline-size; gap: 0.2rem; padding-block: 0.2rem }
   }
 }
 
-/* On a phone that's held sideways, the cards are side by side, and packed as tightly. */
-@media (40rem <= width <= 60rem) and (max-height: 31rem) {
+@container sideways (width > 0) {
   .cards {
-    --row-height: 1.5rem;
-    --row-gap: 1px;
-    --name-size: 0.78rem;
+    container: packed / inline-size;
     grid-template-columns: none;
     grid-auto-flow: column;
     gap: 2px;
     padding: 2px;
   }
 
-  .station { gap: 0.1rem; padding: 0.1rem 3px }
+  .station { padding-inline: 3px }
+}
+
+/* What's in a card goes by the room that it has. Cards that are short of height are packed. */
+
+@container packed (width > 0) {
+  .station {
+    --row-height: 1.5rem;
+    --row-gap: 1px;
+    --name-size: 0.78rem;
+    row-gap: 0.1rem;
+    padding-block: 0.1rem;
+  }
+
   header, h2 { line-height: 1 }
   h2 { font-size: 0.9rem }
   .call { min-height: 2.75rem }
   .call small { line-height: 1.05 }
 }
 
-/* A narrow card gives up its number and its letters, to make room for the words. */
+/* A slim card needs all its width for the words. */
 @container (max-width: 13rem) {
-  .station :global(kbd) { display: none }
-  .call { grid-template-columns: minmax(0, 1fr); padding: 0 0.4rem }
+  .station > :global(*) { --keys: none }
+  .call { padding: 0 0.4rem }
   .call strong { font-size: 0.9rem }
 }
 
-/* The narrowest are five abreast on a phone. */
+/* The slimmest are five abreast on a phone. roster.css fits their rows to the same width. */
 @container (max-width: 9.25rem) {
   h2 { font-size: 0.76rem }
   header small { font-size: 0.62rem }
   .call { padding: 0 3px }
   .call strong { font-size: 0.76rem }
-}
 
-/* At 667 pixels across, a note about a measurer takes three lines. */
-@container (max-width: 8.4rem) {
-  .call { min-height: 3.4rem }
+  /* At 667 pixels across, a note about a measurer takes three lines. */
+  @container (max-width: 8.4rem) {
+    .call { min-height: 3.4rem }
+  }
 }

@@ -44,13 +44,13 @@ nav { display: grid; gap: 0.6rem; margin-top: 0.75rem }
 .meet.is-suggested { --star: var(--night); background: var(--gold); color: var(--night) }
 .meet.is-suggested small { color: inherit }
 
-@media (max-width: 60rem) {
+@container narrow (width > 0) {
   .title { order: 1; justify-content: start; gap: 0.7rem; padding: 1.25rem }
   h1 { font-size: 2.1rem }
   p { font-size: 0.95rem }
 }
 
-@media (max-width: 31rem) and (max-height: 52rem) {
+@container short (width > 0) {
   .title { gap: 0.4rem; padding-block: 0.75rem }
   h1 { margin: 0; font-size: 1.8rem }
   p { font-size: 0.9rem; line-height: 1.3 }

@@ -60,7 +60,7 @@ time { color: var(--dim) }
 li.storm { top: -1px; bottom: -1px; padding: 0; border: 1px solid var(--gust); border-radius: 2px; background: #6d3fd1bb; translate: none }
 .storm span { position: absolute; top: 100%; left: 50%; color: var(--gust); line-height: 1.3; translate: -50% }
 
-@media (max-width: 60rem) {
+@container narrow (width > 0) {
   header { gap: 0.5rem; padding-block: 0.1rem }
   h1, .timetable { display: none }
   .clock { flex: 1; min-width: 0 }
@@ -86,6 +86,6 @@ li.storm { top: -1px; bottom: -1px; padding: 0; border: 1px solid var(--gust); b
 }
 
 /* On an upright phone, the counts make way for a result while it shows. */
-@media (max-width: 31rem) {
+@container upright (width > 0) {
   header:has(.race-result) :is(.clock small, .to-come) { display: none }
 }
