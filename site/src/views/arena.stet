@@ -2,9 +2,10 @@
 import ../game
 import ./announcer { Announcer }
 import ./attempts { Attempts, DangerAreas, WaysAhead }
+import ./headlines { Headlines }
 import ./people { People }
 import ./scenery { Scenery }
-import ./signs { Headlines, Signs }
+import ./signs { Signs }
 import ./sky { Flags, Storm }
 import ./svg
 

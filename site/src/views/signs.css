@@ -8,17 +8,3 @@ text { font-weight: 700; text-anchor: middle }
 .sign text.key { fill: var(--night) }
 
 .spotlight { fill: #ff625722; stroke: var(--alarm); stroke-width: 2.5; pointer-events: none }
-
-.headline {
-  fill: var(--chalk);
-  stroke: var(--night);
-  stroke-width: 5;
-  stroke-linejoin: round;
-  paint-order: stroke;
-  font-size: 21px;
-  font-style: italic;
-  pointer-events: none;
-}
-
-.headline.triumph-tone { fill: var(--gold); font-size: 28px }
-.headline.poor-tone { fill: var(--ice) }

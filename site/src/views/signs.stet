@@ -1,15 +1,10 @@
-// The words on the field: a sign at each station, and marks as they're announced.
+// The sign that each station has on the field.
 import ../game
 import ../rules/events { Event, Station, station_of }
 import ../rules/geometry { Point, point }
 import ../rules/ground { Person }
-import ../rules/meet { News }
-import ../rules/warm_up { second }
-import ../words/commentary
 import ../words/prompts
 import ./svg
-
-const headline_time = 2 * second + second / 2
 
 table sign_place(station: Station) -> Point {
   :hammer    => point(238.0, 222.0)
@@ -17,16 +12,6 @@ table sign_place(station: Station) -> Point {
   :high_jump => point(304.0, 306.0)
   :long_jump => point(385.0, 497.0)
   :track     => point(868.0, 508.0)
-}
-
-// News of the weather belongs to no station.
-table headline_place(station: Station?) -> Point {
-  some(:hammer)    => point(600.0, 330.0)
-  some(:javelin)   => point(455.0, 270.0)
-  some(:high_jump) => point(130.0, 310.0)
-  some(:long_jump) => point(545.0, 412.0)
-  some(:track)     => point(640.0, 515.0)
-  none             => point(500.0, 100.0)
 }
 
 pub view Signs() {
@@ -70,44 +55,4 @@ view Spotlight(person: Person) {
   live place = game.meet.ground.routes[person].place_at(game.time)
 
   <circle class="spotlight" cy="-12" r="19" transform={svg.moved_to(@place)}/>
-}
-
-pub view Headlines() {
-  live first = game.meet.news.partition_point(news => news.time < game.meet.now() - headline_time)
-
-  for i in @first..game.meet.news.size {
-    <Headline news={game.meet.news[i]} rows_up={row_of(i)}/>
-  }
-}
-
-// A lap of honour comes with its race's result, and goes on the row below it.
-fn row_of(position: Int) -> Int {
-  if game.meet.news[position].what is :lap(_) { -1 } else { later_headlines(position) }
-}
-
-// Athletes often withdraw together, so a name makes way for each later headline in its place.
-fn later_headlines(position: Int) -> Int {
-  :withdrawal(event, _) = game.meet.news[position].what else return 0
-  game.meet.news[position + 1..].count(news => {
-    is_shown(news) and commentary.remark(game.meet, news.what).event == event
-  })
-}
-
-// The end of a field event comes with its last mark, which is the better news.
-fn is_shown(news: News) -> Bool { news.what is not :finish(:field(_)) }
-
-view Headline(news: News, rows_up: Int) {
-  live remark = commentary.remark(game.meet, news.what)
-  live age = (game.time - F64(news.time)) / F64(headline_time)
-  live rise = point(0.0, 24.0 * @age + 22.0 * F64(rows_up))
-
-  if is_shown(news) {
-    <text
-      class="headline {@remark.tone.name}-tone"
-      transform={svg.moved_to(headline_place(@remark.event.map(station_of)) - @rise)}
-      opacity={(4.0 - 4.0 * @age).clamp(0.0, 1.0)}
-    >
-      {@remark.headline}
-    </text>
-  }
 }
