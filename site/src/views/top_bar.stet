@@ -3,9 +3,10 @@ import icons { Icon }
 import ../saved
 import ../game
 import ../rules/events { Event }
+import ../rules/meet { News }
 import ../rules/programme { starts, time_of_day }
 import ../rules/warm_up { Tick, second }
-import ../words/prompts { outcome }
+import ../words/outcome { outcome }
 
 // Even at the brisk pace, this is over three real seconds. No two races end so close together.
 const result_time = 5 * second
@@ -45,12 +46,20 @@ view TimeOfDay() {
   </p>
 }
 
+fn race_just_over(all_news: [News], now: Tick) -> Event? {
+  for news in reverse all_news {
+    if now >= news.time + result_time { break }
+    if news.what is :finish(:race(race)) { return :race(race) }
+  }
+
+  none
+}
+
 // The announcer's screen isn't always there, and later news pushes a result down it.
 view RaceResult() {
-  live latest = game.meet.news.last_where(news => news.what is :finish(:race(_)))
-  live is_fresh = @latest is some(news) and game.meet.now() < news.time + result_time
+  live race = race_just_over(game.meet.news, game.meet.now())
 
-  if @is_fresh and @latest?.what is some(:finish(race)) {
+  if @race is some(race) {
     <p class="race-result"><strong>"{race.title()}:"</strong> " {outcome(game.meet, race)}"</p>
   }
 }

@@ -4,7 +4,7 @@ import ../rules/meet { Happening, Meet }
 import ../rules/scorecard { is_record }
 import ../rules/warm_up { Timing }
 import ../rules/weather { Wind }
-import ./prompts { outcome }
+import ./outcome { outcome }
 import ./verdicts
 
 pub type Tone = triumph | plain | poor

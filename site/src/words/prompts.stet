@@ -5,6 +5,7 @@ import ../rules/ground { Hold, Person }
 import ../rules/meet { Meet, Order }
 import ../rules/warm_up { Tick, Timing, second }
 import ../rules/weather { is_in_gust }
+import ./outcome { outcome }
 
 // The word is for the station's sign on the field.
 pub table Mood | word: Str {
@@ -44,26 +45,6 @@ pub fn prompt(meet: Meet, event: Event) -> Prompt {
 
 fn finished(meet: Meet, event: Event) -> Prompt {
   Prompt { mood: :done, label: "Finished", note: outcome(meet, event) }
-}
-
-// Who won an event that's over.
-pub fn outcome(meet: Meet, event: Event) -> Text {
-  card = meet.cards[event]
-  var winners = List<Text>(), marks = List<Text>()
-  for line, place in card.places() {
-    if place != 1 { continue }
-    winners.push(meet.athlete_on(event, line).surname)
-    best = card.best_mark(line) else panic("a winner has a mark")
-    marks.push(event.with_unit(best, is_wind_aided: card.is_best_wind_aided(line)))
-  }
-
-  if winners.is_empty() {
-    "Nobody made a mark"
-  } else {
-    // Those who share a win have the same mark, but it may be wind-aided for only some.
-    written = if marks.all(mark => mark == marks[0]) { marks[0] } else { marks.join(" and ") }
-    "Won by {winners.join(" and ")} with {written}"
-  }
 }
 
 fn field_prompt(meet: Meet, field: Field) -> Prompt {
