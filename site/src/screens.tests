@@ -257,7 +257,7 @@ fn winners_and_times(meet: Meet, race: Event) -> List<Text> {
   var words = List<Text>()
   for line, place in meet.cards[race].places() {
     if place != 1 { continue }
-    time = meet.cards[race].best_mark(line) else panic("a winner has a time")
+    time = meet.cards[race].best(line) else panic("a winner has a time")
     words.extend([meet.athlete_on(race, line).surname, race.figures(time)])
   }
 

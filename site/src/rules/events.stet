@@ -3,6 +3,12 @@
 // A mark is in centimetres in the field, and in hundredths of a second on the track.
 pub type Mark = Int
 
+// A mark together with its "w", if it has one. Only this can be written out.
+pub data Performance { mark: Mark, is_wind_aided: Bool }
+
+// For a mark that no gust can have helped, such as a personal best.
+pub fn unaided(mark: Mark) -> Performance { Performance { mark, is_wind_aided: false } }
+
 // `typical` is the personal best of an ordinary entrant. The high jump needs no measurer, since the
 // bar's height is known beforehand.
 pub table Field | title: Str  | typical: Mark | is_measured: Bool {
@@ -59,27 +65,27 @@ pub fn Event.improved(self, mark: Mark, gain: Int) -> Mark {
 }
 
 // A mark as a results sheet has it, such as "61.04", "6.47w" or "2:03.50".
-pub fn Event.figures(self, mark: Mark, is_wind_aided: Bool = false) -> Text {
+pub fn Event.figures(self, performance: Performance) -> Text {
+  mark = performance.mark
   hundredths = (mark % 100).zero_pad(2)
   if self is :race(_) and mark >= 6000 {
     return "{mark / 6000}:{(mark / 100 % 60).zero_pad(2)}.{hundredths}"
   }
 
-  "{mark / 100}.{hundredths}{if is_wind_aided { "w" } else { "" }}"
+  "{mark / 100}.{hundredths}{if performance.is_wind_aided { "w" } else { "" }}"
 }
 
 // A mark as it's announced, such as "61.04 m", "6.47w" or "52.10 s".
-pub fn Event.with_unit(self, mark: Mark, is_wind_aided: Bool = false) -> Text {
+pub fn Event.with_unit(self, performance: Performance) -> Text {
   match self {
-    :field(_) if is_wind_aided => @figures(mark, is_wind_aided: true)
-    :field(_) => "{@figures(mark)} m"
-    :race(_) if mark < 6000 => "{@figures(mark)} s"
-    :race(_) => @figures(mark)
+    :field(_) if not performance.is_wind_aided => "{@figures(performance)} m"
+    :race(_) if performance.mark < 6000 => "{@figures(performance)} s"
+    else => @figures(performance)
   }
 }
 
-expect Event.field(:hammer).with_unit(6104) == "61.04 m"
-expect Event.field(:long_jump).with_unit(647, is_wind_aided: true) == "6.47w"
-expect Event.race(:one_lap).with_unit(5999) == "59.99 s"
-expect Event.race(:one_lap).with_unit(6000) == "1:00.00"
-expect Event.race(:two_laps).with_unit(12_350) == "2:03.50"
+expect Event.field(:hammer).with_unit(unaided(6104)) == "61.04 m"
+expect Event.field(:long_jump).with_unit(Performance { mark: 647, is_wind_aided: true }) == "6.47w"
+expect Event.race(:one_lap).with_unit(unaided(5999)) == "59.99 s"
+expect Event.race(:one_lap).with_unit(unaided(6000)) == "1:00.00"
+expect Event.race(:two_laps).with_unit(unaided(12_350)) == "2:03.50"

@@ -1,5 +1,5 @@
 // What goes on the results sheet: the standings, and what the marshal's timing had to do with them.
-import ./events { Event, Mark }
+import ./events { Event, Performance, unaided }
 import ./meet { Meet }
 import ./scorecard { Attempt, Entry, Scorecard, has_record, is_best_of, place_earned }
 import ./warm_up { Timing }
@@ -12,11 +12,10 @@ pub data Result {
   name: Text,
   place: Int?,
   attempts: List<Attempt>,
-  best: Mark?,
-  is_best_wind_aided: Bool,
+  best: Performance?,
   has_withdrawn: Bool,
-  previous_best: Mark,
-  best_effort: Mark,
+  previous_best: Performance,
+  best_effort: Performance,
   best_round: Int,
   fate: Fate,
 }
@@ -45,15 +44,15 @@ pub fn standings(meet: Meet, event: Event) -> List<Result> {
     invariant every i, row in results { is_row_of(row, meet, event, card.entries[i]) }
 
     entry = card.entries[line]
+    best_effort = entry.efforts[entry.best_round].potential else panic("a best effort is no foul")
     results.push(Result {
       name: meet.athletes[entry.athlete].name(),
       place,
       attempts: entry.attempts,
-      best: card.best_mark(line),
-      is_best_wind_aided: card.is_best_wind_aided(line),
+      best: card.best(line),
       has_withdrawn: entry.has_withdrawn,
-      previous_best: entry.personal_best,
-      best_effort: entry.efforts[entry.best_round].potential else panic("a best effort is no foul"),
+      previous_best: unaided(entry.personal_best),
+      best_effort: unaided(best_effort),
       best_round: entry.best_round,
       fate: fate_of(card, line),
     })
@@ -71,9 +70,9 @@ spec fn is_row_of(row: Result, meet: Meet, event: Event, entry: Entry) -> Bool {
   row.name == "{athlete.given_name} {athlete.surname}"
     and row.place == place_earned(card, entry)
     and row.attempts == entry.attempts
-    and is_best_of(card.event, entry.attempts, row.best)
+    and is_best_of(card.event, entry.attempts, row.best?.mark)
     and row.has_withdrawn == entry.has_withdrawn
-    and row.previous_best == entry.personal_best
+    and row.previous_best == unaided(entry.personal_best)
     and if row.fate == :made { has_record(card.event, entry) }
 }
 
@@ -90,11 +89,11 @@ pub fn best_efforts_made(meet: Meet) -> List<(Event, Result)> {
   })
 }
 
-// Each group of rows that have the same best mark, but not all the same place.
+// Each group of rows that have the same best mark, with a w or without, but not the same place.
 pub fn settled_ties(rows: [Result]) -> List<List<Result>> {
   var ties = List<List<Result>>()
-  for best in Set.of(rows.filter_map(row => row.best)) {
-    tied = rows.filter(row => row.best == best)
+  for best in Set.of(rows.filter_map(row => row.best?.mark)) {
+    tied = rows.filter(row => row.best?.mark == best)
     if tied.any(row => row.place != tied[0].place) { ties.push(tied) }
   }
 

@@ -17,7 +17,7 @@ test "a mistimed best effort loses its place, and the report says whose it was" 
   meet = rushed_opening()
   expect standings(meet, hammer).map(row => (row.place, row.name, row.fate))
     == [(1, "Nia Holm", :made), (2, "Luz Ortiz", :made), (3, "Vera Moreau", :mistimed(:early))]
-  expect standings(meet, hammer)[2].best_effort == 6528
+  expect standings(meet, hammer)[2].best_effort == unaided(6528)
   expect denied_winners(meet, hammer) == ["Vera Moreau"]
   expect denied_winners(meet, javelin) == []
   expect review(meet).best_efforts == 12
@@ -66,14 +66,17 @@ test "the sheet has each entrant once, in the place that their own marks earn" {
       own = series_of(row, event)
       ahead = rows.count(rival => series_of(rival, event) > own)
       expect row.place == if own.is_empty() { none } else { some(ahead + 1) }
-      expect row.best == own.first().map(best => best.abs())
+      expect row.best?.mark == own.first().map(best => best.abs())
     }
 
     expect rows.is_sorted_by(row => row.place else 99)
 
     // A row is in a tie that was settled just when another has the same best and other marks.
     expect settled_ties(rows).flat_map(tied => tied) == rows.filter(row => {
-      rows.any(rival => rival.best == row.best and series_of(rival, event) != series_of(row, event))
+      rows.any(
+        rival => rival.best?.mark == row.best?.mark
+          and series_of(rival, event) != series_of(row, event)
+      )
     })
   }
 }
@@ -111,8 +114,8 @@ test "the sheet credits just the best efforts that came at a peak in calm, and n
       name = meet.athlete_on(event, line).name()
       row = rows.first_where(it => it.name == name) else panic("no row")
       perfect = perfect_series(entry, event)
-      expect row.best_effort == perfect[0].abs()
-      expect entry.efforts[row.best_round].potential == row.best_effort
+      expect row.best_effort == unaided(perfect[0].abs())
+      expect entry.efforts[row.best_round].potential == row.best_effort.mark
 
       fate: Fate = match entry.attempts.get(row.best_round)?.timing {
         none => :never_taken

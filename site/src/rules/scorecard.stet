@@ -1,5 +1,5 @@
 // One event's card: who's entered, whose turn it is, and what they've done.
-import ./events { Event, Mark }
+import ./events { Event, Mark, Performance }
 import ./ranking
 import ./warm_up { Effort, Timing }
 import ./weather { Wind, in_wind, wind_of_a_gust }
@@ -198,19 +198,22 @@ pub fn Attempt.valid_mark(self) -> Mark? {
   if @is_official { @mark } else { none }
 }
 
-pub fn Scorecard.best_mark(self, line: Int) -> Mark? {
-  claim is_best_of(@event, @entries[line].attempts, result)
+fn Attempt.is_wind_aided(self) -> Bool { @wind == :behind }
 
-  marks = @entries[line].attempts.filter_map(attempt => attempt.valid_mark())
-  if @event is :race(_) { marks.min() } else { marks.max() }
+// It's none for a foul.
+pub fn Attempt.performance(self) -> Performance? {
+  Performance { mark: try @mark, is_wind_aided: @is_wind_aided() }
 }
 
-pub fn Attempt.is_wind_aided(self) -> Bool { @wind == :behind }
+// The best mark that counts. If it was also made in calm, it isn't wind-aided.
+pub fn Scorecard.best(self, line: Int) -> Performance? {
+  claim is_best_of(@event, @entries[line].attempts, result?.mark)
 
-// A best mark that was also made in calm isn't wind-aided.
-pub fn Scorecard.is_best_wind_aided(self, line: Int) -> Bool {
-  best = @best_mark(line) else return false
-  @entries[line].attempts.all(attempt => attempt.valid_mark() != best or attempt.is_wind_aided())
+  attempts = @entries[line].attempts
+  marks = attempts.filter_map(attempt => attempt.valid_mark())
+  mark = try if @event is :race(_) { marks.min() } else { marks.max() }
+  is_wind_aided = attempts.all(attempt => attempt.valid_mark() != mark or attempt.is_wind_aided())
+  Performance { mark, is_wind_aided }
 }
 
 pub fn Scorecard.is_personal_best(self, line: Int, attempt: Attempt) -> Bool {

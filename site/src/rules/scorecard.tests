@@ -1,3 +1,5 @@
+import ./events { unaided }
+
 fn card_for(event: Event, athletes: Int, allotted: Size) -> Scorecard {
   entries = List.filled_by(athletes, athlete => {
     Entry { athlete, personal_best: 600, efforts: [], best_round: 0 }
@@ -35,9 +37,9 @@ test "a foul uses up an attempt, and there are no extra ones" {
 test "a mark doesn't count, and the event isn't over, until it's measured" {
   var card = card_for(long_jump, 1, 1)
   expect card.record(0, any_attempt)
-  expect card.places() == [none] and card.best_mark(0) is none and not card.is_complete()
+  expect card.places() == [none] and card.best(0) is none and not card.is_complete()
   card.make_official(0)
-  expect card.places() == [1] and card.best_mark(0) == 500 and card.is_complete()
+  expect card.places() == [1] and card.best(0)?.mark == 500 and card.is_complete()
 }
 
 test "a round is still under way while its last mark is being measured" {
@@ -53,7 +55,7 @@ test "an athlete who withdraws keeps their marks, and holds nobody up" {
   card.withdraw(0)
   for mark in [600, 610, 590] { take_attempt(edit card, 1, mark) }
   expect not card.record(0, any_attempt)
-  expect card.is_complete() and card.places() == [1, 2] and card.best_mark(1) == 610
+  expect card.is_complete() and card.places() == [1, 2] and card.best(1)?.mark == 610
 }
 
 test "the lowest time wins a race" {
@@ -87,6 +89,8 @@ test "a tie is settled by the next best mark, but only once that's measured" {
   expect card.places() == [2, 1]
 }
 
+fn aided(mark: Mark) -> Performance { Performance { mark, is_wind_aided: true } }
+
 fn jump_in(edit card: Scorecard, line: Int, mark: Mark, wind: Wind) {
   expect card.record(line, Attempt { mark, timing: :peak, wind })
   card.make_official(line)
@@ -96,11 +100,11 @@ test "a wind-aided jump counts for places and ties, but is no personal best" {
   var card = card_for(long_jump, 2, 2)
   jump_in(edit card, 0, 620, :behind)
   jump_in(edit card, 1, 610, :calm)
-  expect card.places() == [1, 2] and card.is_best_wind_aided(0) and not card.is_best_wind_aided(1)
+  expect card.places() == [1, 2] and card.best(0) == aided(620) and card.best(1) == unaided(610)
   expect not card.has_personal_best(0) and card.personal_bests() == 1
   jump_in(edit card, 0, 590, :calm)
   jump_in(edit card, 1, 620, :behind)
-  expect card.places() == [2, 1] and card.is_best_wind_aided(1)
+  expect card.places() == [2, 1] and card.best(1) == aided(620)
   expect not card.has_personal_best(0) and card.has_personal_best(1)
 }
 
@@ -109,5 +113,5 @@ test "a best mark that was made in calm as well isn't wind-aided" {
   var card = card_for(long_jump, 1, 2)
   jump_in(edit card, 0, 620, first)
   jump_in(edit card, 0, 620, then)
-  expect not card.is_best_wind_aided(0) and card.has_personal_best(0)
+  expect card.best(0) == unaided(620) and card.has_personal_best(0)
 }

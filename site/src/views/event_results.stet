@@ -76,10 +76,7 @@ view Cell(subject: Event, row: Result, field: Str) {
         {row.name}
         if row.has_withdrawn { <small class="withdrew">" withdrew"</small> }
       }
-      "best" => {
-        best = row.best.map(mark => subject.figures(mark, is_wind_aided: row.is_best_wind_aided))
-        <strong>{best else "No mark"}</strong>
-      }
+      "best" => <strong>{row.best.map(best => subject.figures(best)) else "No mark"}</strong>
       else => <span class.is-made={row.fate == :made}>{verdicts.verdict(subject, row)}</span>
     }
   }
@@ -88,7 +85,7 @@ view Cell(subject: Event, row: Result, field: Str) {
 view AttemptCell(subject: Event, attempt: Attempt?) {
   if attempt is some(taken) {
     <span class="mark" class.at-peak={taken.timing == :peak}>
-      {taken.mark.map(mark => subject.figures(mark, is_wind_aided: taken.is_wind_aided())) else "X"}
+      {taken.performance().map(performance => subject.figures(performance)) else "X"}
     </span>
     if taken.timing != :peak { <small>" {tag(taken.timing)}"</small> }
     if taken.wind == :against and taken.mark is not none { <small>" gust"</small> }

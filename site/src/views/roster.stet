@@ -85,8 +85,7 @@ view Chooser(field: Field, line: Int, surname: Str, is_chosen: Bool) {
 view Progress(subject: Event, line: Int) {
   live attempts = game.meet.cards[subject].entries[line].attempts
   live allotted = game.meet.cards[subject].allotted
-  live best = game.meet.cards[subject].best_mark(line)
-  live is_wind_aided = game.meet.cards[subject].is_best_wind_aided(line)
+  live best = game.meet.cards[subject].best(line)
 
   <span class="progress">
     <span class="dots" role="img" aria-label="{@attempts.size} of {@allotted} taken">
@@ -97,8 +96,8 @@ view Progress(subject: Event, line: Int) {
         ></i>
       }
     </span>
-    if @best is some(mark) {
-      <span class="best">{subject.figures(mark, is_wind_aided: @is_wind_aided)}</span>
+    if @best is some(best) {
+      <span class="best">{subject.figures(best)}</span>
     }
   </span>
 }

@@ -50,14 +50,14 @@ fn on_attempt(meet: Meet, event: Event, line: Int, round: Int) -> Remark {
 
   name = meet.athlete_on(event, line).name()
   attempt = meet.cards[event].entries[line].attempts[round]
-  mark = attempt.mark else return Remark {
+  performance = attempt.performance() else return Remark {
     event,
     tone: :poor,
     headline: "Foul",
     sentence: "{name} fouls{excuse(attempt.timing)}.",
   }
 
-  headline = event.with_unit(mark, is_wind_aided: attempt.is_wind_aided())
+  headline = event.with_unit(performance)
   if meet.cards[event].is_personal_best(line, attempt) {
     return Remark {
       event,

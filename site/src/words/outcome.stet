@@ -8,8 +8,7 @@ pub fn outcome(meet: Meet, event: Event) -> Text {
   for line, place in card.places() {
     if place != 1 { continue }
     winners.push(meet.athlete_on(event, line).surname)
-    best = card.best_mark(line) else panic("a winner has a mark")
-    marks.push(event.with_unit(best, is_wind_aided: card.is_best_wind_aided(line)))
+    marks.push(event.with_unit(card.best(line) else panic("a winner has a mark")))
   }
 
   if winners.is_empty() {

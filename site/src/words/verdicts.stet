@@ -58,9 +58,10 @@ pub fn tie_break(event: Event, tied: [Result]) -> Text {
 
 fn marks_from_the_best(event: Event, row: Result) -> List<Text> {
   row.attempts
-    .filter_map(attempt => attempt.valid_mark().map(mark => (mark, attempt.is_wind_aided())))
-    .sorted_by(((mark, is_aided)) => (-event.merit(mark), is_aided))
-    .map(((mark, is_aided)) => event.figures(mark, is_wind_aided: is_aided))
+    .filter(attempt => attempt.is_official)
+    .filter_map(attempt => attempt.performance())
+    .sorted_by(performance => (-event.merit(performance.mark), performance.is_wind_aided))
+    .map(performance => event.figures(performance))
 }
 
 pub table state(timing: Timing) -> Str {

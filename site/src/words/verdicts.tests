@@ -1,3 +1,4 @@
+import ../rules/events { Performance, unaided }
 import ../rules/fixtures { draw_3, javelin, long_jump }
 import ../rules/report
 import ../rules/scorecard { Attempt }
@@ -47,16 +48,15 @@ test "a wind-aided best effort is a personal best that was lost" {
     == "Could have had a personal best of 6.35 m in round 1, but for the gust"
 }
 
-fn row_for(name: Str, place: Int?, best: Int?, attempts: [Attempt]) -> Result {
+fn row_for(name: Str, place: Int?, best: Performance?, attempts: [Attempt]) -> Result {
   Result {
     name,
     place,
     attempts: attempts.map(attempt => Attempt { ..attempt, is_official: true }),
     best,
-    is_best_wind_aided: false,
     has_withdrawn: false,
-    previous_best: 700,
-    best_effort: 710,
+    previous_best: unaided(700),
+    best_effort: unaided(710),
     best_round: 0,
     fate: :mistimed(:early),
   }
@@ -65,13 +65,14 @@ fn row_for(name: Str, place: Int?, best: Int?, attempts: [Attempt]) -> Result {
 fn jump(mark: Int?) -> Attempt { Attempt { mark, timing: :peak } }
 
 test "each tie that the next best settled is explained, and one that it couldn't isn't" {
+  gusted = Attempt { ..jump(640), wind: :behind }
   rows = [
-    row_for("Ada", 1, 640, [jump(600), jump(640), jump(620)]),
-    row_for("Bea", 2, 640, [jump(620), jump(none), Attempt { ..jump(640), wind: :behind }]),
-    row_for("Jun", 3, 630, [jump(630)]),
-    row_for("Luz", 3, 630, [jump(630)]),
-    row_for("Nia", 5, 610, [jump(610), jump(500)]),
-    row_for("Uma", 6, 610, [jump(610)]),
+    row_for("Ada", 1, unaided(640), [jump(600), jump(640), jump(620)]),
+    row_for("Bea", 2, gusted.performance(), [jump(620), jump(none), gusted]),
+    row_for("Jun", 3, unaided(630), [jump(630)]),
+    row_for("Luz", 3, unaided(630), [jump(630)]),
+    row_for("Nia", 5, unaided(610), [jump(610), jump(500)]),
+    row_for("Uma", 6, unaided(610), [jump(610)]),
     row_for("Zoe", none, none, [jump(none)]),
   ]
 

@@ -6,10 +6,10 @@ test "a throw at the athlete's peak gets its full mark, once it's measured" {
   expect meet.give(:wave_in(:hammer))
   expect not meet.give(:measure(:hammer))
   wait(edit meet, 10 * second)
-  expect meet.cards[hammer].best_mark(0) is none and not meet.give(:wave_in(:hammer))
+  expect meet.cards[hammer].best(0) is none and not meet.give(:wave_in(:hammer))
   expect meet.give(:measure(:hammer)) and not meet.give(:measure(:hammer))
   wait(edit meet, 4 * second)
-  expect meet.cards[hammer].best_mark(0) == meet.cards[hammer].entries[0].efforts[0].potential
+  expect meet.cards[hammer].best(0)?.mark == meet.cards[hammer].entries[0].efforts[0].potential
   expect meet.next_up(:hammer) == 1
 }
 
@@ -43,14 +43,14 @@ test "a measurer who's sent out under a throw waits for it to land" {
   wait(edit meet, 2 * second)
   expect meet.ground.place_of(:official(:hammer)) == stadium.post(:hammer)
   wait(edit meet, 5 * second)
-  expect meet.cards[hammer].best_mark(0) is not none
+  expect meet.cards[hammer].best(0) is not none
 }
 
 test "a high jump needs no measurer" {
   var meet = draw_3(:county, at: 11 * second)
   expect meet.give(:wave_in(:high_jump))
   wait(edit meet, 5 * second)
-  expect meet.cards[high_jump].best_mark(0) is not none
+  expect meet.cards[high_jump].best(0) is not none
 }
 
 test "of two athletes at their peaks, the one with less of it left goes first" {

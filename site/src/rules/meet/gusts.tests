@@ -1,5 +1,5 @@
 // What a gust does to a mark. When the gusts come is tested in ../weather.tests.
-import ../events { Field }
+import ../events { Field, unaided }
 import ../fixtures { draw_3, javelin, long_jump, see_measured, wait_until }
 import ../meet { Meet }
 
@@ -8,7 +8,7 @@ test "a javelin that's waved in on a gust's last tick loses 2%, and on the next 
   var meet = draw_3(:grand_final, weather: :windy, at: time)
   expect meet.give(:wave_in(:javelin))
   see_measured(edit meet, :javelin)
-  expect meet.athlete_on(javelin, 2).surname == "Tam" and meet.cards[javelin].best_mark(2) == mark
+  expect meet.athlete_on(javelin, 2).surname == "Tam" and meet.cards[javelin].best(2)?.mark == mark
   expect meet.cards[javelin].has_personal_best(2) == is_record
 }
 
@@ -26,9 +26,9 @@ test "a gust gives a long jumper the lead, and costs her a personal best" {
 
   // Diallo was waved in before the gust, and it makes no difference that she was measured in it.
   card = meet.cards[long_jump]
-  expect card.best_mark(1) == 639 and not card.is_best_wind_aided(1)
-  expect card.entries[0].personal_best == 629 and card.best_mark(0) == mark
-  expect card.places()[0] == place and card.is_best_wind_aided(0) == is_aided
+  expect card.best(1) == unaided(639)
+  expect card.entries[0].personal_best == 629 and card.best(0)?.mark == mark
+  expect card.places()[0] == place and card.best(0)?.is_wind_aided == is_aided
   expect card.has_personal_best(0) == not is_aided
 }
 

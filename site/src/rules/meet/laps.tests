@@ -50,7 +50,7 @@ test "runners who share first place each take the lap, in their own lanes" {
     expect [1, 2].all(line => meet.is_runner_at(quarter_mile, line, laps))
   }
 
-  expect [1, 2].all(line => meet.cards[quarter_mile].best_mark(line) == 5270)
+  expect [1, 2].all(line => meet.cards[quarter_mile].best(line)?.mark == 5270)
 }
 
 test "the 800 m's winner takes one lap, and a winner with long jumps to come takes none" {
@@ -107,7 +107,7 @@ test "the hammer goes on during a lap of honour" {
   expect meet.give(:measure(:hammer))
   wait_until(edit meet, 671)
   expect meet.news.has(News { time: 639, what: :attempt(hammer, 2, 0) })
-  expect meet.cards[hammer].best_mark(2) == 6469 and meet.is_runner_at(quarter_mile, 0, 1.0)
+  expect meet.cards[hammer].best(2)?.mark == 6469 and meet.is_runner_at(quarter_mile, 0, 1.0)
 }
 
 test "a lap of honour holds the javelin and then the high jump, until she's past each" {

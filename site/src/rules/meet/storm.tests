@@ -14,9 +14,9 @@ test "a throw that would be over before the storm goes, and its measurer waits f
   meet.tick()
   expect meet.ground.place_of(:official(:hammer)) != stadium.post(:hammer)
   wait_until(edit meet, 658)
-  expect meet.cards[hammer].best_mark(2) is none
+  expect meet.cards[hammer].best(2) is none
   meet.tick()
-  expect meet.cards[hammer].best_mark(2) == 6080
+  expect meet.cards[hammer].best(2)?.mark == 6080
 }
 
 test "a throw that wouldn't is held until the storm has passed, and stays chosen" {
@@ -36,7 +36,7 @@ test "a measurer or an athlete who's sent just before the storm carries on" {
   wait_until(edit meet, 489)
   expect meet.give(:measure(:hammer)) and meet.give(:fetch(high_jump, 2))
   wait_until(edit meet, 560)
-  expect meet.cards[hammer].best_mark(2) is not none and meet.is_present(high_jump, 2)
+  expect meet.cards[hammer].best(2) is not none and meet.is_present(high_jump, 2)
 }
 
 test "an athlete who's fetched in the storm sets off when it ends, and other orders work" {
