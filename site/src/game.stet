@@ -41,7 +41,7 @@ pub fn show_title() {
 
 // An address that ends in "?draw=123" gives everyone who opens it the same athletes, and one with
 // "weather=stormy" starts the briefing at that weather.
-pub fn choose(programme: Programme) {
+pub fn show_briefing(programme: Programme) {
   weather = Weather.from_name(router.query("weather") else "") else Weather.fair
   prepare(programme, router.query("draw")?.to_int() else random_seed(), weather)
 }

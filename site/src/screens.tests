@@ -95,7 +95,7 @@ test "on any phone, in every meet and weather, all that's played with is in view
       expect tab.bounding_boxes(css(".entrant > :last-child"))
         .all(part => { rows.any(row => is_within(part, row)) })
 
-      expect not tab.overflows_horizontally(css("html, header, .outlook small, .who, .errand"))
+      expect not tab.overflows_horizontally(css("html, header, .station-lane small, .who, .errand"))
     }
   }
 }

@@ -1,7 +1,7 @@
 // A sensible marshal, who runs the meet behind the title screen. The tests also use it to show that
 // each timetable can be kept.
 import ./events { Event, Field }
-import ./meet { Meet, Order, countdown }
+import ./meet { Meet, Order, time_on_marks }
 import ./programme { fields }
 import ./warm_up { second }
 
@@ -75,7 +75,7 @@ fn race_advice(meet: Meet) -> Order? {
   event = Event.race((try meet.current_start()).race)
   if not is_gun_near(meet) { return none }
   is_too_soon = meet.cards[event].due_lines().any(line => {
-    meet.athlete_on(event, line).warm_up.timing(meet.now() + countdown) == :early
+    meet.athlete_on(event, line).warm_up.timing(meet.now() + time_on_marks) == :early
   })
 
   match meet.track {

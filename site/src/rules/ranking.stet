@@ -65,22 +65,22 @@ spec fn pulls_ahead_at(i: Int, marks: [Int], rival: [Int]) -> Bool {
 
 // Each athlete's place, given everyone's marks from the best down. Athletes whom nothing separates
 // share a place, and one without a valid mark has none.
-pub fn places(field: [List<Int>]) -> List<Int?> {
-  claim result.size == field.size
-  claim every i, marks in field {
+pub fn places(everyone: [List<Int>]) -> List<Int?> {
+  claim result.size == everyone.size
+  claim every i, marks in everyone {
     if marks.is_empty() {
       result[i] is none
     } else {
-      result[i] == some(1 + field.count(rival => beats(rival, marks)))
+      result[i] == some(1 + everyone.count(rival => beats(rival, marks)))
     }
   }
 
-  field.map(marks => place_of(marks, field))
+  everyone.map(marks => place_of(marks, everyone))
 }
 
-fn place_of(marks: [Int], field: [List<Int>]) -> Int? {
+fn place_of(marks: [Int], everyone: [List<Int>]) -> Int? {
   if marks.is_empty() { return none }
-  1 + field.count(rival => beats(rival, marks))
+  1 + everyone.count(rival => beats(rival, marks))
 }
 
 // However good someone's other marks are, they never make up for a worse best.

@@ -1,4 +1,6 @@
-fn places_of(field: [List<Int?>]) -> List<Int?> { places(field.map(series => best_first(series))) }
+fn places_of(everyone: [List<Int?>]) -> List<Int?> {
+  places(everyone.map(series => best_first(series)))
+}
 
 test "the best mark wins, whichever round it came in" {
   expect places_of([[600, 610, 620], [630, none, 500], [none, none, 625]]) == [3, 1, 2]
@@ -28,10 +30,10 @@ fn as_digits(series: [Small?; 3]) -> Int {
   digits[2] * 100 + digits[1] * 10 + digits[0]
 }
 
-test "places match a plain model" (field: List<[Small?; 3]>) {
-  found = places_of(field.map(series => series.map(mark => mark.map(it => Int(it)))))
-  for i, series in field {
-    ahead = field.count(rival => as_digits(rival) > as_digits(series))
+test "places match a plain model" (everyone: List<[Small?; 3]>) {
+  found = places_of(everyone.map(series => series.map(mark => mark.map(it => Int(it)))))
+  for i, series in everyone {
+    ahead = everyone.count(rival => as_digits(rival) > as_digits(series))
     expect found[i] == if as_digits(series) == 0 { none } else { some(ahead + 1) }
   }
 }

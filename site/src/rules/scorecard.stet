@@ -247,14 +247,14 @@ pub fn Scorecard.places(self) -> List<Int?> {
   claim result.size == @entries.size
   claim every line, entry in @entries { result[line] == place_earned(self, entry) }
 
-  field = @entries.map(entry => entry.attempts.map(attempt => attempt.valid_mark()))
+  everyone = @entries.map(entry => entry.attempts.map(attempt => attempt.valid_mark()))
   prove every line, entry in @entries {
-    in_order(@event, field[line]) == scores(@event, entry.attempts)
+    in_order(@event, everyone[line]) == scores(@event, entry.attempts)
   } by {
-    marks_are_scores(@event, entry.attempts, field[line])
+    marks_are_scores(@event, entry.attempts, everyone[line])
   }
 
-  places_by(@event, field)
+  places_by(@event, everyone)
 }
 
 // The place that each line would have if every allotted attempt had been taken at a peak, in calm.
@@ -262,20 +262,20 @@ pub fn Scorecard.ideal_places(self) -> List<Int?> {
   places_by(@event, @entries.map(entry => entry.efforts.map(effort => effort.potential)))
 }
 
-fn places_by(event: Event, field: [List<Mark?>]) -> List<Int?> {
-  claim result.size == field.size
-  claim every line, series in field {
+fn places_by(event: Event, everyone: [List<Mark?>]) -> List<Int?> {
+  claim result.size == everyone.size
+  claim every line, series in everyone {
     own = in_order(event, series)
     result[line]
       == if own.is_empty() {
         none
       } else {
-        some(1 + field.count(rival => ranking.is_ahead(in_order(event, rival), own)))
+        some(1 + everyone.count(rival => ranking.is_ahead(in_order(event, rival), own)))
       }
   }
 
-  ranked = field.map(series => best_merits_first(event, series))
-  prove every line, series in field { ranked[line] == in_order(event, series) }
+  ranked = everyone.map(series => best_merits_first(event, series))
+  prove every line, series in everyone { ranked[line] == in_order(event, series) }
 
   ranking.places(ranked)
 }

@@ -44,7 +44,7 @@ view Buttons() {
     <button class="ghost" on.click={Window.print()}><Icon name={icons.printer}/>"Print"</button>
     <button class.primary={@next is none} on.click={game.run_again()}>"Same athletes again"</button>
     if @next is some(next) {
-      <button class="primary" on.click={game.choose(next)}>"On to the {next.title}"</button>
+      <button class="primary" on.click={game.show_briefing(next)}>"On to the {next.title}"</button>
     }
   </nav>
 }

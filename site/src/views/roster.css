@@ -7,7 +7,7 @@ li {
   margin: 0;
 }
 
-.outlook small { color: var(--dim); font-size: 0.65rem; line-height: 1.2; white-space: nowrap }
+.station-lane small { color: var(--dim); font-size: 0.65rem; line-height: 1.2; white-space: nowrap }
 
 .entrant { grid-template-rows: 100%; height: var(--row-height, 1.75rem); color: var(--dim) }
 .entrant.is-due { color: var(--chalk) }
@@ -40,7 +40,7 @@ i { width: 6px; height: 6px; border: 1px solid var(--dim); border-radius: 50% }
 i.is-taken { background: var(--dim) }
 i.at-peak { border-color: var(--gold); background: var(--gold) }
 
-.outlook-of { position: relative }
+.athlete-lane { position: relative }
 .entrant:not(.is-due) :not(.is-away) > :global(.lane), .is-away :global(.lane g) { opacity: 0.4 }
 
 /* It ends just short of the line that marks the present, which is 15% of the way along a lane. */

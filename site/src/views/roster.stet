@@ -11,7 +11,7 @@ pub view Roster(subject: Event, number: Int) {
   live size = game.meet.cards[subject].entries.size
 
   <ul>
-    <li class="outlook" aria-hidden="true">
+    <li class="station-lane" aria-hidden="true">
       match subject {
         :field(field) => {
           <small>"Ground" <span class="optional">" in use"</span></small>
@@ -55,7 +55,7 @@ view Entrant(subject: Event, number: Int, line: Int) {
       <Progress subject={subject} line={line}/>
     </div>
     if @is_owed {
-      <div class="outlook-of" class.is-away={@athlete.venue != subject}>
+      <div class="athlete-lane" class.is-away={@athlete.venue != subject}>
         <WarmUpLane subject={subject} warm_up={@athlete.warm_up}/>
         <Countdown subject={subject} line={line}/>
         <Errands subject={subject} number={number} line={line} surname={@athlete.surname}/>

@@ -32,7 +32,7 @@ test "the lanes slide with the clock" {
   expect tab.attribute(css(first_row(".lane g")), "transform") == "translate(-51 0)"
 }
 
-test "a throw shows in the outlook of the events that share its ground" {
+test "a throw shows in the station lanes of the events that share its ground" {
   tab = start("Club Night")
   tab.press("1")
   expect tab.count(css(".at-javelin .taken")) == 1 and tab.count(css(".at-high_jump .taken")) == 0
@@ -72,10 +72,10 @@ test "an athlete at their peak goes before one who's been waiting longer" {
 test "the gun is marked at its time, and stays three seconds off while the race is held" {
   set_time_limit(120s)
   tab = start("Club Night")
-  expect span_of(tab, ".outlook .gun") == ("398", "4")
+  expect span_of(tab, ".station-lane .gun") == ("398", "4")
   tab.press("4")
   wait(42s)
-  expect span_of(tab, ".outlook .gun") == ("449", "4")
+  expect span_of(tab, ".station-lane .gun") == ("449", "4")
 }
 
 // The runners are called back from their marks, and the race is released before they've sat down.
@@ -85,10 +85,10 @@ test "the gun goes where it was marked when the race was released" {
   wait(39s)
   tab.press("4")
   tab.press("4")
-  marked = span_of(tab, ".outlook .gun")
+  marked = span_of(tab, ".station-lane .gun")
   wait(5s)
   expect call(tab, "track").starts_with("The 400 m is on")
-  expect span_of(tab, ".outlook .gun") == marked
+  expect span_of(tab, ".station-lane .gun") == marked
 }
 
 test "a click on a name chooses who throws next, and the choice ends with the throw" {
@@ -221,10 +221,10 @@ test "gusts show in the javelin's and the long jump's lanes, and the storm in ev
 
 test "the lanes show a gust, the storm and the gun that it puts off at their times" {
   tab = start("Club Night", weather: "Stormy")
-  expect span_of(tab, ".at-javelin .outlook .gust") == ("80", "50")
+  expect span_of(tab, ".at-javelin .station-lane .gust") == ("80", "50")
   expect span_of(tab, first_row(".storm")) == ("490", "150")
-  expect span_of(tab, ".outlook .gun") == ("668", "4")
+  expect span_of(tab, ".station-lane .gun") == ("668", "4")
   wait(12s)
-  expect span_of(tab, ".at-javelin .outlook .gust:first-child") == ("80", "50")
-  expect span_of(tab, ".at-javelin .outlook .gust:nth-child(2)") == ("280", "50")
+  expect span_of(tab, ".at-javelin .station-lane .gust:first-child") == ("80", "50")
+  expect span_of(tab, ".at-javelin .station-lane .gust:nth-child(2)") == ("280", "50")
 }

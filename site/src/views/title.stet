@@ -1,4 +1,4 @@
-// The first screen, from which a meet is chosen.
+// The first screen, from which a meet is picked.
 import ../saved
 import ./stars { Star }
 import ../game
@@ -37,7 +37,7 @@ view MeetButton(programme: Programme) {
     class.is-suggested={programme == @suggested}
     aria-describedby="record-{programme.name}"
     aria-label={programme.title}
-    on.click={game.choose(programme)}
+    on.click={game.show_briefing(programme)}
   >
     <strong>{programme.title}</strong>
     <small>"{@events} events · {programme.attempts} rounds · {@double_entries}"</small>

@@ -3,7 +3,7 @@
 part of meet
 
 // The time from "on your marks" to the gun.
-pub const countdown = 3 * second
+pub const time_on_marks = 3 * second
 
 // A race ends when its slowest runner is home, which is known from the call.
 pub type Track = waiting | held | on_marks(gun: Tick, ends: Tick) | running(gun: Tick, ends: Tick)
@@ -56,15 +56,15 @@ pub fn Meet.expected_gun(self) -> Tick? {
   if @track is :on_marks(gun, _) | :running(gun, _) { return gun }
   start = try @current_start()
   var call = @earliest_call(start)
-  storm = @sky.storm() else return call + countdown
+  storm = @sky.storm() else return call + time_on_marks
 
   // A slightly later call can still beat the storm, if a runner has come to a peak by then.
-  last_chance = storm.from - countdown - @length_at_best(start.race)
+  last_chance = storm.from - time_on_marks - @length_at_best(start.race)
   while @is_stormbound(start.race, call) {
     call = if call < last_chance { call + 1 } else { storm.until }
   }
 
-  call + countdown
+  call + time_on_marks
 }
 
 // How long a race would take with every runner at a peak.
@@ -84,7 +84,7 @@ pub fn Meet.is_gun_put_off(self) -> Bool {
 // The starter calls the runners on a later tick, and waits for those who are walking to the bench.
 fn Meet.earliest_call(self, start: Start) -> Tick {
   event = Event.race(start.race)
-  var call = max(@now() + 1, start.time - countdown)
+  var call = max(@now() + 1, start.time - time_on_marks)
   for line in @cards[event].due_lines() {
     if @athlete_on(event, line).venue != event { continue }
     call = max(call, @ground.routes[:athlete(@id_on(event, line))].end_tick())
@@ -95,7 +95,7 @@ fn Meet.earliest_call(self, start: Start) -> Tick {
 
 // Whether the storm would keep a race from being called at this tick.
 fn Meet.is_stormbound(self, race: Race, call: Tick) -> Bool {
-  @sky.weather.has_storm and @sky.has_storm_during(call, @last_finish(race, call + countdown))
+  @sky.weather.has_storm and @sky.has_storm_during(call, @last_finish(race, call + time_on_marks))
 }
 
 fn Meet.last_finish(self, race: Race, gun: Tick) -> Tick {
@@ -145,7 +145,7 @@ fn Meet.stand_runners_down(edit self, race: Race) {
 fn Meet.tend_track(edit self) {
   start = @current_start() else return
   match @track {
-    :waiting if @now() >= start.time - countdown => @call_to_marks(start.race)
+    :waiting if @now() >= start.time - time_on_marks => @call_to_marks(start.race)
     :on_marks(gun, ends) if @now() >= gun => @fire_gun(start.race, ends)
     :running(_, ends) if @now() >= ends => @settle_race(start.race)
     else => {}
@@ -155,7 +155,7 @@ fn Meet.tend_track(edit self) {
 // From here on the runners have their routes, so they're due to run through the run-ups.
 fn Meet.call_to_marks(edit self, race: Race) {
   if not @missing_runners(race).is_empty() or @is_stormbound(race, @now()) { return }
-  gun = @now() + countdown
+  gun = @now() + time_on_marks
   ends = @last_finish(race, gun)
   runs = @cards[:race(race)].due_lines().map(line => (line, @plan_run(race, line, gun)))
   if runs.any(((_, route)) => @ground.crossed_by(route) is not none) { return }

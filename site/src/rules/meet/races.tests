@@ -64,7 +64,7 @@ test "holding a race calls its runners back and frees the run-up, and releasing 
   wait(edit meet, 5 * second)
   expect meet.track == :held and meet.missing_runners(:two_laps) == []
   expect meet.give(:release_race) and not meet.give(:release_race)
-  wait(edit meet, countdown + 1)
+  wait(edit meet, time_on_marks + 1)
   expect meet.track is :running(371, _) and not meet.give(:hold_race)
 }
 
@@ -100,7 +100,7 @@ test "a runner on their marks can't warm up for their other event either" {
   expect meet.give(:rewarm(long_jump, 0))
   wait_until(edit meet, 80 * second)
   expect meet.give(:fetch(quarter_mile, 3))
-  wait_until(edit meet, 95 * second - countdown - 1)
+  wait_until(edit meet, 95 * second - time_on_marks - 1)
   expect meet.can_rewarm(long_jump, 0)
   meet.tick()
   expect meet.track is :on_marks(_, _)
