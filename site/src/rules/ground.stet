@@ -12,8 +12,8 @@ pub type Person = athlete(AthleteId) | official(Field)
 // An attempt closes its danger area to everyone but the athlete, up to and including `until`.
 pub data Closure { field: Field, athlete: Person, until: Tick }
 
-// Why an attempt has to wait. Lightning is the meet's reason, and the others are the ground's.
-pub type Hold = attempt_at(Field) | inside(Person) | due_through(Person) | lightning
+// What's in an attempt's way.
+pub type Obstacle = attempt_at(Field) | inside(Person) | due_through(Person)
 
 pub type Ground {
   pub readonly now: Tick = 0,
@@ -93,7 +93,7 @@ pub fn Ground.send(edit self, person: Person, take route: Route) -> Bool {
 }
 
 // Why this attempt can't start now, if it can't. The route is the athlete's own.
-pub fn Ground.hold_for(self, attempt: Closure, route: Route) -> Hold? {
+pub fn Ground.obstacle_to(self, attempt: Closure, route: Route) -> Obstacle? {
   // An attempt is held for these reasons, and for no others.
   claim (result is none)
     == ((every closure in @closures { not share_ground(closure.field, attempt.field) })
@@ -123,12 +123,12 @@ pub fn Ground.hold_for(self, attempt: Closure, route: Route) -> Hold? {
 
 // Starts an attempt. Returns false, and changes nothing, if it's held.
 pub fn Ground.begin(edit self, attempt: Closure, take route: Route) -> Bool {
-  claim result == ((old self).hold_for(attempt, route) is none)
+  claim result == ((old self).obstacle_to(attempt, route) is none)
   claim if result { @closures == old @closures + [attempt] } else { identical(self, old self) }
   claim if result { identical(@routes.get(attempt.athlete), some(route)) }
   claim @now == old @now
 
-  if @hold_for(attempt, route) is not none { return false }
+  if @obstacle_to(attempt, route) is not none { return false }
   @routes[attempt.athlete] = route
   @closures.push(attempt)
   true

@@ -23,15 +23,15 @@ fn ground_with(take walk: Route) -> Ground {
 test "an attempt is held while someone is in its area, and goes once they've left" {
   var ground = ground_with(crossing(0))
   for _ in 0..15 { ground.tick() }
-  expect ground.hold_for(throw, in_the_circle) == :inside(walker)
+  expect ground.obstacle_to(throw, in_the_circle) == :inside(walker)
   expect not ground.begin(throw, in_the_circle)
   for _ in 0..10 { ground.tick() }
   expect ground.begin(throw, in_the_circle)
 }
 
 test "an attempt is held for someone who'd arrive on its last tick, but not on the next" {
-  expect ground_with(crossing(19)).hold_for(throw, in_the_circle) == :due_through(walker)
-  expect ground_with(crossing(20)).hold_for(throw, in_the_circle) is none
+  expect ground_with(crossing(19)).obstacle_to(throw, in_the_circle) == :due_through(walker)
+  expect ground_with(crossing(20)).obstacle_to(throw, in_the_circle) is none
 }
 
 test "nobody can be sent through an attempt that's under way" {
@@ -46,9 +46,9 @@ test "the javelin waits for the hammer to land, but the high jump needn't" {
   aside = Route(point(850.0, 240.0), 0)
   javelin = Closure { field: :javelin, athlete: walker, until: 60 }
   expect ground.begin(throw, in_the_circle)
-  expect ground.hold_for(Closure { ..javelin, field: :high_jump }, aside) is none
+  expect ground.obstacle_to(Closure { ..javelin, field: :high_jump }, aside) is none
   for _ in 0..30 { ground.tick() }
-  expect ground.hold_for(javelin, aside) == :attempt_at(:hammer)
+  expect ground.obstacle_to(javelin, aside) == :attempt_at(:hammer)
   ground.tick()
-  expect ground.hold_for(javelin, aside) is none
+  expect ground.obstacle_to(javelin, aside) is none
 }

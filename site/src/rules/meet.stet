@@ -2,7 +2,7 @@
 import ./athlete { Athlete, rewarming_time }
 import ./draw
 import ./events { Event, Field, Mark, Race }
-import ./ground { Closure, Ground, Hold, Person, keeps_ground }
+import ./ground { Closure, Ground, Obstacle, Person, keeps_ground }
 import ./moves { Trial }
 import ./programme { Programme, Start, fields, starts }
 import ./route { Route }

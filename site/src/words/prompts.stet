@@ -1,8 +1,8 @@
 // What each station asks of the marshal just now. The cards, the signs on the field and the number
 // keys all work from this, so they can't disagree.
 import ../rules/events { Event, Field, Race }
-import ../rules/ground { Hold, Person }
-import ../rules/meet { Meet, Order }
+import ../rules/ground { Person }
+import ../rules/meet { Hold, Meet, Order }
 import ../rules/warm_up { Tick, Timing, second }
 import ../rules/weather { is_in_gust }
 import ./outcome { outcome }
@@ -109,9 +109,9 @@ table in_brief(timing: Timing) -> Str {
 
 fn held_prompt(meet: Meet, athlete: Str, hold: Hold) -> Prompt {
   (note, in_the_way): (Text, Person?) = match hold {
-    :attempt_at(field) => ("The {Event.field(field).noun()} has the ground", none)
-    :inside(person) => ("{name_of(meet, person)} is in the way", person)
-    :due_through(person) => ("{name_of(meet, person)} is due through", person)
+    :blocked(:attempt_at(field)) => ("The {Event.field(field).noun()} has the ground", none)
+    :blocked(:inside(person)) => ("{name_of(meet, person)} is in the way", person)
+    :blocked(:due_through(person)) => ("{name_of(meet, person)} is due through", person)
     :lightning => (all_clear(meet), none)
   }
 

@@ -7,7 +7,7 @@ test "an athlete with two events is fetched across the infield, which holds the 
   expect not meet.give(:fetch(javelin, 0))
   expect meet.give(:fetch(high_jump, 2))
   expect not meet.give(:fetch(high_jump, 2)) and not meet.give(:fetch(javelin, 0))
-  expect meet.hold_for(:hammer, 0) == :due_through(:athlete(meet.id_on(javelin, 0)))
+  expect meet.hold_for(:hammer, 0) == :blocked(:due_through(:athlete(meet.id_on(javelin, 0))))
   expect meet.next_up(:javelin) == 1 and not meet.is_present(high_jump, 2)
   wait(edit meet, 6 * second)
   expect meet.is_present(high_jump, 2) and not meet.is_present(javelin, 0)

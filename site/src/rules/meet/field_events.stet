@@ -8,6 +8,9 @@ pub type Pitch =
   | unmeasured(Int, Trial)
   | measuring(Int, Trial, done: Tick)
 
+// Why an attempt has to wait.
+pub type Hold = lightning | blocked(Obstacle)
+
 // An attempt's area is closed to everyone but the athlete who's making it, until after it lands.
 spec fn is_protected(
   field: Field,
@@ -21,7 +24,7 @@ spec fn is_protected(
   trial.lands < trial.ends and (trial.ends < ground.now or ground.closures.has(closure))
 }
 
-// The harm that the first rule is there to prevent.
+// The harm that closing an area is there to prevent.
 pub proof fn nobody_else_is_in_danger(meet: Meet, field: Field, line: Int, trial: Trial) {
   require meet.pitches.get(field) is some(pitch) and identical(pitch, Pitch.in_use(line, trial))
   require meet.now() <= trial.lands
@@ -117,14 +120,15 @@ pub fn Meet.next_up(self, field: Field) -> Int? {
 pub fn Meet.hold_for(self, field: Field, line: Int) -> Hold? {
   spec planned = @plan_trial(field, line)
   claim if is_clear_of_storm(@sky, @now(), planned.ends) {
-    result == @ground.hold_for(@closure_for(field, line, planned), planned.route)
+    obstacle = @ground.obstacle_to(@closure_for(field, line, planned), planned.route)
+    result == obstacle.map(it => Hold.blocked(it))
   } else {
     result == :lightning
   }
 
   trial = @plan_trial(field, line)
   if @sky.has_storm_during(@now(), trial.ends) { return :lightning }
-  @ground.hold_for(@closure_for(field, line, trial), trial.route)
+  :blocked(try @ground.obstacle_to(@closure_for(field, line, trial), trial.route))
 }
 
 fn Meet.plan_trial(self, field: Field, line: Int) -> Trial {

@@ -24,13 +24,14 @@ test "a throw that's rushed falls short" {
 test "the javelin is held for the hammer, and then for its measurer" {
   var meet = draw_3(:county)
   expect meet.give(:wave_in(:hammer))
-  expect meet.hold_for(:javelin, 0) == :attempt_at(:hammer) and not meet.give(:wave_in(:javelin))
+  expect meet.hold_for(:javelin, 0) == :blocked(:attempt_at(:hammer))
+    and not meet.give(:wave_in(:javelin))
   wait(edit meet, 5 * second)
   expect meet.hold_for(:javelin, 0) is none
   expect meet.give(:measure(:hammer))
-  expect meet.hold_for(:javelin, 0) == :due_through(:official(:hammer))
+  expect meet.hold_for(:javelin, 0) == :blocked(:due_through(:official(:hammer)))
   wait(edit meet, 1 * second)
-  expect meet.hold_for(:javelin, 0) == :inside(:official(:hammer))
+  expect meet.hold_for(:javelin, 0) == :blocked(:inside(:official(:hammer)))
   wait(edit meet, 4 * second)
   expect meet.give(:wave_in(:javelin))
 }

@@ -113,12 +113,14 @@ test "the hammer goes on during a lap of honour" {
 test "a lap of honour holds the javelin and then the high jump, until she's past each" {
   var meet = draw_3(:club_night, at: 521)
   tam = Person.athlete(meet.id_on(quarter_mile, 0))
-  expect meet.hold_for(:javelin, 2) == :due_through(tam) and not meet.give(:wave_in(:javelin))
+  expect meet.hold_for(:javelin, 2) == :blocked(:due_through(tam))
+    and not meet.give(:wave_in(:javelin))
   wait_until(edit meet, 551)
-  expect meet.hold_for(:javelin, 2) == :inside(tam)
+  expect meet.hold_for(:javelin, 2) == :blocked(:inside(tam))
   wait_until(edit meet, 600)
   expect meet.give(:wave_in(:javelin))
-  expect meet.hold_for(:high_jump, 1) == :due_through(tam) and not meet.give(:wave_in(:high_jump))
+  expect meet.hold_for(:high_jump, 1) == :blocked(:due_through(tam))
+    and not meet.give(:wave_in(:high_jump))
   wait_until(edit meet, 640)
   expect meet.give(:wave_in(:high_jump))
 }

@@ -54,7 +54,7 @@ test "the runners cross the line in the order of their times" {
 
 test "the javelin is held for runners who are still on their marks" {
   var meet = draw_3(:county, at: 29 * second)
-  expect meet.hold_for(:javelin, 0) is some(:due_through(:athlete(_)))
+  expect meet.hold_for(:javelin, 0) is some(:blocked(:due_through(:athlete(_))))
 }
 
 test "holding a race calls its runners back and frees the run-up, and releasing it starts it" {
