@@ -1,6 +1,6 @@
 // In draw 3 of Club Night, the hammer opens with Moreau, who peaks from 3 s to 12.3 s, and the
 // javelin with Chen, who peaks from 7 s and is in the high jump too. The 400 m is due at 40 s.
-import test_tabs { css, open_tab, wait }
+import test_tabs { becomes_true, css, open_tab, wait }
 import ./helpers { call, start, text_of }
 
 with test_tabs
@@ -42,6 +42,19 @@ test "a throw is waved in, holds the javelin, and is measured" {
   expect call(tab, "hammer") == "Holm is held | The hammer measurer is in the way"
   wait(2s)
   expect call(tab, "hammer") == "Wave in Holm | Too soon: peaks in 2 s"
+}
+
+test "the first throw goes as README.md says, early or late in the time that it gives" {
+  (time, clock) = each((3s, "14:03"), (11_750ms, "14:11"))
+  tab = start("Club Night")
+  expect call(tab, "hammer").starts_with("Wave in Moreau | Too soon")
+  wait(time)
+  expect text_of(tab, ".clock strong") == clock and tab.count(css(".at-hammer .call.is-go")) == 1
+  tab.press("1")
+  expect call(tab, "javelin").starts_with("Chen is held")
+  expect becomes_true(5s, () => call(tab, "hammer").starts_with("Send the measurer"))
+  tab.press("1")
+  expect becomes_true(4s, () => text_of(tab, ".headline") == "65.28 m PB!")
 }
 
 test "a double click waves in one athlete" {
