@@ -118,7 +118,7 @@ Such a long jump is wind-aided, and is written like "6.47w". It counts for place
 
 The storm begins at 40 + 3d seconds, lasts 15 s, and puts closing time back by 15 minutes. It shows in every card's lanes and on the timetable, and the buttons name the lightning. No throw, jump or race is under way at any moment of it. Until it has passed, a throw or a jump is held unless it would be over before the storm begins, and a race isn't called unless every runner would finish before then. A finish is rounded up to a tick.
 
-A measurer who's sent or an athlete who's fetched during the storm sets off when it ends, and anyone already sent carries on. Other orders work, and warm-ups wear off, as usual. But nobody's fifteen seconds run. Nor do a runner's for their race, at any moment when the storm would keep it from being called, even if it's held or a runner is missing too. They then go on from where they stopped.
+A measurer who's sent or an athlete who's fetched during the storm sets off when it ends, and anyone already sent carries on. Choosing, Warm up, and holding or releasing a race work as usual. Warm-ups wear off too, but nobody's fifteen seconds run. Nor do a runner's for their race, at any moment when the storm would keep it from being called, even if it's held or a runner is missing too. They then go on from where they stopped.
 
 - It's proved when the storm comes, that nothing changes the weather, and that whatever is waved in or called is planned to miss the storm. Lightning holds a throw or a jump just when it wouldn't be over in time. During the storm nobody withdraws, and nobody's fifteen seconds gain.
 - Only tests check that every runner is home by a race's planned end, that no race is kept back which would fit, the rest of what's said of the fifteen seconds, who sets off when, and closing time. On draws 0 to 19, they also check that three stars can be earned in each meet in each weather.
